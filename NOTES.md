@@ -1,0 +1,21 @@
+# Notes
+
+## Open questions about the spec
+- **Does a ground reach through a transformer?** Here it doesn't, since the windings aren't joined.
+  The far side is shown isolated until it has a ground of its own. Supply does pass through, in
+  both directions, so a ground on one side and a source on the other stops the sequence.
+- **Can a turbine make a section live?** Here it can't. The spec says "a declared source", so only
+  a `source` line counts, and a turbine takes the state of its cable.
+- **How can a panel be cropped while equipment keeps its position?** Here every panel is a window
+  onto one drawing, at one scale. The window moves, and the equipment doesn't.
+
+## Rules that must always hold
+1. A section is shown live exactly when a closed path reaches a source, by any route, including a
+   backup link.
+2. A section is shown grounded only when closed switches join it to a closed ground switch. One
+   that is merely cut off is shown isolated, and the two never look alike.
+3. No step ever connects a supply to ground. The sequence stops at the first one that would, and a
+   safe step is never refused.
+4. Equipment is in the same place in every panel.
+5. A panel never crops away the switch that was operated, or a section whose state changed.
+6. The drawing tells the truth about the wiring: cables that are joined touch, and others don't.
