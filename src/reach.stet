@@ -84,7 +84,7 @@ fn neighbor_lists(count: Size, edges: [Edge]) -> List<List<Size>> {
   neighbors
 }
 
-proof fn starts_have_paths(edges: [Edge], starts: [Size]) {
+pub proof fn starts_have_paths(edges: [Edge], starts: [Size]) {
   claim every start in starts { has_path(edges, starts, start) } by {
     walk_is_path(edges, starts, Walk { nodes: [start] }, start)
   }
@@ -104,6 +104,14 @@ proof fn path_extends(edges: [Edge], starts: [Size], node: Int, next: Int) {
   } by {
     walk_is_path(edges, starts, Walk { nodes: walk.nodes + [next] }, next)
   }
+}
+
+pub proof fn ends_are_alike(edges: [Edge], starts: [Size], edge: Edge) {
+  require edges.has(edge)
+  claim has_path(edges, starts, edge.a) == has_path(edges, starts, edge.b)
+
+  if has_path(edges, starts, edge.a) { path_extends(edges, starts, edge.a, edge.b) }
+  if has_path(edges, starts, edge.b) { path_extends(edges, starts, edge.b, edge.a) }
 }
 
 // Whether the marked nodes include the starts, and no edge leads out of them.
