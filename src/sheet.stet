@@ -1,0 +1,170 @@
+// Reads an instructor's sheet: the farm's equipment, and the steps to rehearse on it. README.md
+// describes the format.
+import ./circuit { Kind, Position }
+
+// Bars, runs and equipment refer to each other by their places in these lists.
+pub data Sheet {
+  title: Text = "Switching sheet",
+  bars: List<Text> = [],
+  runs: List<Run> = [],
+  equipment: List<Equipment> = [],
+  steps: List<Step> = [],
+}
+
+// A cable, with the equipment along it in order from its start.
+pub data Run { route: Route, equipment: List<Size> = [] }
+
+pub type Route =
+  | supply(bar: Size)              // from a source, which is its first equipment, to a bar
+  | string(name: Text, bar: Size)  // from a bar to a free end
+  | link(from: Size, to: Size)     // between the ends of two runs that are strings
+  | tie(from: Size, to: Size)      // between two bars
+
+// The position is the one before the first step.
+pub data Equipment { name: Text, kind: Kind, position: Position }
+
+pub data Step { switch: Size, position: Position, note: Text }
+
+pub data Mistake { line: Int?, message: Text }
+
+type Named = bar(Size) | string(Size) | equipment(Size)
+
+type Reader {
+  sheet: Sheet = Sheet {},
+  names: Map<Text, Named> = Map(),
+  line: Int = 0,
+  has_title: Bool = false,
+  is_in_run: Bool = false,  // whether a line of equipment may come next
+}
+
+pub fn parse(text: Str) -> Sheet fails Mistake {
+  var reader = Reader {}
+  for index, line in text.trim_prefix("\u{feff}").lines() {
+    reader.line = index + 1
+    if not line.is_blank() and not line.trim().starts_with("#") { reader.read_line(line) }
+  }
+
+  if reader.sheet.bars.is_empty() { fail Mistake { line: none, message: "the sheet has no bar" } }
+  reader.sheet
+}
+
+fn Reader.mistake(self, message: Str) -> Mistake { Mistake { line: @line, message } }
+
+fn Reader.read_line(edit self, line: Str) fails Mistake {
+  words = line.words().list()
+  if words.any(word => word.chars.any(c => c.is_unsafe_to_print())) {
+    fail @mistake("this line has a control character in it")
+  }
+
+  if Kind.from_name(words[0]) is some(kind) and kind != :source {
+    @read_equipment(kind, words[1..])
+    return
+  }
+
+  @is_in_run = false
+  match words {
+    ["title", _, ..] => {
+      if @has_title { fail @mistake("the sheet already has a title") }
+      @has_title = true
+      @sheet.title = words[1..].join(" ")
+    }
+    ["bar", name] => {
+      @declare(name, :bar(@sheet.bars.size))
+      @sheet.bars.push(name)
+    }
+    ["source", name, "to", bar] => {
+      @start_run(:supply(@find_bar(bar)))
+      @add_equipment(Equipment { name, kind: :source, position: :closed })
+    }
+    ["string", name, "from", bar] => {
+      @declare(name, :string(@sheet.runs.size))
+      @start_run(:string(name, @find_bar(bar)))
+    }
+    ["link", from, "to", to] => {
+      if from == to { fail @mistake("a link joins two different strings") }
+      @start_run(:link(@find_string(from), @find_string(to)))
+    }
+    ["tie", from, "to", to] => {
+      if from == to { fail @mistake("a tie joins two different bars") }
+      @start_run(:tie(@find_bar(from), @find_bar(to)))
+    }
+    ["open", ..] => @read_step(:open, line)
+    ["close", ..] => @read_step(:closed, line)
+    else => fail @mistake(usage(words[0]))
+  }
+}
+
+fn usage(keyword: Str) -> Text {
+  match keyword {
+    "title" => "expected `title TEXT`"
+    "bar" => "expected `bar NAME`"
+    "source" => "expected `source NAME to BAR`"
+    "string" => "expected `string NAME from BAR`"
+    "link" => "expected `link STRING to STRING`"
+    "tie" => "expected `tie BAR to BAR`"
+    else => "a line can't begin with `{keyword}`. Use title, bar, source, string, link, tie, "
+      + "transformer, turbine, breaker, switch, ground, open or close"
+  }
+}
+
+fn Reader.start_run(edit self, take route: Route) {
+  @sheet.runs.push(Run { route })
+  @is_in_run = true
+}
+
+fn Reader.read_equipment(edit self, kind: Kind, words: [Str]) fails Mistake {
+  if not @is_in_run {
+    fail @mistake("a {kind.name} belongs under a source, string, link or tie")
+  }
+
+  position: Position = match words {
+    [_] => if kind == :ground { :open } else { :closed }
+    [_, "open"] if kind.is_switch => :open
+    [_, "closed"] if kind.is_switch => :closed
+    _ if kind.is_switch => fail @mistake("expected `{kind.name} NAME [open|closed]`")
+    else => fail @mistake("expected `{kind.name} NAME`")
+  }
+
+  @add_equipment(Equipment { name: words[0], kind, position })
+}
+
+fn Reader.add_equipment(edit self, take equipment: Equipment) fails Mistake {
+  at = @sheet.equipment.size
+  @declare(equipment.name, :equipment(at))
+  @sheet.runs[@sheet.runs.size - 1].equipment.push(at)
+  @sheet.equipment.push(equipment)
+}
+
+fn Reader.read_step(edit self, position: Position, line: Str) fails Mistake {
+  (operation, note) = line.cut(':')
+  [_, name] = operation.words().list()
+    else fail @mistake("expected `{verb(position)} SWITCH` or `{verb(position)} SWITCH: NOTE`")
+  :equipment(switch) = @find(name) else fail @mistake("{name} isn't a switch")
+  if not @sheet.equipment[switch].kind.is_switch { fail @mistake("{name} isn't a switch") }
+  @sheet.steps.push(Step { switch, position, note: (note else "").words().list().join(" ") })
+}
+
+pub table verb(position: Position) -> Str {
+  :open   => "open"
+  :closed => "close"
+}
+
+fn Reader.declare(edit self, name: Str, named: Named) fails Mistake {
+  if name.has(':') { fail @mistake("a name can't have a colon in it") }
+  if @names.has(name) { fail @mistake("the name {name} is already taken") }
+  @names[name] = named
+}
+
+fn Reader.find(self, name: Str) -> Named fails Mistake {
+  @names.get(name) else fail @mistake("nothing above this line is named {name}")
+}
+
+fn Reader.find_bar(self, name: Str) -> Size fails Mistake {
+  :bar(bar) = @find(name) else fail @mistake("{name} isn't a bar")
+  bar
+}
+
+fn Reader.find_string(self, name: Str) -> Size fails Mistake {
+  :string(run) = @find(name) else fail @mistake("{name} isn't a string")
+  run
+}

@@ -1,0 +1,85 @@
+const every_kind_of_line = """
+  # A comment
+  title  Cable   repair
+  bar West
+  bar East
+  source Grid to West
+    transformer T1
+  tie West to East
+    breaker BC open
+
+  string A from West
+    switch SA
+    ground GA
+    turbine A1
+  string B from East
+    ground GB closed
+  link B to A
+  open SA: Permit #4:  cable fault
+  close GA
+  """
+
+test "every kind of line is read" {
+  sheet = parse(every_kind_of_line)
+  expect sheet.title == "Cable repair" and sheet.bars == ["West", "East"]
+  expect sheet.runs == [
+    Run { route: :supply(0), equipment: [0, 1] },
+    Run { route: :tie(0, 1), equipment: [2] },
+    Run { route: :string("A", 0), equipment: [3, 4, 5] },
+    Run { route: :string("B", 1), equipment: [6] },
+    Run { route: :link(3, 2) },
+  ]
+
+  expect sheet.equipment.map(item => "{item.kind.name} {item.name}").join(", ")
+    == "source Grid, transformer T1, breaker BC, switch SA, ground GA, turbine A1, ground GB"
+  expect sheet.equipment.filter(item => item.kind.is_switch).map(item => item.position)
+    == [:open, :closed, :open, :closed]
+  expect sheet.steps == [
+    Step { switch: 3, position: :open, note: "Permit #4: cable fault" },
+    Step { switch: 4, position: :closed, note: "" },
+  ]
+}
+
+test "a sheet that was saved on Windows reads the same" {
+  expect parse("\u{feff}" + every_kind_of_line.replace("\n", "\r\n")) == parse(every_kind_of_line)
+}
+
+fn mistake_in(last_line: Str) -> Text {
+  _ = parse("bar W\nstring A from W\nturbine A1\nbreaker Q\n{last_line}") catch mistake {
+    return "{mistake.line else 0}: {mistake.message}"
+  }
+
+  "none"
+}
+
+test "a mistake is reported with its line" {
+  expect mistake_in("bar A1") == "5: the name A1 is already taken"
+  expect mistake_in("bar a:b") == "5: a name can't have a colon in it"
+  expect mistake_in("bar") == "5: expected `bar NAME`"
+  expect mistake_in("bar \u{1b}[0m") == "5: this line has a control character in it"
+  expect mistake_in("string B from X") == "5: nothing above this line is named X"
+  expect mistake_in("source G to A") == "5: A isn't a bar"
+  expect mistake_in("link A to W") == "5: W isn't a string"
+  expect mistake_in("link A to A") == "5: a link joins two different strings"
+  expect mistake_in("tie W to W") == "5: a tie joins two different bars"
+  expect mistake_in("turbine A2 open") == "5: expected `turbine NAME`"
+  expect mistake_in("switch S shut") == "5: expected `switch NAME [open|closed]`"
+  expect mistake_in("open A1") == "5: A1 isn't a switch"
+  expect mistake_in("open W") == "5: W isn't a switch"
+  expect mistake_in("close Q now") == "5: expected `close SWITCH` or `close SWITCH: NOTE`"
+  expect mistake_in("bar E\nswitch S") == "6: a switch belongs under a source, string, link or tie"
+  expect mistake_in("title a\ntitle b") == "6: the sheet already has a title"
+  expect mistake_in("earth G").starts_with("5: a line can't begin with `earth`")
+  expect parse("") fails Mistake { line: none, .. }
+}
+
+test "a damaged sheet is read or refused, and never panics" (position: u16, new_byte: u8?) {
+  var bytes = copy every_kind_of_line.bytes
+  at = Int(position) % bytes.size
+  if new_byte is some(byte) { bytes[at] = byte } else { bytes.truncate(at) }
+  _ = parse(bytes.utf8_lossy()) catch mistake { expect not mistake.message.is_empty() }
+}
+
+test "a line of any white space is blank" {
+  expect parse("bar W\n \t\u{b}\u{c}\r\r\n").bars == ["W"]
+}
