@@ -1,0 +1,80 @@
+// Generates farms for other modules' tests, as the text of a sheet.
+import ./circuit { Kind, Position }
+
+pub type Shape = supply | string | link | tie
+pub type Fitting = Kind where it != :source
+pub type Pick = Int where 0 <= it < 60
+pub type BarCount = Int where 1 <= it <= 3
+
+// `from` and `to` pick among the bars or the strings that there are.
+pub data PlannedRun { shape: Shape, from: Pick, to: Pick, parts: List<(Fitting, Position)> }
+
+pub data Plan { bar_count: BarCount, runs: List<PlannedRun>, steps: List<(Pick, Position)> }
+
+// Equipment lies between two named points. Those of a turbine, a source or a ground are one place.
+pub data Part { name: Text, kind: Kind, position: Position, before: Text, after: Text }
+
+pub data Farm {
+  text: Text = "",
+  parts: List<Part> = [],
+  splices: List<(Text, Text)> = [],  // points that are joined by nothing but cable
+  steps: List<(Text, Position)> = [],
+}
+
+fn Farm.add_part(edit self, kind: Kind, position: Position, before: Str) -> Text {
+  name = "E{@parts.size}" + "x".repeat(@parts.size % 4 * 3)
+  @parts.push(Part { name, kind, position, before, after: "after {name}" })
+  name
+}
+
+// Every farm begins with a supply and three strings, so that short plans have something to link.
+pub fn Plan.farm(self) -> Farm {
+  var farm = Farm {}, string_ends = List<Text>()
+  for bar in 0..@bar_count { farm.text.add("bar B{bar}\n") }
+  var runs: List<PlannedRun> = [PlannedRun { shape: :supply, from: 0, to: 0, parts: [] }]
+  for from in 0..3 {
+    runs.push(PlannedRun { shape: :string, from, to: 0, parts: [(:breaker, :closed)] })
+  }
+
+  for run in runs + @runs {
+    choices = if run.shape == :link { string_ends.size } else { @bar_count }
+    from = run.from % choices
+    to = run.to % choices
+    if run.shape is :link | :tie and from == to { continue }
+
+    var point = if run.shape == :link { string_ends[from] } else { "B{from}" }
+    match run.shape {
+      :supply => {
+        name = farm.add_part(:source, :closed, "grid {farm.parts.size}")
+        farm.text.add("source {name} to B{to}\n")
+        point = "after {name}"
+      }
+      :string => farm.text.add("string S{string_ends.size} from B{from}\n")
+      :link => farm.text.add("link S{from} to S{to}\n")
+      :tie => farm.text.add("tie B{from} to B{to}\n")
+    }
+
+    for (kind, wanted) in run.parts {
+      // A ground that starts closed would leave most farms with nothing to rehearse.
+      position = if kind == :ground { Position.open } else { wanted }
+      name = farm.add_part(kind, position, point)
+      farm.text.add("  {kind.name} {name} {if kind.is_switch { position.name } else { "" }}\n")
+      point = "after {name}"
+    }
+
+    match run.shape {
+      :supply | :tie => farm.splices.push((point, "B{to}"))
+      :string => string_ends.push(point)
+      :link => farm.splices.push((point, string_ends[to]))
+    }
+  }
+
+  switches = farm.parts.filter(part => part.kind.is_switch)
+  for (pick, position) in @steps {
+    name = switches[pick % switches.size].name
+    farm.steps.push((name, position))
+    farm.text.add("{if position == :open { "open" } else { "close" }} {name}\n")
+  }
+
+  farm
+}
