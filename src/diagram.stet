@@ -1,0 +1,73 @@
+// A farm's single-line diagram: where everything is, and nothing about its state.
+import unicode
+import ./circuit { Kind }
+import ./geometry { Heading, Point, Rect }
+import ./sheet { Equipment }
+
+pub data Diagram {
+  strokes: List<Stroke> = [],
+  symbols: List<Symbol> = [],
+  captions: List<Caption> = [],
+}
+
+// A piece of one section's conductor.
+pub data Stroke { section: Size, shape: Shape }
+
+pub type Shape = bar(Point, Point) | cable(Point, Point) | junction(Point)
+
+pub data Symbol { equipment: Size, center: Point, heading: Heading, body: Rect, label: Rect }
+
+// The name of a bar or a string.
+pub data Caption { text: Text, area: Rect }
+
+// How far a symbol reaches from its center: each way along the cable, and to its two sides.
+pub data Footprint { half: Int, out: Int, back: Int }
+
+pub table footprint(kind: Kind) -> Footprint {
+  :source      => Footprint { half: 16, out: 16, back: 16 }
+  :turbine     => Footprint { half: 16, out: 50, back: 4 }
+  :transformer => Footprint { half: 21, out: 13, back: 13 }
+  :breaker     => Footprint { half: 9, out: 9, back: 9 }
+  :switch      => Footprint { half: 13, out: 9, back: 16 }
+  :ground      => Footprint { half: 13, out: 56, back: 4 }
+}
+
+// Text is set in a monospaced font, so that its size is known without the font at hand.
+pub const line_height = 16
+pub fn text_width(text: Str) -> Int { 8 * unicode.display_width(text) }
+
+// A switch's label has room for its position, whichever that is.
+pub fn label_width(item: Equipment) -> Int {
+  text_width(item.name) + if item.kind.is_switch { text_width(" closed") } else { 0 }
+}
+
+pub fn Symbol.new(equipment: Size, item: Equipment, center: Point, heading: Heading) -> Symbol {
+  Footprint { half, out, back } = footprint(item.kind)
+  body = Rect.between(center.moved(heading, -half, -back), center.moved(heading, half, out))
+  width = label_width(item)
+  label = if heading == :down {
+    Rect.at(body.right + 7, center.y - line_height / 2, width, line_height)
+  } else {
+    Rect.at(center.x - width / 2, center.y - 20 - line_height, width, line_height)
+  }
+
+  Symbol { equipment, center, heading, body, label }
+}
+
+pub fn Symbol.area(self) -> Rect { @body.union(@label) }
+
+pub fn Shape.area(self) -> Rect {
+  match self {
+    :bar(from, to) | :cable(from, to) => Rect.between(from, to)
+    :junction(at) => Rect.between(at, at)
+  }
+}
+
+// The smallest rectangle that holds everything.
+pub fn Diagram.area(self) -> Rect {
+  var area = @strokes[0].shape.area()  // There's always a bar.
+  for stroke in @strokes { area = area.union(stroke.shape.area()) }
+  for symbol in @symbols { area = area.union(symbol.area()) }
+  for caption in @captions { area = area.union(caption.area) }
+  area
+}

@@ -1,0 +1,62 @@
+import graph
+import ./farms { Plan }
+import ./sheet
+import ./wiring
+
+// Cables that touch are in one section, and all the cables of a section touch.
+fn expect_true_to_wiring(drawn: Diagram, wired: Wiring) {
+  var joined = graph.UnionFind.new()
+  for i, a in drawn.strokes {
+    for j, b in drawn.strokes[..i] {
+      if a.shape.area().touches(b.shape.area()) { _ = joined.union(i, j) }
+      if a.section != b.section { expect not a.shape.area().grown(4).touches(b.shape.area()) }
+    }
+  }
+
+  expect Set.of(joined.labels(drawn.strokes.size)).size == wired.circuit.section_count
+  expect Set.of(drawn.strokes.map(stroke => stroke.section)).size == wired.circuit.section_count
+}
+
+// Each symbol touches the sections that it's wired to, and nothing else touches anything.
+fn expect_legible(drawn: Diagram, wired: Wiring) {
+  texts = drawn.symbols.map(symbol => symbol.label) + drawn.captions.map(caption => caption.area)
+  areas = texts + drawn.symbols.map(symbol => symbol.body)
+  for i, area in areas { expect not areas[..i].any(other => other.touches(area)) }
+  for area in texts {
+    expect not drawn.strokes.any(stroke => stroke.shape.area().touches(area))
+  }
+
+  for symbol in drawn.symbols {
+    device = wired.circuit.devices[symbol.equipment]
+    touching = drawn.strokes.filter(stroke => stroke.shape.area().touches(symbol.body))
+    expect Set.of(touching.map(stroke => stroke.section)) == Set.of([device.from, device.to])
+  }
+}
+
+fn expect_sound_layout(text: Str) {
+  parsed = sheet.parse(text)
+  wired = wiring.wire(parsed)
+  drawn = lay_out(parsed, wired)
+  expect drawn.symbols.map(symbol => symbol.equipment).sorted()
+    == List.filled_by(parsed.equipment.size, at => Size(at))
+  expect_true_to_wiring(drawn, wired)
+  expect_legible(drawn, wired)
+}
+
+test "any farm of supplies and strings is drawn true to its wiring, with nothing overlapping" (
+  plan: Plan,
+) {
+  runs = plan.runs.filter(run => run.shape is :supply | :string)
+  expect_sound_layout(Plan { ..plan, runs }.farm().text)
+}
+
+test "bare bars, empty strings and wide names are laid out" {
+  expect_sound_layout("bar A")
+  expect_sound_layout("bar A\nbar B\nstring {"風".repeat(40)} from A\nstring T from B")
+}
+
+test "a supply comes down to its bar, and a string hangs from it in order" {
+  parsed = sheet.parse("bar W\nsource G to W\nbreaker Q\nstring A from W\nturbine A1\nturbine A2")
+  heights = lay_out(parsed, wiring.wire(parsed)).symbols.map(symbol => symbol.center.y)
+  expect heights[0] < heights[1] < 0 < heights[2] < heights[3]
+}
