@@ -13,7 +13,13 @@ pub data Diagram {
 // A piece of one section's conductor.
 pub data Stroke { section: Size, shape: Shape }
 
-pub type Shape = bar(Point, Point) | cable(Point, Point) | junction(Point)
+pub type Shape =
+  | bar(Point, Point)
+  | cable(Point, Point)
+  | junction(Point)
+  | hop(Point)  // an arch in a horizontal cable, over one that it isn't joined to
+
+pub const hop_radius = 9
 
 pub data Symbol { equipment: Size, center: Point, heading: Heading, body: Rect, label: Rect }
 
@@ -60,6 +66,7 @@ pub fn Shape.area(self) -> Rect {
   match self {
     :bar(from, to) | :cable(from, to) => Rect.between(from, to)
     :junction(at) => Rect.between(at, at)
+    :hop(at) => Rect.at(at.x - hop_radius, at.y - hop_radius, 2 * hop_radius, hop_radius)
   }
 }
 

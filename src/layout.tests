@@ -3,11 +3,16 @@ import ./farms { Plan }
 import ./sheet
 import ./wiring
 
+fn is_hopping(over: diagram.Shape, under: diagram.Shape) -> Bool {
+  over is :hop(at) and under is :cable(from, to) and from.x == at.x and to.x == at.x
+}
+
 // Cables that touch are in one section, and all the cables of a section touch.
 fn expect_true_to_wiring(drawn: Diagram, wired: Wiring) {
   var joined = graph.UnionFind.new()
   for i, a in drawn.strokes {
     for j, b in drawn.strokes[..i] {
+      if is_hopping(a.shape, b.shape) or is_hopping(b.shape, a.shape) { continue }
       if a.shape.area().touches(b.shape.area()) { _ = joined.union(i, j) }
       if a.section != b.section { expect not a.shape.area().grown(4).touches(b.shape.area()) }
     }
@@ -43,11 +48,32 @@ fn expect_sound_layout(text: Str) {
   expect_legible(drawn, wired)
 }
 
-test "any farm of supplies and strings is drawn true to its wiring, with nothing overlapping" (
-  plan: Plan,
-) {
-  runs = plan.runs.filter(run => run.shape is :supply | :string)
-  expect_sound_layout(Plan { ..plan, runs }.farm().text)
+test "any farm is drawn true to its wiring, with nothing overlapping" (plan: Plan) {
+  expect_sound_layout(plan.farm().text)
+}
+
+test "so is a farm in which everything is linked and tied to everything else" {
+  var text = ""
+  for i in 0..4 {
+    text.add("bar B{i}\nsource G{i} to B{i}\nstring S{i} from B{i}\nbreaker Q{i}\nturbine W{i}\n")
+  }
+
+  for i in 0..4 {
+    for j in 0..4 {
+      if i == j { continue }
+      text.add("link S{i} to S{j}\nswitch L{i}{j}\nground GL{i}{j}\ntransformer TL{i}{j}\n")
+      text.add("tie B{i} to B{j}\nturbine WT{i}{j}\nbreaker QT{i}{j}\n")
+    }
+  }
+
+  expect_sound_layout(text)
+}
+
+test "a link hops over the end of a string that it isn't joined to" {
+  strings = ["A", "B", "C", "D"].map(name => "string {name} from W\nbreaker Q{name}\n").join("")
+  parsed = sheet.parse("bar W\n{strings}link A to C\nlink B to D")
+  strokes = lay_out(parsed, wiring.wire(parsed)).strokes
+  expect strokes.count(stroke => stroke.shape is :hop(_)) == 1
 }
 
 test "bare bars, empty strings and wide names are laid out" {
