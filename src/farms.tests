@@ -1,4 +1,5 @@
 // Generates farms for other modules' tests, as the text of a sheet.
+import random
 import ./circuit { Kind, Position }
 
 pub type Shape = supply | string | link | tie
@@ -10,6 +11,21 @@ pub type BarCount = Int where 1 <= it <= 3
 pub data PlannedRun { shape: Shape, from: Pick, to: Pick, parts: List<(Fitting, Position)> }
 
 pub data Plan { bar_count: BarCount, runs: List<PlannedRun>, steps: List<(Pick, Position)> }
+
+// A plan with more in it than generated lists usually have.
+pub fn busy_plan(seed: u64) -> Plan {
+  var rng = random.new(seed)
+  fittings: List<Fitting> = [:turbine, :turbine, :transformer, :breaker, :switch, :switch, :ground]
+  runs = List.filled_by(12, _ => PlannedRun {
+    shape: Shape.all[rng.below(4)],
+    from: rng.below(60),
+    to: rng.below(60),
+    parts: List.filled_by(rng.below(5), _ => (fittings[rng.below(7)], Position.all[rng.below(2)])),
+  })
+
+  steps = List.filled_by(12, _ => (Pick(rng.below(60)), Position.all[rng.below(2)]))
+  Plan { bar_count: 1 + rng.below(3), runs, steps }
+}
 
 // Equipment lies between two named points. Those of a turbine, a source or a ground are one place.
 pub data Part { name: Text, kind: Kind, position: Position, before: Text, after: Text }

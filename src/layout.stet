@@ -17,7 +17,7 @@ const string_lead = 36      // from a bar to the first equipment below it, with 
 const supply_lead = 16      // from a bar to the last equipment above it
 const lane_spacing = 104    // between two lanes, with room for a symbol and the next one's label
 const tie_lead = 80         // from the bars up to the first lane of ties
-const link_lead = 52        // from the longest string down to the first lane of links
+const link_lead = 68        // from the longest string down to the first lane of links
 const crossing_margin = 20  // from a lane's equipment to a vertical cable
 
 type Drafter {

@@ -52,7 +52,15 @@ test "any farm is drawn true to its wiring, with nothing overlapping" (plan: Pla
   expect_sound_layout(plan.farm().text)
 }
 
-test "so is a farm in which everything is linked and tied to everything else" {
+test "so is a busy farm" (seed: u64) { expect_sound_layout(farms.busy_plan(seed).farm().text) }
+
+test "a link's label clears a turbine at the end of the longest string" {
+  expect_sound_layout(
+    "bar W\nstring A from W\nturbine A1\nstring B from W\nlink A to B\nswitch LAB"
+  )
+}
+
+test "a farm is drawn true when everything is linked and tied to everything else" {
   var text = ""
   for i in 0..4 {
     text.add("bar B{i}\nsource G{i} to B{i}\nstring S{i} from B{i}\nbreaker Q{i}\nturbine W{i}\n")

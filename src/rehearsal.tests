@@ -44,7 +44,7 @@ fn state_at(point: Str, live: Set<Text>, grounded: Set<Text>) -> State {
   if live.has(point) { :live } else if grounded.has(point) { :grounded } else { :isolated }
 }
 
-test "from the sheet's text to each frame, the states and the stop match the model" (plan: Plan) {
+fn expect_to_match_model(plan: Plan) {
   var farm = plan.farm(), is_safe = true
   var expected: List<List<(State, State)>> = [model_states(farm) else panic("grounds start open")]
   for (name, position) in copy farm.steps {
@@ -66,6 +66,12 @@ test "from the sheet's text to each frame, the states and the stop match the mod
 
   expect shown == expected and is_complete == is_safe
 }
+
+test "from the sheet's text to each frame, the states and the stop match the model" (plan: Plan) {
+  expect_to_match_model(plan)
+}
+
+test "they match on a busy farm too" (seed: u64) { expect_to_match_model(farms.busy_plan(seed)) }
 
 test "nothing is played after a refused step" {
   parsed = sheet.parse("""
