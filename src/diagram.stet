@@ -60,6 +60,8 @@ pub fn Symbol.new(equipment: Size, item: Equipment, center: Point, heading: Head
   Symbol { equipment, center, heading, body, label }
 }
 
+pub fn Symbol.at(self, along: Int, across: Int) -> Point { @center.moved(@heading, along, across) }
+
 pub fn Symbol.area(self) -> Rect { @body.union(@label) }
 
 pub fn Shape.area(self) -> Rect {

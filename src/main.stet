@@ -1,17 +1,23 @@
-// The command: reads a sheet, plays its steps and prints what each one does.
+// The command: reads a sheet, plays its steps, prints what each one does and saves its panel.
 import cli
 import io
 import system
 import ./circuit { Board }
+import ./folder
+import ./layout
+import ./panel
 import ./rehearsal
 import ./sheet { Sheet }
-import ./wiring
+import ./wiring { Wiring }
 import ./wording
 
 // Rehearses a wind farm's switching sheet, and stops at a step that would ground a supply.
-data Options { sheet: cli.File }
+data Options {
+  sheet: cli.File,
+  out: cli.File?,  // save an SVG panel for each step in this folder
+}
 
-Options is cli.Cli { sheet as "SHEET" }
+Options is cli.Cli { sheet as "SHEET", out as "-o --out FOLDER" }
 
 // Each holds the message for the user.
 type Failure = bad_input(Text) | lost_output(Text)
@@ -33,14 +39,28 @@ fn run(options: Options) -> Bool fails Failure {
     fail Failure.bad_input("{options.sheet.text()}: the starting positions connect {ends}")
   }
 
-  {
-    io.write_stdout("{parsed.title}\n")
-    rehearsal.play(board, parsed.steps, frame => {
-      io.write_stdout(wording.account(parsed, wired, frame).entry())
-    })
-  } catch e {
-    fail Failure.lost_output("the output is incomplete: {e.unquoted()}")
+  rehearse(options, parsed, wired, board) catch failure {
+    fail match failure {
+      io.Error(e) => Failure.lost_output("the output is incomplete: {e.unquoted()}")
+      folder.SheetIsAPanel(_) => Failure.bad_input("a panel would replace {options.sheet.text()}")
+    }
   }
+}
+
+fn rehearse(options: Options, parsed: Sheet, wired: Wiring, take board: Board) -> Bool {
+  diagram = layout.lay_out(parsed, wired)
+  out_folder = options.out?.path()
+  if out_folder is some(out) { folder.prepare(out, options.sheet.path()) }
+  io.write_stdout("{parsed.title}\n")
+  rehearsal.play(board, parsed.steps, frame => {
+    account = wording.account(parsed, wired, frame)
+    if out_folder is some(out) {
+      svg = panel.render(parsed, diagram, frame, account, diagram.area().grown(32))
+      folder.save(out, folder.panel_name(frame.number, parsed.steps.size), svg)
+    }
+
+    io.write_stdout(account.entry())
+  })
 }
 
 fn report(exit_code: u8, message: Str) -> u8 {

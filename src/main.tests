@@ -1,5 +1,5 @@
 // These tests run the real main on a simulated machine.
-import server/scenarios { CommandResult, run_command, write_file }
+import server/scenarios { CommandResult, read_file, run_command, write_file }
 
 const farm = """
   title Ring
@@ -96,5 +96,45 @@ test "a sheet that can't be used is refused before anything is printed" with sce
     write_file("in", farm.replace("ground GA", "ground GA closed"))
     expect run_command("in")
       == refusal("in: the starting positions connect source Grid to ground through GA")
+  })
+}
+
+fn saved(name: Str) -> Text { read_file("out/{name}") else panic("{name} wasn't saved") }
+
+test "a panel is saved for the start and each step, and none after a stop" with scenarios {
+  with_steps("open QA\nclose GA\nclose L\nopen L", () => {
+    expect run_command("in --out out").exit_code == 1
+    expect saved("step-00.svg").contains("<title>Starting state</title>")
+    expect saved("step-02.svg").contains("Now grounded: A1, cable SA/L.")
+    expect saved("step-03.svg").contains("STOP")
+    expect read_file("out/step-04.svg") is none
+  })
+}
+
+test "an earlier run's panels are removed, and other files are left" with scenarios {
+  with_steps("open QA\nopen QB", () => {
+    expect run_command("in -o out").exit_code == 0
+    write_file("out/step-notes.svg", "mine")
+    write_file("in", farm + "close GA\nopen QB")
+    expect run_command("in -o out").exit_code == 1
+    expect read_file("out/step-02.svg") is none and saved("step-notes.svg") == "mine"
+
+    write_file("out/step-09.svg", farm)
+    expect run_command("out/step-09.svg -o out") == refusal("a panel would replace out/step-09.svg")
+    expect saved("step-09.svg") == farm
+  })
+}
+
+test "a folder that can't be made is reported" with scenarios {
+  with_steps("", () => { expect run_command("in -o in").exit_code == 3 })
+}
+
+test "names and notes can't inject markup" with scenarios {
+  with_steps("switch <b>&\nopen <b>&: </svg>", () => {
+    expect run_command("in -o out").exit_code == 0
+    svg = saved("step-01.svg")
+    expect svg.contains("&lt;b&gt;&amp;")
+      and svg.contains("&lt;/svg&gt;")
+      and not svg.contains("<b>")
   })
 }
