@@ -1,7 +1,7 @@
 // A farm's single-line diagram: where everything is, and nothing about its state.
 import unicode
 import ./circuit { Kind }
-import ./geometry { Heading, Point, Rect }
+import ./geometry { Heading, Point, Rect, bounding }
 import ./sheet { Equipment }
 
 pub data Diagram {
@@ -74,9 +74,8 @@ pub fn Shape.area(self) -> Rect {
 
 // The smallest rectangle that holds everything.
 pub fn Diagram.area(self) -> Rect {
-  var area = @strokes[0].shape.area()  // There's always a bar.
-  for stroke in @strokes { area = area.union(stroke.shape.area()) }
-  for symbol in @symbols { area = area.union(symbol.area()) }
-  for caption in @captions { area = area.union(caption.area) }
-  area
+  areas = @strokes.map(stroke => stroke.shape.area())
+    + @symbols.map(symbol => symbol.area())
+    + @captions.map(caption => caption.area)
+  bounding(areas) else panic("every diagram has a bar")
 }

@@ -53,3 +53,15 @@ pub fn Rect.contains(self, inner: Rect) -> Bool {
 pub fn Rect.touches(self, other: Rect) -> Bool {
   @left <= other.right and other.left <= @right and @top <= other.bottom and other.top <= @bottom
 }
+
+// The smallest rectangle that holds them all, or none if there aren't any.
+pub fn bounding(areas: [Rect]) -> Rect? {
+  claim (result is none) == areas.is_empty()
+  claim if result is some(bounds) {
+    every area in areas { bounds.contains(area) }
+  }
+
+  var bounds = try areas.first()
+  for area in areas { bounds = bounds.union(area) }
+  bounds
+}

@@ -3,6 +3,7 @@ import cli
 import io
 import system
 import ./circuit { Board }
+import ./crop
 import ./folder
 import ./layout
 import ./panel
@@ -15,6 +16,7 @@ import ./wording
 data Options {
   sheet: cli.File,
   out: cli.File?,  // save an SVG panel for each step in this folder
+  whole: Bool,     // show the whole farm in every panel, with no cropping
 }
 
 Options is cli.Cli { sheet as "SHEET", out as "-o --out FOLDER" }
@@ -55,7 +57,8 @@ fn rehearse(options: Options, parsed: Sheet, wired: Wiring, take board: Board) -
   rehearsal.play(board, parsed.steps, frame => {
     account = wording.account(parsed, wired, frame)
     if out_folder is some(out) {
-      svg = panel.render(parsed, diagram, frame, account, diagram.area().grown(32))
+      window = if options.whole { crop.whole_page(diagram) } else { crop.window(diagram, frame) }
+      svg = panel.render(parsed, diagram, frame, account, window)
       folder.save(out, folder.panel_name(frame.number, parsed.steps.size), svg)
     }
 

@@ -138,3 +138,45 @@ test "names and notes can't inject markup" with scenarios {
       and not svg.contains("<b>")
   })
 }
+
+// The diagram's place on the page and its window, and then what's drawn in it.
+fn diagram_in(name: Str) -> (Text, Text) {
+  (tag, rest) = (saved(name).cut_text("<svg id=\"diagram\"").1 else "").cut('>')
+  (tag, (rest else "").cut_text("</svg>").0)
+}
+
+// The start of each label, which has its coordinates and its name.
+fn labels_in(name: Str) -> List<Text> {
+  diagram_in(name).1
+    .lines()
+    .filter(line => line.starts_with("<text"))
+    .map(line => Text(line.cut_text("<tspan").0))
+}
+
+const long_steps = "string C from West\n"
+  + List.filled_by(12, at => "switch SC{at}\nturbine C{at}\n").join("")
+  + "open SC11\nopen QA\nclose L"
+
+test "equipment keeps its coordinates as the window moves" with scenarios {
+  with_steps(long_steps, () => {
+    expect run_command("in -o out").exit_code == 0
+    everything = labels_in("step-00.svg")
+    for name in ["step-01.svg", "step-02.svg", "step-03.svg"] {
+      labels = labels_in(name)
+      expect 0 < labels.size <= everything.size and labels.all(label => everything.has(label))
+    }
+
+    expect labels_in("step-01.svg").any(label => label.ends_with(">SC11"))
+    expect not labels_in("step-01.svg").any(label => label.ends_with(">QA"))
+  })
+}
+
+test "with --whole, it keeps its place on the page too" with scenarios {
+  with_steps(long_steps, () => {
+    expect run_command("in -o out --whole").exit_code == 0
+    for name in ["step-01.svg", "step-02.svg", "step-03.svg"] {
+      expect diagram_in(name).0 == diagram_in("step-00.svg").0
+      expect labels_in(name) == labels_in("step-00.svg")
+    }
+  })
+}

@@ -1,0 +1,54 @@
+import ./circuit { Board }
+import ./farms
+import ./layout
+import ./sheet
+import ./wiring
+
+fn each_window(text: Str, check: fn(Diagram, Frame, Rect)) {
+  parsed = sheet.parse(text)
+  wired = wiring.wire(parsed)
+  drawn = layout.lay_out(parsed, wired)
+  _ = rehearsal.play(
+    Board(wired.circuit),
+    parsed.steps,
+    frame => check(drawn, frame, window(drawn, frame)),
+  )
+}
+
+test "a window holds every cable and turbine that looks different from the panel before" (
+  seed: u64,
+) {
+  var before = List<circuit.State>()
+  each_window(farms.busy_plan(seed).farm().text, (drawn, frame, shown) => {
+    states = frame.board.states
+    expect whole_page(drawn).contains(shown)
+    for stroke in drawn.strokes {
+      if before.get(stroke.section) != states[stroke.section] {
+        expect shown.contains(stroke.shape.area())
+      }
+    }
+
+    for symbol in drawn.symbols {
+      section = frame.board.circuit.devices[symbol.equipment].from
+      if before.get(section) != states[section] { expect shown.contains(symbol.area()) }
+    }
+
+    before = states
+  })
+}
+
+test "a small change in a large farm gets a small window" {
+  var text = "bar W\nsource Grid to W\n"
+  for string in 0..12 {
+    text.add("string S{string} from W\n")
+    for at in 0..10 { text.add("switch Q{string}-{at}\nturbine T{string}-{at}\n") }
+  }
+
+  each_window(text + "open Q6-9", (drawn, frame, shown) => {
+    if frame.number == 0 {
+      expect shown == whole_page(drawn) and shown.width() > 1700
+    } else {
+      expect shown.width() < 800 and shown.height() == 360
+    }
+  })
+}
