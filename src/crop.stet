@@ -18,14 +18,22 @@ pub fn focus(frame: Frame) -> Focus {
   }
 
   event = frame.event else return Focus {}
-  sections = if event.outcome is :moved(changed) { Set.of(changed) } else { Set() }
-  Focus { sections, equipment: [event.step.switch] }
+  switch = event.step.switch
+  match event.outcome {
+    :moved(changed) => Focus { sections: Set.of(changed), equipment: [switch] }
+    :already_there => Focus { equipment: [switch] }
+    :refused(short) => Focus {
+      sections: Set.of(short.sections),
+      equipment: [switch, short.source, short.ground],
+    }
+  }
 }
 
 pub fn whole_page(diagram: Diagram) -> Rect { diagram.area().grown(page_margin) }
 
 // The starting panel shows the whole farm. A step's shows its switch and the sections that changed,
-// with the equipment on them and some of their surroundings.
+// with the equipment on them and some of their surroundings. A refused step's shows the whole way
+// from the source to the ground.
 pub fn window(diagram: Diagram, frame: Frame) -> Rect {
   claim if frame.event is some(event) {
     every symbol in diagram.symbols {

@@ -52,3 +52,13 @@ test "a small change in a large farm gets a small window" {
     }
   })
 }
+
+test "a refused step's window reaches from the source to the ground" {
+  turbines = List.filled_by(20, at => "turbine A{at}\n").join("")
+  text =
+    "bar W\nsource Grid to W\nstring A from W\nbreaker Q open\n{turbines}ground G closed\nclose Q"
+  each_window(text, (drawn, frame, shown) => {
+    expect frame.is_stop() == (frame.number == 1)
+    expect drawn.symbols.all(symbol => shown.contains(symbol.area()))
+  })
+}

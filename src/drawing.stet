@@ -1,6 +1,7 @@
 // Draws a diagram as SVG, in the state that a board gives it.
 import markup
 import ./circuit { Board, Device, State }
+import ./crop { Focus }
 import ./diagram { Caption, Diagram, Shape, Symbol, footprint, hop_radius, text_width }
 import ./geometry { Point, Rect }
 import ./sheet { Sheet }
@@ -42,6 +43,28 @@ pub fn draw(sheet: Sheet, diagram: Diagram, board: Board, window: Rect) -> Html 
   }
 
   Html.join(parts)
+}
+
+// Marks the focus as a highlighter would. It goes under the drawing.
+pub fn highlight(diagram: Diagram, focus: Focus, color: Str) -> Html {
+  shapes =
+    diagram.strokes.filter(stroke => focus.sections.has(stroke.section)).map(stroke => stroke.shape)
+  var marks: List<Html> = [band(shapes, color)]
+  for symbol in diagram.symbols {
+    if not focus.equipment.has(symbol.equipment) { continue }
+    area = symbol.area().grown(6)
+    marks.push("""
+      <rect x="{area.left}" y="{area.top}" width="{area.width()}" height="{area.height()}" rx="7" fill="{color}" stroke="{ink}"/>
+
+      """)
+  }
+
+  Html.join(marks)
+}
+
+pub fn band(shapes: [Shape], color: Str) -> Html {
+  if shapes.is_empty() { return "" }
+  "<path d='{shapes.map(outline).join("")}' stroke='{color}' stroke-width='20' stroke-linecap='round'/>\n"
 }
 
 fn line(from: Point, to: Point) -> Text { "M{from.x} {from.y}L{to.x} {to.y}" }

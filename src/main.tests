@@ -106,7 +106,8 @@ test "a panel is saved for the start and each step, and none after a stop" with 
     expect run_command("in --out out").exit_code == 1
     expect saved("step-00.svg").contains("<title>Starting state</title>")
     expect saved("step-02.svg").contains("Now grounded: A1, cable SA/L.")
-    expect saved("step-03.svg").contains("STOP")
+    expect saved("step-03.svg").contains("<title>STOP. Step 3 of 4: Close switch L</title>")
+    expect saved("step-03.svg").contains(">L<tspan fill='#66727f'> open<")
     expect read_file("out/step-04.svg") is none
   })
 }

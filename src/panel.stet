@@ -3,7 +3,8 @@ import markup
 import unicode
 import unicode/wrapping
 import ./circuit { State }
-import ./diagram { Diagram, text_width }
+import ./crop
+import ./diagram { Diagram, Shape, text_width }
 import ./drawing { faint_ink, ink }
 import ./geometry { Point, Rect }
 import ./rehearsal { Frame }
@@ -17,6 +18,14 @@ const row_height = 19
 const key_height = 44
 const rule_color = "#c9d0d8"
 
+// A panel that stops the sequence has to be unmistakable.
+data Theme { header: Str, highlight: Str, highlight_meaning: Str, heading_prefix: Str }
+
+table theme(is_stop: Bool) -> Theme {
+  false => Theme { header: ink, highlight: "#e6defa", highlight_meaning: "changed in this step", heading_prefix: "" }
+  true  => Theme { header: "#b01414", highlight: "#ffd08a", highlight_meaning: "path from supply to ground", heading_prefix: "STOP. " }
+}
+
 // Returns an SVG file. `window` is the part of the diagram to show, at its full size.
 pub fn render(
   sheet: Sheet,
@@ -25,24 +34,27 @@ pub fn render(
   account: Account,
   window: Rect,
 ) -> Text {
+  colors = theme(frame.is_stop())
+  heading = colors.heading_prefix + account.heading
+  (legend, legend_right) = key(colors, frame.event is not none)
   top = header_height + margin
   view = Rect.at(2 * margin + sidebar_width, top, window.width(), window.height())
   (words, words_bottom) = sidebar_text(account, top)
-  header_width = max(text_width(sheet.title), text_width(account.heading) * 8 / 5)
-  width = max(view.right, margin + header_width) + margin
+  header_width = max(text_width(sheet.title), text_width(heading) * 8 / 5)
+  width = max(max(view.right, legend_right), margin + header_width) + margin
   height = max(view.bottom, words_bottom) + key_height
   page: Html = """
     <svg xmlns="http://www.w3.org/2000/svg" width="{width}" height="{height}" viewBox="0 0 {width} {height}" fill="none" font-family="'DejaVu Sans Mono', Menlo, Consolas, monospace" font-size="13">
-    <title>{account.heading}</title>
+    <title>{heading}</title>
     <rect width="{width}" height="{height}" fill="#fff"/>
-    <rect width="{width}" height="{header_height}" fill="{ink}"/>
+    <rect width="{width}" height="{header_height}" fill="{colors.header}"/>
     <text x="{margin}" y="26" fill="#fff">{sheet.title}</text>
-    <text x="{margin}" y="55" fill="#fff" font-size="21" font-weight="bold">{account.heading}</text>
+    <text x="{margin}" y="55" fill="#fff" font-size="21" font-weight="bold">{heading}</text>
     {words}
     <svg id="diagram" x="{view.left}" y="{view.top}" width="{view.width()}" height="{view.height()}" viewBox="{window.left} {window.top} {window.width()} {window.height()}">
-    {drawing.draw(sheet, diagram, frame.board, window)}</svg>
+    {drawing.highlight(diagram, crop.focus(frame), colors.highlight)}{drawing.draw(sheet, diagram, frame.board, window)}</svg>
     {border(view)}
-    {key(height - key_height / 2)}
+    <g transform="translate(0 {height - key_height / 2})">{legend}</g>
     </svg>
 
     """
@@ -89,13 +101,21 @@ fn wrapped(paragraph: Str) -> List<Text> {
   rows
 }
 
-fn key(y: Int) -> Html {
-  var entries = List<Html>(), x = margin
-  for state in State.all {
-    entries.push(drawing.conductors([:cable(Point { x, y }, Point { x: x + 37, y })], state))
-    entries.push("<text x='{x + 45}' y='{y + 4}' fill='{faint_ink}'>{state.name}</text>\n")
-    x += 45 + text_width(state.name) + margin
+// Returns the key, in a row along y = 0, and where it ends.
+fn key(colors: Theme, has_highlight: Bool) -> (Html, Int) {
+  sample: Shape = :cable(Point { x: 0, y: 0 }, Point { x: 37, y: 0 })
+  var entries = State.all.map(state => (drawing.conductors([sample], state), state.name))
+  if has_highlight {
+    entries.push((drawing.band([sample], colors.highlight), colors.highlight_meaning))
   }
 
-  Html.join(entries)
+  var row = List<Html>(), x = margin
+  for (swatch, meaning) in entries {
+    row.push(
+      "<g transform='translate({x} 0)'>{swatch}<text x='52' y='4' fill='{faint_ink}'>{meaning}</text></g>\n"
+    )
+    x += 52 + text_width(meaning) + margin
+  }
+
+  (Html.join(row), x - margin)
 }

@@ -12,6 +12,8 @@ pub data Frame { number: Size, board: Board, event: Event? }
 
 pub data Event { step: Step, outcome: Outcome }
 
+pub fn Frame.is_stop(self) -> Bool { @event is some(event) and event.outcome is :refused(_) }
+
 fn perform(edit board: Board, step: Step) -> Outcome {
   require step.switch < board.circuit.devices.size
   claim (result is :refused(_))
