@@ -67,10 +67,10 @@ pub fn band(shapes: [Shape], color: Str) -> Html {
   "<path d='{shapes.map(outline).join("")}' stroke='{color}' stroke-width='20' stroke-linecap='round'/>\n"
 }
 
-fn line(from: Point, to: Point) -> Text { "M{from.x} {from.y}L{to.x} {to.y}" }
+pub fn line(from: Point, to: Point) -> Text { "M{from.x} {from.y}L{to.x} {to.y}" }
 
 // A shape as SVG path data.
-pub fn outline(shape: Shape) -> Text {
+fn outline(shape: Shape) -> Text {
   match shape {
     :bar(from, to) | :cable(from, to) => line(from, to)
     :hop(at) => "M{at.x - hop_radius} {at.y}a{hop_radius} {hop_radius} 0 0 1 {2 * hop_radius} 0"
@@ -91,7 +91,7 @@ pub fn conductors(shapes: [Shape], state: State) -> Html {
     """
 }
 
-fn styled(path: Str, state: State, width: Int) -> Html {
+pub fn styled(path: Str, state: State, width: Int) -> Html {
   if path.is_empty() { return "" }
   Look { color, dashes, core, .. } = look(state)
   core_color = core
@@ -107,11 +107,15 @@ fn inked(path: Str, width: Int) -> Html {
   "<path d='{path}' stroke='{ink}' stroke-width='{width}' stroke-linecap='round'/>"
 }
 
+pub fn rectangle(area: Rect, fill: Str, edge: Str) -> Html {
+  "<rect x='{area.left}' y='{area.top}' width='{area.width()}' height='{area.height()}' fill='{fill}' stroke='{edge}'/>"
+}
+
 fn ring(center: Point, radius: Int, color: Str, fill: Str) -> Html {
   "<circle cx='{center.x}' cy='{center.y}' r='{radius}' stroke='{color}' stroke-width='2' fill='{fill}'/>"
 }
 
-pub fn equipment(symbol: Symbol, device: Device, states: [State]) -> Html {
+fn equipment(symbol: Symbol, device: Device, states: [State]) -> Html {
   is_closed = device.position == :closed
   state = states[device.from]
   shapes = match device.kind {

@@ -1,4 +1,4 @@
-// Composes one training panel: a heading, the step in words, the diagram and a key.
+// Composes one training panel: a heading, a locator, the step in words, the diagram and a key.
 import markup
 import unicode
 import unicode/wrapping
@@ -7,6 +7,7 @@ import ./crop
 import ./diagram { Diagram, Shape, text_width }
 import ./drawing { faint_ink, ink }
 import ./geometry { Point, Rect }
+import ./locator { Locator }
 import ./rehearsal { Frame }
 import ./sheet { Sheet }
 import ./wording { Account }
@@ -39,7 +40,8 @@ pub fn render(
   (legend, legend_right) = key(colors, frame.event is not none)
   top = header_height + margin
   view = Rect.at(2 * margin + sidebar_width, top, window.width(), window.height())
-  (words, words_bottom) = sidebar_text(account, top)
+  locator = Locator(crop.whole_page(diagram), Point { x: margin, y: top }, sidebar_width)
+  (words, words_bottom) = sidebar_text(account, locator.area.bottom + margin)
   header_width = max(text_width(sheet.title), text_width(heading) * 8 / 5)
   width = max(max(view.right, legend_right), margin + header_width) + margin
   height = max(view.bottom, words_bottom) + key_height
@@ -50,21 +52,16 @@ pub fn render(
     <rect width="{width}" height="{header_height}" fill="{colors.header}"/>
     <text x="{margin}" y="26" fill="#fff">{sheet.title}</text>
     <text x="{margin}" y="55" fill="#fff" font-size="21" font-weight="bold">{heading}</text>
+    {locator.draw(diagram, frame.board, window)}
     {words}
     <svg id="diagram" x="{view.left}" y="{view.top}" width="{view.width()}" height="{view.height()}" viewBox="{window.left} {window.top} {window.width()} {window.height()}">
     {drawing.highlight(diagram, crop.focus(frame), colors.highlight)}{drawing.draw(sheet, diagram, frame.board, window)}</svg>
-    {border(view)}
+    {drawing.rectangle(view, "none", rule_color)}
     <g transform="translate(0 {height - key_height / 2})">{legend}</g>
     </svg>
 
     """
   page.xml()
-}
-
-fn border(area: Rect) -> Html {
-  """
-    <rect x="{area.left}" y="{area.top}" width="{area.width()}" height="{area.height()}" stroke="{rule_color}"/>
-    """
 }
 
 // Returns the note and the findings, and where they end.

@@ -1,0 +1,75 @@
+// A thumbnail of the whole farm, with the panel's window marked on it. It's at the same place and
+// scale in every panel, so that a trainee can tell where a crop comes from.
+import markup
+import ./circuit { Board, State }
+import ./diagram { Diagram, footprint, hop_radius }
+import ./drawing { ink, line }
+import ./geometry { Point, Rect }
+
+const max_height = 220
+
+// `page` is the part of the diagram that's shrunk to fill `area`.
+pub type Locator { page: Rect, pub readonly area: Rect }
+
+pub fn Locator.new(page: Rect, corner: Point, max_width: Int) -> Locator {
+  width = min(max_width, (page.width() * max_height).ceil_div(page.height()))
+  height = min(max_height, (page.height() * max_width).ceil_div(page.width()))
+  Locator { page, area: Rect.at(corner.x + (max_width - width) / 2, corner.y, width, height) }
+}
+
+fn Locator.place(self, point: Point) -> Point {
+  Point {
+    x: @area.left + (point.x - @page.left) * @area.width() / @page.width(),
+    y: @area.top + (point.y - @page.top) * @area.height() / @page.height(),
+  }
+}
+
+fn Locator.segment(self, from: Point, to: Point) -> Text { line(@place(from), @place(to)) }
+
+pub fn Locator.draw(self, diagram: Diagram, board: Board, window: Rect) -> Html {
+  shown = Rect.between(
+    @place(Point { x: window.left, y: window.top }),
+    @place(Point { x: window.right, y: window.bottom }),
+  )
+
+  """
+    <g id="locator">{drawing.rectangle(@area, "#f1f3f6", "none")}{drawing.rectangle(shown, "#fff", ink)}
+    {State.all.map(state => @conductors(diagram, board, state))}</g>
+    """
+}
+
+fn Locator.conductors(self, diagram: Diagram, board: Board, state: State) -> Html {
+  var path = ""
+  for stroke in diagram.strokes {
+    if board.states[stroke.section] != state { continue }
+    match stroke.shape {
+      :bar(from, to) | :cable(from, to) => path.add(@segment(from, to))
+      :hop(at) => path.add(@segment(at.moved(:left, hop_radius), at.moved(:right, hop_radius)))
+      :junction(_) => {}
+    }
+  }
+
+  // There's no room for symbols. An open switch is left as a gap, and a turbine is a tick.
+  for symbol in diagram.symbols {
+    device = board.circuit.devices[symbol.equipment]
+    if board.states[device.from] != state { continue }
+    half = footprint(device.kind).half
+    if device.kind == :turbine {
+      path.add(@segment(symbol.center, symbol.at(0, 34)))
+    } else if device.kind != :ground and device.position == :closed {
+      path.add(@segment(symbol.at(-half, 0), symbol.at(half, 0)))
+    }
+  }
+
+  // Dashes don't show on such short lines, so an isolated one is thinner too.
+  drawing.styled(path, state, if state == :isolated { 1 } else { 2 })
+}
+
+test "the farm keeps its shape, and its corners land on the thumbnail's" {
+  wide = Locator(Rect.at(-100, -50, 2000, 500), Point { x: 10, y: 20 }, 200)
+  expect wide.area == Rect.at(10, 20, 200, 50)
+  expect wide.place(Point { x: -100, y: -50 }) == Point { x: 10, y: 20 }
+  expect wide.place(Point { x: 1900, y: 450 }) == Point { x: 210, y: 70 }
+  expect Locator(Rect.at(0, 0, 100, 2200), Point { x: 0, y: 0 }, 200).area
+    == Rect.at(95, 0, 10, 220)
+}
