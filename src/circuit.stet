@@ -91,7 +91,7 @@ fn Device.carries_ground(self) -> Bool {
   @kind.divides_cable and @kind.is_switch and @position == :closed
 }
 
-fn Device.carries_supply(self) -> Bool { @kind == :transformer or @carries_ground() }
+pub fn Device.carries_supply(self) -> Bool { @kind == :transformer or @carries_ground() }
 fn Device.is_grounding(self) -> Bool { @kind == :ground and @position == :closed }
 fn Device.edge(self) -> Edge { Edge { a: @from, b: @to } }
 
@@ -115,14 +115,15 @@ fn Circuit.states(self) -> List<State> {
   })
 }
 
-// A connection from a supply to ground: the two devices, and the sections from one to the other.
-pub data Short { source: Size, ground: Size, sections: List<Size> }
+// A connection from a supply to ground: the two devices, and the sections and the devices that lead
+// from one to the other.
+pub data Short { source: Size, ground: Size, sections: List<Size>, by_way_of: List<Size> }
 
 // Traces the way to a live ground switch from the source that's nearest to it.
 fn Circuit.trace_short(self, ground: Size) -> Short {
-  edges = @devices
-    .filter(device => device.carries_supply())
-    .map(device => (Int(device.from), Int(device.to)))
+  carriers =
+    List.filled_by(@devices.size, at => Size(at)).filter(at => @devices[at].carries_supply())
+  edges = carriers.map(at => (Int(@devices[at].from), Int(@devices[at].to)))
   starts = @devices.filter(device => device.kind == :source).map(device => Int(device.from))
   network = graph.Network.undirected(@section_count, edges) else panic("the circuit is too large")
   paths = network.shortest_paths(starts, List.filled(edges.size, u32(1)))
@@ -130,7 +131,7 @@ fn Circuit.trace_short(self, ground: Size) -> Short {
   sections = path.nodes.map(node => Size(node))
   source = @devices.find_where(device => device.kind == :source and device.from == sections[0])
     else panic("the path begins at a source")
-  Short { source, ground, sections }
+  Short { source, ground, sections, by_way_of: path.edges.map(edge => carriers[edge]) }
 }
 
 // A circuit that's safe as its switches stand, with the state of each section.

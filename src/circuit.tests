@@ -32,9 +32,20 @@ test "a string stays live through a backup link" {
 }
 
 test "grounding a live section is refused, and so is energizing a grounded one" {
-  expect ring().after(4, :closed) fails Short { source: 0, ground: 4, sections: [0, 1] }
+  expect ring().after(4, :closed) fails Short {
+    source: 0,
+    ground: 4,
+    sections: [0, 1],
+    by_way_of: [1],
+  }
+
   grounded = ring().after(1, :open).after(4, :closed)
-  expect grounded.after(3, :closed) fails Short { source: 0, ground: 4, sections: [0, 2, 1] }
+  expect grounded.after(3, :closed) fails Short {
+    source: 0,
+    ground: 4,
+    sections: [0, 2, 1],
+    by_way_of: [2, 3],
+  }
 }
 
 test "a transformer carries supply, but not a ground" {

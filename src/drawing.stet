@@ -46,10 +46,29 @@ pub fn draw(sheet: Sheet, diagram: Diagram, board: Board, window: Rect) -> Html 
 }
 
 // Marks the focus as a highlighter would. It goes under the drawing.
-pub fn highlight(diagram: Diagram, focus: Focus, color: Str) -> Html {
-  shapes =
+pub fn highlight(diagram: Diagram, board: Board, focus: Focus, color: Str) -> Html {
+  var shapes =
     diagram.strokes.filter(stroke => focus.sections.has(stroke.section)).map(stroke => stroke.shape)
-  var marks: List<Html> = [band(shapes, color)]
+
+  // The band goes on through a closed switch. It's broken at an open one, where its round ends
+  // would otherwise meet and suggest a path.
+  var breaks = ""
+  for symbol in diagram.symbols {
+    device = board.circuit.devices[symbol.equipment]
+    marked_sides = [device.from, device.to].count(section => focus.sections.has(section))
+    if not device.kind.divides_cable or marked_sides == 0 { continue }
+    half = footprint(device.kind).half
+    if not device.carries_supply() {
+      breaks.add(line(symbol.at(-half - 3, 0), symbol.at(half + 3, 0)))
+    } else if marked_sides == 2 {
+      shapes.push(:cable(symbol.at(-half, 0), symbol.at(half, 0)))
+    }
+  }
+
+  var marks: List<Html> = [
+    band(shapes, color),
+    "<path d='{breaks}' stroke='#fff' stroke-width='22'/>",
+  ]
   for symbol in diagram.symbols {
     if not focus.equipment.has(symbol.equipment) { continue }
     area = symbol.area().grown(6)

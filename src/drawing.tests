@@ -51,3 +51,13 @@ test "turbines and windings take their own side's state, and switches show their
   expect svg.contains(">G<tspan fill='{faint_ink}'> closed<")
   expect svg.contains(">Q<tspan fill='{faint_ink}'> open<")
 }
+
+test "a highlight is broken at an open switch, and not at a closed one" (
+  position: circuit.Position,
+) {
+  parsed = sheet.parse("bar W\nstring A from W\nbreaker Q {position.name}")
+  wired = wiring.wire(parsed)
+  focus = Focus { sections: Set.of([0, 1]) }
+  svg = highlight(layout.lay_out(parsed, wired), Board(wired.circuit), focus, "#fc0").into_text()
+  expect svg.contains("d='' stroke='#fff'") == (position == :closed)
+}

@@ -37,8 +37,8 @@ fn run(options: Options) -> Bool fails Failure {
   parsed = read_sheet(options.sheet)
   wired = wiring.wire(parsed)
   board = Board(wired.circuit) catch short {
-    ends = wording.short_ends(parsed, short)
-    fail Failure.bad_input("{options.sheet.text()}: the starting positions connect {ends}")
+    route = wording.short_route(parsed, short)
+    fail Failure.bad_input("{options.sheet.text()}: the starting positions connect {route}")
   }
 
   rehearse(options, parsed, wired, board) catch failure {

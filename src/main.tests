@@ -75,7 +75,7 @@ test "grounding a string that's fed through its backup link stops the sequence" 
           No section changes state.
 
         Step 3 of 4: Close ground switch GA
-          STOP: this would connect source Grid to ground through GA.
+          STOP: this would connect source Grid to ground through GA, by way of QB, L, SA.
           GA stays open, and the sequence ends here.
 
         """,
@@ -94,8 +94,9 @@ test "a sheet that can't be used is refused before anything is printed" with sce
     write_file("in", "")
     expect run_command("in") == refusal("in: the sheet has no bar")
     write_file("in", farm.replace("ground GA", "ground GA closed"))
-    expect run_command("in")
-      == refusal("in: the starting positions connect source Grid to ground through GA")
+    expect run_command("in") == refusal(
+      "in: the starting positions connect source Grid to ground through GA, by way of QA"
+    )
   })
 }
 

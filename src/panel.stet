@@ -23,8 +23,8 @@ const rule_color = "#c9d0d8"
 data Theme { header: Str, highlight: Str, highlight_meaning: Str, heading_prefix: Str }
 
 table theme(is_stop: Bool) -> Theme {
-  false => Theme { header: ink, highlight: "#e6defa", highlight_meaning: "changed in this step", heading_prefix: "" }
-  true  => Theme { header: "#b01414", highlight: "#ffd08a", highlight_meaning: "path from supply to ground", heading_prefix: "STOP. " }
+  false => Theme { header: ink, highlight: "#e6defa", highlight_meaning: "this step", heading_prefix: "" }
+  true  => Theme { header: "#b01414", highlight: "#ffd08a", highlight_meaning: "sections between supply and ground", heading_prefix: "STOP. " }
 }
 
 // Returns an SVG file. `window` is the part of the diagram to show, at its full size.
@@ -55,7 +55,7 @@ pub fn render(
     {locator.draw(diagram, frame.board, window)}
     {words}
     <svg id="diagram" x="{view.left}" y="{view.top}" width="{view.width()}" height="{view.height()}" viewBox="{window.left} {window.top} {window.width()} {window.height()}">
-    {drawing.highlight(diagram, crop.focus(frame), colors.highlight)}{drawing.draw(sheet, diagram, frame.board, window)}</svg>
+    {drawing.highlight(diagram, frame.board, crop.focus(frame), colors.highlight)}{drawing.draw(sheet, diagram, frame.board, window)}</svg>
     {drawing.rectangle(view, "none", rule_color)}
     <g transform="translate(0 {height - key_height / 2})">{legend}</g>
     </svg>

@@ -96,6 +96,6 @@ test "nothing is played after a refused step" {
     :already_there,
     :moved([1]),
     :moved([1]),
-    :refused(Short { source: 0, ground: 2, sections: [0, 1] }),
+    :refused(Short { source: 0, ground: 2, sections: [0, 1], by_way_of: [1] }),
   ]
 }

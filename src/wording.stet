@@ -22,7 +22,7 @@ pub fn account(sheet: Sheet, wiring: Wiring, frame: Frame) -> Account {
     })
     :already_there => ["{switch.name} is already {step.position.name}, so nothing changes."]
     :refused(short) => [
-      "STOP: this would connect {short_ends(sheet, short)}.",
+      "STOP: this would connect {short_route(sheet, short)}.",
       "{switch.name} stays open, and the sequence ends here.",
     ]
   }
@@ -53,8 +53,11 @@ fn listed(equipment: [sheet.Equipment]) -> Text {
   if equipment.is_empty() { "none" } else { equipment.map(item => item.name).join(", ") }
 }
 
-pub fn short_ends(sheet: Sheet, short: Short) -> Text {
-  "source {sheet.equipment[short.source].name} to ground through {sheet.equipment[short.ground].name}"
+pub fn short_route(sheet: Sheet, short: Short) -> Text {
+  source = sheet.equipment[short.source].name
+  ends = "source {source} to ground through {sheet.equipment[short.ground].name}"
+  between = short.by_way_of.map(at => sheet.equipment[at])
+  if between.is_empty() { ends } else { "{ends}, by way of {listed(between)}" }
 }
 
 // The account as an entry in the printed sheet.

@@ -9,4 +9,4 @@ grep -qF 'Now grounded: cable SA1/SA2.' repair.txt
 code=0
 "$PROGRAM" "$examples/backfeed-trap.sheet" > trap.txt 2> trap.err || code=$?
 test "$code" = 1
-grep -qF 'STOP: this would connect source Grid to ground through GA.' trap.txt
+grep -qF 'to ground through GA, by way of T1, Q1, ST1, QT, ST2, QC, LC, LA.' trap.txt
