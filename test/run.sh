@@ -3,10 +3,16 @@
 set -eu
 examples=$(dirname "$0")/../examples
 
-"$PROGRAM" "$examples/cable-repair.sheet" > repair.txt
+"$PROGRAM" "$examples/cable-repair.sheet" --out panels > repair.txt
 grep -qF 'Now grounded: cable SA1/SA2.' repair.txt
+test "$(ls panels | wc -l)" -eq 8
 
+# This sequence stops at step 4, and the longer one's later panels mustn't be left beside it.
 code=0
-"$PROGRAM" "$examples/backfeed-trap.sheet" > trap.txt 2> trap.err || code=$?
+"$PROGRAM" "$examples/backfeed-trap.sheet" --out panels > trap.txt 2> trap.err || code=$?
 test "$code" = 1
 grep -qF 'to ground through GA, by way of T1, Q1, ST1, QT, ST2, QC, LC, LA.' trap.txt
+test "$(ls panels | tail -n 1)" = step-04.svg
+
+# Each panel has to be well-formed XML, or a viewer shows nothing.
+python3 -c 'import sys, xml.dom.minidom as dom; [dom.parse(name) for name in sys.argv[1:]]' panels/*

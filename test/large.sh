@@ -1,0 +1,26 @@
+#!/bin/sh
+# Runs a farm of 2,000 turbines through 401 steps. Every other string is moved onto its backup link
+# and then cut off and grounded, and the last step is refused.
+set -eu
+
+awk 'BEGIN {
+  for (b = 0; b < 10; b++) {
+    print "bar B" b "\nsource Grid" b " to B" b "\ntransformer T" b
+    if (b > 0) print "tie B" b - 1 " to B" b "\nbreaker QT" b " open"
+    for (s = 20 * b; s < 20 * (b + 1); s++) {
+      print "string S" s " from B" b "\nbreaker Q" s "\nground G" s
+      for (t = 0; t < 10; t++) print "switch D" s "-" t "\nturbine W" s "-" t
+      if (s % 2) print "link S" s - 1 " to S" s "\nswitch L" s - 1 " open"
+    }
+  }
+  for (s = 0; s < 200; s += 2) print "close L" s "\nopen Q" s "\nopen L" s "\nclose G" s
+  print "close L198"
+}' > large.sheet
+
+code=0
+"$PROGRAM" large.sheet --out panels > sheet.txt 2> err.txt || code=$?
+test "$code" = 1
+test "$(ls panels | wc -l)" -eq 402
+test "$(grep -c 'Now isolated' sheet.txt)" -eq 100
+test "$(grep -c 'Now grounded' sheet.txt)" -eq 100
+grep -qF 'STOP. Step 401 of 401' panels/step-401.svg
