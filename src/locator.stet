@@ -33,8 +33,9 @@ pub fn Locator.draw(self, diagram: Diagram, board: Board, window: Rect) -> Html 
   )
 
   """
-    <g id="locator">{drawing.rectangle(@area, "#f1f3f6", "none")}{drawing.rectangle(shown, "#fff", ink)}
-    {State.all.map(state => @conductors(diagram, board, state))}</g>
+    <g id="locator">{drawing.rectangle(@area, "#f1f3f6", "none")}{drawing.rectangle(shown, "#fff", "none")}
+    {State.all.map(state => @conductors(diagram, board, state))}
+    {drawing.rectangle(shown.grown(2), "none", ink)}</g>
     """
 }
 
