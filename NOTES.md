@@ -7,7 +7,8 @@
 - **Can a turbine make a section live?** Here it can't. The spec says "a declared source", so only
   a `source` line counts, and a turbine takes the state of its cable.
 - **How can a panel be cropped while equipment keeps its position?** Here every panel is a window
-  onto one drawing, at one scale. The window moves, and the equipment doesn't.
+  onto one drawing, at one scale. The window moves, and the equipment doesn't. So panels differ
+  in size. With `--whole`, equipment keeps its place on the page as well.
 
 ## Rules that must always hold
 1. A section is shown live exactly when a closed path reaches a source, by any route, including a
@@ -19,3 +20,18 @@
 4. Equipment is in the same place in every panel.
 5. A panel never crops away the switch that was operated, or a section whose state changed.
 6. The drawing tells the truth about the wiring: cables that are joined touch, and others don't.
+
+## Other rules
+- A step that asks for the position that a switch already has is allowed, and its panel says so.
+- A sheet with a mistake, or whose starting positions ground a supply, is refused before anything
+  is printed, saved or removed.
+- Two sources may be joined, and a switch may be opened under load.
+- A link or a tie with no switch or transformer in it is a permanent joint.
+- A string's end may have several links. Where cables cross without joining, one hops the other.
+- A section is named for its bars and turbines, or else for its ends, as in "cable SA1/SA2".
+- Where a step would make several shorts, the STOP panel shows the ground switch that's declared
+  first, and the route to it through the fewest devices. Whole sections are highlighted.
+- The starting panel shows the whole farm. A name that a crop's edge would cut is left out.
+- Names are case-sensitive, and a line with a control character is refused.
+- A panel's number has two digits, or as many as the last step's. A sheet that's in the output
+  folder under a panel's name is refused, so that it isn't removed.
