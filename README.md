@@ -71,7 +71,8 @@ Proved, for any circuit of sections and switches:
   and isolated if they don't.
 - A step is refused exactly when it would leave a closed ground switch on a live section. A refused
   step changes nothing, and no step is carried out after it. Any other sets just its own switch.
-- The window that's chosen for a step holds its switch, and every cable whose state changed.
+- The window that's chosen for a step holds the rectangles that the layout gives for its switch,
+  and for every cable whose state changed. That the ink stays inside those was only checked by eye.
 
 Only tested:
 - Reading a sheet and dividing it into sections. Generated sheets are played against a slow model.

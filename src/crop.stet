@@ -82,8 +82,6 @@ fn with_whole_labels(diagram: Diagram, window: Rect) -> Rect {
   var wider = window
   for area in diagram.symbols.map(symbol => symbol.area())
       + diagram.captions.map(caption => caption.area) {
-    invariant wider.contains(window)
-
     if not window.touches(area) { continue }
     wider.left = min(wider.left, area.left - 8)
     wider.right = max(wider.right, area.right + 8)

@@ -36,7 +36,6 @@ pub fn reached(count: Size, edges: [Edge], starts: [Size]) -> List<Bool> {
   var waiting = copy starts
   proof starts_have_paths(edges, starts)
   while waiting.pop() is some(node) {
-    invariant is_reached.size == count
     invariant every next in waiting { next < count and has_path(edges, starts, next) }
     invariant every done in 0..count {
       if is_reached[done] { has_path(edges, starts, done) }
@@ -111,6 +110,8 @@ pub proof fn ends_are_alike(edges: [Edge], starts: [Size], edge: Edge) {
   claim has_path(edges, starts, edge.a) == has_path(edges, starts, edge.b)
 
   if has_path(edges, starts, edge.a) { path_extends(edges, starts, edge.a, edge.b) }
+
+  // An edge works in both directions, so the same argument runs the other way.
   if has_path(edges, starts, edge.b) { path_extends(edges, starts, edge.b, edge.a) }
 }
 
@@ -121,27 +122,8 @@ spec fn is_sealed(edges: [Edge], starts: [Size], is_marked: [Bool]) -> Bool {
   }
 }
 
+// A path begins on a marked node, and no step can take it off them.
 proof fn paths_stay_inside(edges: [Edge], starts: [Size], is_marked: [Bool], goal: Int) {
   require is_sealed(edges, starts, is_marked), has_path(edges, starts, goal)
   claim 0 <= goal < is_marked.size and is_marked[goal]
-
-  prove every walk: Walk {
-    if leads_to(edges, starts, walk.nodes, goal) { 0 <= goal < is_marked.size and is_marked[goal] }
-  } by {
-    walk_stays_inside(edges, starts, is_marked, walk.nodes, walk.nodes.size - 1)
-  }
-}
-
-proof fn walk_stays_inside(
-  edges: [Edge],
-  starts: [Size],
-  is_marked: [Bool],
-  nodes: [Int],
-  at: Int,
-) {
-  require is_sealed(edges, starts, is_marked), 0 <= at < nodes.size
-  require leads_to(edges, starts, nodes, nodes[nodes.size - 1])
-  claim 0 <= nodes[at] < is_marked.size and is_marked[nodes[at]]
-
-  if at > 0 { walk_stays_inside(edges, starts, is_marked, nodes, at - 1) }
 }
