@@ -19,7 +19,7 @@ test "a window holds every cable and turbine that looks different from the panel
   seed: u64,
 ) {
   var before = List<circuit.State>()
-  each_window(farms.busy_plan(seed).farm().text, (drawn, frame, shown) => {
+  each_window(farms.busy_plan(seed).safe_farm().text, (drawn, frame, shown) => {
     states = frame.board.states
     expect whole_page(drawn).contains(shown)
     for stroke in drawn.strokes {

@@ -16,7 +16,7 @@ fn group(svg: Str, state: State) -> Str {
 }
 
 test "every cable is drawn once, in its section's state" (seed: u64) {
-  parsed = sheet.parse(farms.busy_plan(seed).farm().text)
+  parsed = sheet.parse(farms.busy_plan(seed).safe_farm().text)
   wired = wiring.wire(parsed)
   drawn = layout.lay_out(parsed, wired)
   _ = rehearsal.play(Board(wired.circuit), parsed.steps.first_items(4), frame => {

@@ -1,6 +1,7 @@
 // Generates farms for other modules' tests, as the text of a sheet.
 import random
 import ./circuit { Kind, Position }
+import ./model
 
 pub type Shape = supply | string | link | tie
 pub type Fitting = Kind where it != :source
@@ -16,12 +17,17 @@ pub data Plan { bar_count: BarCount, runs: List<PlannedRun>, steps: List<(Pick, 
 pub fn busy_plan(seed: u64) -> Plan {
   var rng = random.new(seed)
   fittings: List<Fitting> = [:turbine, :turbine, :transformer, :breaker, :switch, :switch, :ground]
-  runs = List.filled_by(12, _ => PlannedRun {
+  var runs = List.filled_by(12, _ => PlannedRun {
     shape: Shape.all[rng.below(4)],
     from: rng.below(60),
     to: rng.below(60),
     parts: List.filled_by(rng.below(5), _ => (fittings[rng.below(7)], Position.all[rng.below(2)])),
   })
+
+  // Chance seldom puts a closed ground switch on a dead cable, so two runs are given one.
+  for edit run in runs[..2] {
+    run.parts = [(:switch, :open), (:ground, :closed)] + run.parts
+  }
 
   steps = List.filled_by(12, _ => (Pick(rng.below(60)), Position.all[rng.below(2)]))
   Plan { bar_count: 1 + rng.below(3), runs, steps }
@@ -43,8 +49,14 @@ fn Farm.add_part(edit self, kind: Kind, position: Position, before: Str) -> Text
   name
 }
 
+// The farm just as it's planned. Its starting positions may ground a supply.
+pub fn Plan.farm(self) -> Farm { @built(Set()) }
+
+// The same farm, except that a ground switch starts open if its cable is live.
+pub fn Plan.safe_farm(self) -> Farm { @built(model.live_points(@farm())) }
+
 // Every farm begins with a supply and three strings, so that short plans have something to link.
-pub fn Plan.farm(self) -> Farm {
+fn Plan.built(self, never_grounded: Set<Text>) -> Farm {
   var farm = Farm {}, string_ends = List<Text>()
   for bar in 0..@bar_count { farm.text.add("bar B{bar}\n") }
   var runs: List<PlannedRun> = [PlannedRun { shape: :supply, from: 0, to: 0, parts: [] }]
@@ -71,8 +83,7 @@ pub fn Plan.farm(self) -> Farm {
     }
 
     for (kind, wanted) in run.parts {
-      // A ground that starts closed would leave most farms with nothing to rehearse.
-      position = if kind == :ground { Position.open } else { wanted }
+      position = if kind == :ground and never_grounded.has(point) { Position.open } else { wanted }
       name = farm.add_part(kind, position, point)
       farm.text.add("  {kind.name} {name} {if kind.is_switch { position.name } else { "" }}\n")
       point = "after {name}"
@@ -93,4 +104,12 @@ pub fn Plan.farm(self) -> Farm {
   }
 
   farm
+}
+
+test "busy farms often start with a closed ground switch, both safely and not" {
+  plans = List.filled_by(40, seed => busy_plan(u64(seed)))
+  expect plans.count(plan => model.states(plan.farm()) is none) >= 10
+
+  starts = plans.map(plan => model.states(plan.safe_farm()) else panic("a safe farm has no short"))
+  expect starts.count(states => states.has((:grounded, :grounded))) >= 10
 }

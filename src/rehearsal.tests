@@ -1,64 +1,29 @@
-import ./circuit { Kind, State }
+import ./circuit { State }
 import ./farms { Farm, Plan }
+import ./model
 import ./sheet
 import ./wiring
 
-// A slow model, written from the spec's words. It knows points on the cables, and not sections.
-fn spread(farm: Farm, take points: Set<Text>, crosses_transformers: Bool) -> Set<Text> {
-  var joints = copy farm.splices
-  for part in farm.parts {
-    conducts = match part.kind {
-      :breaker | :switch => part.position == :closed
-      :transformer => crosses_transformers
-      :source | :turbine | :ground => true
-    }
-
-    if conducts { joints.push((part.before, part.after)) }
+fn expect_to_match_model(take farm: Farm) {
+  parsed = sheet.parse(farm.text)
+  wired = wiring.wire(parsed)
+  start = model.states(farm) else {
+    expect Board(wired.circuit) fails Short { .. }
+    return
   }
 
-  loop {
-    known = points.size
-    for (a, b) in joints {
-      if points.has(a) or points.has(b) { points.extend([a, b]) }
-    }
-
-    if points.size == known { return points }
-  }
-}
-
-// The states on the two sides of each part, or none if a supply is connected to ground.
-fn model_states(farm: Farm) -> List<(State, State)>? {
-  sources = farm.parts.filter(part => part.kind == :source).map(part => part.after)
-  grounds = farm.parts
-    .filter(part => part.kind == :ground and part.position == :closed)
-    .map(part => part.after)
-  live = spread(farm, Set.of(sources), true)
-  grounded = spread(farm, Set.of(grounds), false)
-  if live.has_any(grounded) { return none }
-  farm.parts.map(
-    part => (state_at(part.before, live, grounded), state_at(part.after, live, grounded))
-  )
-}
-
-fn state_at(point: Str, live: Set<Text>, grounded: Set<Text>) -> State {
-  if live.has(point) { :live } else if grounded.has(point) { :grounded } else { :isolated }
-}
-
-fn expect_to_match_model(plan: Plan) {
-  var farm = plan.farm(), is_safe = true
-  var expected: List<List<(State, State)>> = [model_states(farm) else panic("grounds start open")]
+  var expected: List<List<(State, State)>> = [start], is_safe = true
   for (name, position) in copy farm.steps {
     at = farm.parts.find_where(part => part.name == name) else panic("a step names a part")
     farm.parts[at].position = position
-    states = model_states(farm)
+    states = model.states(farm)
     is_safe = states is not none
     expected.push(states else expected[expected.size - 1])
     if not is_safe { break }
   }
 
-  parsed = sheet.parse(farm.text)
   var shown = List<List<(State, State)>>()
-  is_complete = play(Board(wiring.wire(parsed).circuit), parsed.steps, frame => {
+  is_complete = play(Board(wired.circuit), parsed.steps, frame => {
     expect frame.number == shown.size
     states = frame.board.states
     shown.push(frame.board.circuit.devices.map(device => (states[device.from], states[device.to])))
@@ -68,10 +33,14 @@ fn expect_to_match_model(plan: Plan) {
 }
 
 test "from the sheet's text to each frame, the states and the stop match the model" (plan: Plan) {
-  expect_to_match_model(plan)
+  expect_to_match_model(plan.farm())
+  expect_to_match_model(plan.safe_farm())
 }
 
-test "they match on a busy farm too" (seed: u64) { expect_to_match_model(farms.busy_plan(seed)) }
+test "they match on a busy farm too" (seed: u64) {
+  expect_to_match_model(farms.busy_plan(seed).farm())
+  expect_to_match_model(farms.busy_plan(seed).safe_farm())
+}
 
 test "nothing is played after a refused step" {
   parsed = sheet.parse("""
