@@ -1,5 +1,7 @@
 import math { pi }
+import ./circuit { Kind, Position }
 import ./farms
+import ./geometry { Heading }
 import ./layout
 import ./rehearsal
 import ./scenes { Framing, Scene, color_of, each_scene, spots_along, state_along }
@@ -127,4 +129,130 @@ test "each bar, cable, joint and hop is inked in its section's state" (framing: 
 
 test "so is each one on a busy farm" (seed: u64) {
   each_scene(farms.busy_plan(seed).safe_farm().text, :cropped, expect_true_conductors)
+}
+
+// A symbol's surroundings. Distances are along its cable and across it, from its center.
+data CloseUp { scene: read Scene, symbol: Symbol, picture: Picture }
+
+fn CloseUp.spot(self, along: Int, across: Int) -> Spot { @scene.spot(@symbol.at(along, across)) }
+
+fn CloseUp.color(self, along: Int, across: Int) -> Color? {
+  @picture.color_at(@spot(along, across))
+}
+
+// A breaker is a square, which is filled if it's closed and hollow if it's open.
+fn CloseUp.breaker_position(self) -> Position? {
+  if not [(-8, 0), (8, 0), (0, -8), (0, 8)].all(((x, y)) => @color(x, y) == :dark) { return none }
+  match @color(0, 0) {
+    some(:dark) => :closed
+    some(:white) => :open
+    else => none
+  }
+}
+
+// A closed blade runs all the way to its contact. An open one leaves clear paper before it, and
+// crosses the spots that are `aside`.
+fn CloseUp.blade_position(self, hinge: Spot, contact: Spot, aside: [Spot]) -> Position? {
+  way = List.filled_by(9, i => @picture.color_at(hinge.toward(contact, F64(i) / 10.0)))
+  is_aside = aside.any(at => @picture.color_at(at) == :dark)
+  if way.all(color => color == :dark) and not is_aside { return :closed }
+  if way[0] == :dark and way[5..8].all(is_blank) and is_aside { :open } else { none }
+}
+
+// The short cable that leads off to a turbine or a ground switch.
+fn CloseUp.lead_state(self) -> State? {
+  state_along(@picture, spots_along(@spot(0, 3), @spot(0, 12)))
+}
+
+// `side` is -1 for the first winding and 1 for the second. Only its outer half is read, since the
+// other overlaps its neighbor.
+fn CloseUp.winding_state(self, side: Int) -> State? {
+  center = @spot(8 * side, 0)
+  outward = @spot(9 * side, 0)
+  angle = (outward.y - center.y).atan2(outward.x - center.x)
+  state_along(@picture, viewer.arc(center, 12.0, angle - 1.3, 2.6))
+}
+
+fn expect_true_symbol(near: CloseUp, device: Device) {
+  (from, to) = (near.scene.state_of(device.from), near.scene.state_of(device.to))
+  match device.kind {
+    :source => { expect near.color(0, 15) == :red }
+    :breaker => { expect near.breaker_position() == device.position }
+    :switch => {
+      aside = spots_along(near.spot(-9, -8), near.spot(9, -8))
+      expect near.blade_position(near.spot(-13, 0), near.spot(13, 0), aside) == device.position
+    }
+    :ground => {
+      aside = spots_along(near.spot(-8, 16), near.spot(-8, 36))
+      expect near.blade_position(near.spot(0, 36), near.spot(0, 16), aside) == device.position
+      expect near.lead_state() == from
+      expect [(0, 42), (-9, 45), (9, 45)].all(((x, y)) => near.color(x, y) == :dark)
+    }
+    :turbine => {
+      body: Color = match from {
+        :live => :red
+        :isolated => :white
+        :grounded => :yellow
+      }
+
+      expect near.lead_state() == from and near.color(0, 49) == color_of(from)
+      expect near.picture.color_at(near.spot(0, 34).plus(0.0, 10.0)) == body
+    }
+    :transformer => {
+      expect (near.winding_state(-1), near.winding_state(1)) == (from, to)
+    }
+  }
+}
+
+fn expect_true_symbols(scene: Scene) {
+  for symbol in scene.diagram.symbols {
+    if not scene.view.window.contains(symbol.body.grown(4)) { continue }
+    picture = scene.picture.near(scene.on_page(symbol.body.grown(4)))
+    device = scene.frame.board.circuit.devices[symbol.equipment]
+    expect_true_symbol(CloseUp { scene, symbol, picture }, device)
+  }
+}
+
+// The diagram's text is the labels and captions that fit in the window, each in its own place.
+fn expect_true_labels(scene: Scene) {
+  labels = scene.diagram.symbols.map(symbol => {
+    device = scene.frame.board.circuit.devices[symbol.equipment]
+    position = if device.kind.is_switch { " {device.position.name}" } else { "" }
+    Caption { text: scene.sheet.equipment[symbol.equipment].name + position, area: symbol.label }
+  })
+
+  expected =
+    (labels + scene.diagram.captions).filter(label => scene.view.window.contains(label.area))
+  shown = scene.picture.words.filter(words => words.part == "diagram")
+  expect shown.map(words => words.text) == expected.map(label => label.text)
+  for at, words in shown {
+    expect words.color == :dark and scene.on_page(expected[at].area).contains(words.area)
+  }
+}
+
+test "each symbol and label shows its position and its state, whichever way its cable runs" (
+  framing: Framing,
+) {
+  var positions = Set<(Kind, Heading, Position)>(), states = Set<(Kind, Heading, State, State)>()
+  each_scene(scenes.showroom, framing, scene => {
+    expect_true_symbols(scene)
+    expect_true_labels(scene)
+    for symbol in scene.diagram.symbols {
+      Device { kind, from, to, position } = scene.frame.board.circuit.devices[symbol.equipment]
+      if kind.is_switch { positions.add((kind, symbol.heading, position)) }
+      if kind is :turbine | :ground | :transformer {
+        states.add((kind, symbol.heading, scene.state_of(from), scene.state_of(to)))
+      }
+    }
+  })
+
+  // A transformer can also be grounded on either side alone.
+  expect positions.size == 3 * 3 * 2 and states.size == 3 * (3 + 3 + 5)
+}
+
+test "so do those on a busy farm" (seed: u64) {
+  each_scene(farms.busy_plan(seed).safe_farm().text, :cropped, scene => {
+    expect_true_symbols(scene)
+    expect_true_labels(scene)
+  })
 }
