@@ -21,6 +21,9 @@ pub type Shape =
 
 pub const hop_radius = 9
 
+// How far ink may spread past the area of a shape or a symbol, since lines have a thickness.
+pub const bleed = 6
+
 pub data Symbol { equipment: Size, center: Point, heading: Heading, body: Rect, label: Rect }
 
 // The name of a bar or a string.

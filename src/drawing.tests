@@ -256,3 +256,88 @@ test "so do those on a busy farm" (seed: u64) {
     expect_true_labels(scene)
   })
 }
+
+// The boxes that hold a drawing's ink and its text.
+fn ink_boxes(drawn: Html) -> List<Rect> {
+  picture = viewer.view("<svg viewBox='0 0 0 0' fill='none' font-size='13'>{drawn.xml()}</svg>")
+  picture.marks.map(mark => mark.area) + picture.words.map(words => words.area)
+}
+
+// Something that's drawn, with the rectangle that the layout gives it and the sections that it's
+// on.
+data Piece { area: Rect, boxes: List<Rect>, sections: List<Size>, shape: Shape? = none }
+
+// Draws each thing alone. A conductor is drawn in every state, and a switch in both positions.
+fn pieces(parsed: Sheet, drawn: Diagram, board: Board) -> List<Piece> {
+  strokes = drawn.strokes.map(stroke => Piece {
+    area: stroke.shape.area(),
+    boxes: State.all.flat_map(state => ink_boxes(conductors([stroke.shape], state))),
+    sections: [stroke.section],
+    shape: stroke.shape,
+  })
+
+  symbols = drawn.symbols.flat_map(symbol => {
+    device = board.circuit.devices[symbol.equipment]
+    name = parsed.equipment[symbol.equipment].name
+    looks = [(State.live, Position.open), (:isolated, :open), (:grounded, :closed)]
+    body = looks.flat_map(((state, position)) => {
+      ink_boxes(equipment(symbol, Device { ..device, from: 0, to: 0, position }, [state]))
+    })
+
+    text = Position.all.flat_map(position => ink_boxes(label(symbol.label, name, Device {
+      ..device,
+      position,
+    })))
+
+    [
+      Piece { area: symbol.body, boxes: body, sections: [device.from, device.to] },
+      Piece { area: symbol.label, boxes: text, sections: [] },
+    ]
+  })
+
+  captions = drawn.captions.map(caption => Piece {
+    area: caption.area,
+    boxes: ink_boxes(heading(caption)),
+    sections: [],
+  })
+
+  strokes + symbols + captions
+}
+
+// A conductor may touch what's on its own section, and a hop the cable that it goes over.
+fn may_touch(a: Piece, b: Piece) -> Bool {
+  shape = a.shape else return false
+  b.sections.has(a.sections[0])
+    or shape is :hop(at) and b.shape is some(:cable(from, to)) and from.x == at.x == to.x
+}
+
+fn expect_ink_in_its_place(text: Str) {
+  parsed = sheet.parse(text)
+  wired = wiring.wire(parsed)
+  drawn = layout.lay_out(parsed, wired)
+  board = Board(wired.circuit)
+  all = pieces(parsed, drawn, board)
+  for at, a in all {
+    expect not a.boxes.is_empty() and a.boxes.all(box => a.area.grown(diagram.bleed).contains(box))
+    for b in all[..at] {
+      if may_touch(a, b) or may_touch(b, a) or not a.area.grown(2 * diagram.bleed).touches(b.area) {
+        continue
+      }
+
+      expect not a.boxes.any(box => b.boxes.any(other => box.touches(other)))
+    }
+  }
+
+  // Drawing them together adds no ink of its own.
+  known = Set.of(all.flat_map(piece => piece.boxes))
+  expect ink_boxes(draw(parsed, drawn, board, drawn.area())).all(box => known.has(box))
+}
+
+test "ink stays by its own rectangle, and touches nothing that it isn't wired to" {
+  expect_ink_in_its_place(scenes.showroom)
+  expect_ink_in_its_place("bar 風車\nstring {"風".repeat(40)} from 風車\nswitch {"W".repeat(90)}")
+}
+
+test "it does on a busy farm too" (seed: u64) {
+  expect_ink_in_its_place(farms.busy_plan(seed).safe_farm().text)
+}
