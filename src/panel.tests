@@ -1,5 +1,153 @@
+import ./farms
+import ./scenes { Framing, Scene, each_scene, spots_along, state_along }
+import ./viewer { Color, Spot, Words }
+
 test "a note is wrapped to the sidebar, even inside a long word, and loses nothing" {
   expect wrapped("Lock it and tag it, and then tell the control room.")
     == ["Lock it and tag it, and then tell", "the control room."]
   expect wrapped("風".repeat(20)) == ["風".repeat(18), "風風"]
+}
+
+fn on_showroom(check: fn(Scene)) {
+  for framing in Framing.all { each_scene(scenes.showroom, framing, check) }
+}
+
+// It compares each panel's states with the last one's, and doesn't ask the frame what changed.
+fn expect_each_change_in_view(text: Str) {
+  var before = List<State>()
+  each_scene(text, :cropped, scene => {
+    expect scene.view.window == scene.window and scene.picture.page.contains(scene.view.frame)
+
+    board = scene.frame.board
+    operated = scene.frame.event?.step.switch
+    changed = Set.of(
+      List
+        .filled_by(board.states.size, at => Size(at))
+        .filter(at => before.get(at) != board.states[at])
+    )
+    inside = scene.view.frame.grown(-diagram.bleed)
+    for stroke in scene.diagram.strokes {
+      if changed.has(stroke.section) { expect inside.contains(scene.on_page(stroke.shape.area())) }
+    }
+
+    for symbol in scene.diagram.symbols {
+      device = board.circuit.devices[symbol.equipment]
+      if operated == symbol.equipment or changed.has(device.from) or changed.has(device.to) {
+        expect inside.contains(scene.on_page(symbol.body))
+          and inside.contains(scene.on_page(symbol.label))
+      }
+    }
+
+    before = board.states
+  })
+}
+
+test "the panel's own view holds the switch that was operated, and all that changed" (seed: u64) {
+  expect_each_change_in_view(farms.busy_plan(seed).safe_farm().text)
+}
+
+test "it does in the showroom too" { expect_each_change_in_view(scenes.showroom) }
+
+fn key_of(scene: Scene) -> List<Words> {
+  scene.picture.words.filter(words => words.color == :gray and words.part.is_empty())
+}
+
+// The sample that's just left of a name in the key.
+fn swatch(name: Words) -> List<Spot> {
+  end = viewer.spot(Point { x: name.area.left - 16, y: (name.area.top + name.area.bottom) / 2 })
+  spots_along(end.plus(-32.0, 0.0), end)
+}
+
+test "the key shows each state's own line beside its name" {
+  on_showroom(scene => {
+    key = key_of(scene)
+    expect key[..3].map(name => (name.text, state_along(scene.picture, swatch(name))))
+      == [("live", :live), ("isolated", :isolated), ("grounded", :grounded)]
+
+    expect key.size == if scene.frame.number == 0 { 3 } else { 4 }
+    if key.get(3) is some(name) {
+      expect name.text
+        == if scene.frame.is_stop() { "sections between supply and ground" } else { "this step" }
+      expect swatch(name).all(at => scene.picture.color_at(at) == :pale)
+    }
+  })
+}
+
+// The heading and the account are all there, in ink that stands out, with nothing else in their
+// way.
+fn expect_readable_words(scene: Scene) {
+  Scene { picture, account, .. } = scene
+  lines = picture.words.filter(words => words.part.is_empty())
+  for at, words in lines {
+    expect picture.page.contains(words.area) and not words.area.touches(scene.view.frame)
+    expect not lines[..at].any(other => other.area.touches(words.area))
+    expect not picture.near(words.area).marks.any(mark => mark.part() == "locator")
+  }
+
+  is_stop = scene.frame.is_stop()
+  header = lines.filter(words => words.color == :white)
+  expect header.map(words => words.text)
+    == [scene.sheet.title, if is_stop { "STOP. {account.heading}" } else { account.heading }]
+  for words in header {
+    behind = picture.color_at(viewer.spot(Point { x: words.area.right, y: words.area.bottom }))
+    expect behind == if is_stop { Color.red } else { :dark }
+  }
+
+  sidebar = lines.filter(words => words.color == :dark).map(words => words.text).join("")
+  expect sidebar.replace(" ", "") == (account.note + account.findings.join("")).replace(" ", "")
+}
+
+test "every word is on the page and clear of the rest, and only a STOP panel is red" {
+  on_showroom(expect_readable_words)
+
+  long = "W".repeat(300)
+  for text in [
+    "title {long}\nbar B",
+    "bar B\nstring A from B\nswitch {long}\nopen {long}: {"Lock it. ".repeat(200)}",
+  ] {
+    each_scene(text, :cropped, expect_readable_words)
+  }
+}
+
+// A step's highlight is on the sections that it changed, and a STOP's on the way to ground. A box
+// marks the switch, and at a STOP the source and the ground switch as well.
+fn expect_true_highlight(scene: Scene) {
+  var sections = List<Size>(), boxed = List<Size>()
+  if scene.frame.event is some(event) {
+    boxed.push(event.step.switch)
+    match event.outcome {
+      :moved(changed) => sections = changed
+      :already_there => {}
+      :refused(short) => {
+        sections = short.sections
+        boxed.extend([short.source, short.ground])
+      }
+    }
+  }
+
+  marks = scene.picture.marks.filter(mark => mark.part() == "diagram")
+  bands = Set.of(marks.filter(mark => mark.stroke() == :pale).map(mark => mark.area))
+  for stroke in scene.diagram.strokes {
+    expect bands.has(scene.on_page(stroke.shape.area().grown(10))) == sections.has(stroke.section)
+  }
+
+  for symbol in scene.diagram.symbols {
+    label = scene.on_page(symbol.label)
+    if not scene.view.frame.contains(label) { continue }
+    middle =
+      viewer.spot(Point { x: (label.left + label.right) / 2, y: (label.top + label.bottom) / 2 })
+    expect scene.picture.color_at(middle)
+      == if boxed.has(symbol.equipment) { Color.pale } else { :white }
+  }
+}
+
+test "the highlight marks what the step did, and nothing else" {
+  on_showroom(expect_true_highlight)
+}
+
+test "a busy farm's words and highlights are right too" (seed: u64) {
+  each_scene(farms.busy_plan(seed).safe_farm().text, :cropped, scene => {
+    expect_readable_words(scene)
+    expect_true_highlight(scene)
+  })
 }
