@@ -1,0 +1,103 @@
+import ./farms
+import ./scenes { Scene, color_of, each_scene, spots_along, state_along }
+import ./viewer { Color, Mark, Spot }
+import ./crop
+
+// A panel's thumbnail. It works out for itself where the farm should land on the gray ground.
+data Thumbnail { farm: Rect, ground: List<Spot>, marks: List<Mark> }
+
+fn thumbnail(scene: Scene) -> Thumbnail {
+  marks = scene.picture.marks.filter(mark => mark.part() == "locator")
+  Thumbnail { farm: crop.whole_page(scene.diagram), ground: marks[0].spots, marks }
+}
+
+fn Thumbnail.spot(self, point: Point) -> Spot {
+  (corner, far) = (@ground[0], @ground[2])
+  Spot {
+    x: (
+      corner.x + (far.x - corner.x) * F64(point.x - @farm.left) / F64(@farm.width()) + 1e-9
+    ).floor(),
+    y: (
+      corner.y + (far.y - corner.y) * F64(point.y - @farm.top) / F64(@farm.height()) + 1e-9
+    ).floor(),
+  }
+}
+
+// Each line that the thumbnail should have: its two ends, and its color.
+fn expected_lines(scene: Scene) -> List<(Point, Point, Color)> {
+  var lines = List<(Point, Point, Color)>()
+  for stroke in scene.diagram.strokes {
+    color = color_of(scene.state_of(stroke.section))
+    match stroke.shape {
+      :bar(from, to) | :cable(from, to) => lines.push((from, to, color))
+      :hop(at) => lines.push((Point { ..at, x: at.x - 9 }, Point { ..at, x: at.x + 9 }, color))
+      :junction(_) => {}
+    }
+  }
+
+  for symbol in scene.diagram.symbols {
+    device = scene.frame.board.circuit.devices[symbol.equipment]
+    first = color_of(scene.state_of(device.from))
+    half = footprint(device.kind).half
+    match device.kind {
+      :turbine => lines.push((symbol.center, symbol.at(0, 34), first))
+      :ground => {}
+      :breaker | :switch if device.position == :open => {}
+      :source | :breaker | :switch | :transformer => {
+        lines.push((symbol.at(-half, 0), symbol.at(half, 0), first))
+      }
+    }
+  }
+
+  lines
+}
+
+fn expect_true_thumbnail(scene: Scene) {
+  small = thumbnail(scene)
+  shown = small.marks
+    .filter(mark => mark.stroke() is some(:red | :blue | :green))
+    .map(
+      mark => "{mark.spots[0]} to {mark.spots[mark.spots.size - 1]} in {mark.stroke() else :white}"
+    )
+  expected = expected_lines(scene)
+    .map(((from, to, color)) => "{small.spot(from)} to {small.spot(to)} in {color}")
+  expect shown.sorted() == expected.sorted()
+
+  // The clear patch is the panel's window, and the last thing that's drawn is a frame around it.
+  Rect { left, top, right, bottom } = scene.view.window
+  corners =
+    [Point { x: left, y: top }, Point { x: right, y: bottom }].map(point => small.spot(point))
+  (patch, edge) = (small.marks[1], small.marks[small.marks.size - 1])
+  expect [patch.spots[0], patch.spots[2]] == corners
+  expect edge.stroke() == :dark and edge.area == patch.area.grown(3)
+}
+
+fn expect_true_thumbnails(text: Str) {
+  var grounds = List<List<Spot>>()
+  each_scene(text, :cropped, scene => {
+    expect_true_thumbnail(scene)
+    grounds.push_unique(thumbnail(scene).ground)
+  })
+
+  expect grounds.size == 1
+}
+
+test "the thumbnail stays put, and shows each state, each open switch and the window" {
+  expect_true_thumbnails(scenes.showroom)
+}
+
+test "it does on a busy farm too" (seed: u64) {
+  expect_true_thumbnails(farms.busy_plan(seed).safe_farm().text)
+}
+
+test "the thumbnail's lines are of the kinds that the key shows" {
+  text = "bar W\nsource Grid to W\nbreaker Q\nground G\nopen Q\nclose G"
+  var seen = List<State?>()
+  each_scene(text, :whole, scene => {
+    :bar(from, to) = scene.diagram.strokes[0].shape else panic("the bar is laid out first")
+    small = thumbnail(scene)
+    seen.push(state_along(scene.picture, spots_along(small.spot(from), small.spot(to))))
+  })
+
+  expect seen == [:live, :isolated, :grounded]
+}
