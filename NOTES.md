@@ -31,6 +31,8 @@
 - A section is named for its bars and turbines, or else for its ends, as in "cable SA1/SA2".
 - Where a step would make several shorts, the STOP panel shows the ground switch that's declared
   first, and the route to it through the fewest devices. Whole sections are highlighted.
+- Where a large farm's lines overlap in the thumbnail, live is drawn over isolated, and both over
+  grounded.
 - The starting panel shows the whole farm. A name that a crop's edge would cut is left out.
 - Names are case-sensitive, and a line with a control character is refused.
 - A panel's number has two digits, or as many as the last step's. A sheet that's in the output

@@ -32,9 +32,11 @@ pub fn Locator.draw(self, diagram: Diagram, board: Board, window: Rect) -> Html 
     @place(Point { x: window.right, y: window.bottom }),
   )
 
+  // A large farm's lines overlap here, so the more dangerous state goes on top.
+  layers = [State.grounded, :isolated, :live].map(state => @conductors(diagram, board, state))
   """
     <g id="locator">{drawing.rectangle(@area, "#f1f3f6", "none")}{drawing.rectangle(shown, "#fff", "none")}
-    {State.all.map(state => @conductors(diagram, board, state))}
+    {layers}
     {drawing.rectangle(shown.grown(2), "none", ink)}</g>
     """
 }

@@ -101,3 +101,32 @@ test "the thumbnail's lines are of the kinds that the key shows" {
 
   expect seen == [:live, :isolated, :grounded]
 }
+
+// Every other string is grounded, and the rest are live until the step isolates them.
+fn crowded_farm() -> Text {
+  var text = "bar W\nsource Grid to W\nbreaker Q\n"
+  for at in 0..150 {
+    (breaker, ground) = if at % 2 == 0 { ("open", "closed") } else { ("closed", "open") }
+    text.add("string S{at} from W\nbreaker Q{at} {breaker}\nground G{at} {ground}\n")
+    for turbine in 0..6 { text.add("turbine T{at}-{turbine}\n") }
+  }
+
+  text + "open Q"
+}
+
+test "where a crowded thumbnail's lines overlap, a ground never hides a line that isn't grounded" {
+  each_scene(crowded_farm(), :whole, scene => {
+    small = thumbnail(scene)
+    picture = viewer.Picture { page: scene.picture.page, marks: small.marks, words: [], view: none }
+    for (from, to, color) in expected_lines(scene) {
+      spots = spots_along(small.spot(from), small.spot(to))
+      if color == :green or spots.size < 2 { continue }
+      seen = spots.map(at => picture.color_at(at))
+      expect if color == :red {
+        seen.all(each => each == :red)
+      } else {
+        seen[0] is some(:blue | :red)
+      }
+    }
+  })
+}
