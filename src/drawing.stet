@@ -88,11 +88,16 @@ pub fn band(shapes: [Shape], color: Str) -> Html {
 
 pub fn line(from: Point, to: Point) -> Text { "M{from.x} {from.y}L{to.x} {to.y}" }
 
+// Half a circle, which rises from `from` and comes down `width` to its right.
+pub fn arch(from: Point, width: Int) -> Text {
+  "M{from.x} {from.y}a{width / 2} {width / 2} 0 0 1 {width} 0"
+}
+
 // A shape as SVG path data.
 fn outline(shape: Shape) -> Text {
   match shape {
     :bar(from, to) | :cable(from, to) => line(from, to)
-    :hop(at) => "M{at.x - hop_radius} {at.y}a{hop_radius} {hop_radius} 0 0 1 {2 * hop_radius} 0"
+    :hop(at) => arch(at.moved(:left, hop_radius), 2 * hop_radius)
     :junction(at) => "M{at.x} {at.y}h0"
   }
 }

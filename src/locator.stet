@@ -3,7 +3,7 @@
 import markup
 import ./circuit { Board, State }
 import ./diagram { Diagram, footprint, hop_radius }
-import ./drawing { ink, line }
+import ./drawing { arch, ink, line }
 import ./geometry { Point, Rect }
 
 const max_height = 220
@@ -26,6 +26,12 @@ fn Locator.place(self, point: Point) -> Point {
 
 fn Locator.segment(self, from: Point, to: Point) -> Text { line(@place(from), @place(to)) }
 
+// It's a straight line only on a farm so large that the arch would be under two pixels wide.
+fn Locator.hop(self, at: Point) -> Text {
+  (from, to) = (@place(at.moved(:left, hop_radius)), @place(at.moved(:right, hop_radius)))
+  if to.x - from.x < 2 { line(from, to) } else { arch(from, to.x - from.x) }
+}
+
 pub fn Locator.draw(self, diagram: Diagram, board: Board, window: Rect) -> Html {
   shown = Rect.between(
     @place(Point { x: window.left, y: window.top }),
@@ -47,7 +53,7 @@ fn Locator.conductors(self, diagram: Diagram, board: Board, state: State) -> Htm
     if board.states[stroke.section] != state { continue }
     match stroke.shape {
       :bar(from, to) | :cable(from, to) => path.add(@segment(from, to))
-      :hop(at) => path.add(@segment(at.moved(:left, hop_radius), at.moved(:right, hop_radius)))
+      :hop(at) => path.add(@hop(at))
       :junction(_) => {}
     }
   }

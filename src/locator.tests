@@ -130,3 +130,18 @@ test "where a crowded thumbnail's lines overlap, a ground never hides a line tha
     }
   })
 }
+
+test "a crossing is an arch in the thumbnail too, so that it can't pass for a joint" {
+  strings = ["A", "B", "C", "D"].map(name => "string {name} from W\nbreaker Q{name}\n").join("")
+  each_scene("bar W\nsource G to W\n{strings}link A to C\nlink B to D", :whole, scene => {
+    [crossing] = scene.diagram.strokes.filter_map(stroke => if stroke.shape is :hop(at) {
+      at
+    } else {
+      none
+    }) else panic("the links cross once")
+
+    at = thumbnail(scene).spot(crossing)
+    expect [-1.6, 1.6].all(x => scene.picture.color_at(at.plus(x, 0.5)) == :white)
+    expect [-1.6, 1.6].all(x => scene.picture.color_at(at.plus(x, -3.5)) == :red)
+  })
+}
