@@ -61,12 +61,21 @@ fn Locator.conductors(self, diagram: Diagram, board: Board, state: State) -> Htm
   // There's no room for symbols. An open switch is left as a gap, and a turbine is a tick.
   for symbol in diagram.symbols {
     device = board.circuit.devices[symbol.equipment]
-    if board.states[device.from] != state { continue }
     half = footprint(device.kind).half
-    if device.kind == :turbine {
-      path.add(@segment(symbol.center, symbol.at(0, 34)))
-    } else if device.kind != :ground and device.position == :closed {
-      path.add(@segment(symbol.at(-half, 0), symbol.at(half, 0)))
+    (start, end) = (symbol.at(-half, 0), symbol.at(half, 0))
+    is_in_state = board.states[device.from] == state
+    match device.kind {
+      :turbine => if is_in_state { path.add(@segment(symbol.center, symbol.at(0, 34))) }
+      :source | :breaker | :switch => if is_in_state and device.position == :closed {
+        path.add(@segment(start, end))
+      }
+
+      // A ground doesn't pass through it, so each half has the state of its own side.
+      :transformer => {
+        if is_in_state { path.add(@segment(start, symbol.center)) }
+        if board.states[device.to] == state { path.add(@segment(symbol.center, end)) }
+      }
+      :ground => {}
     }
   }
 

@@ -37,13 +37,17 @@ fn expected_lines(scene: Scene) -> List<(Point, Point, Color)> {
 
   for symbol in scene.diagram.symbols {
     device = scene.frame.board.circuit.devices[symbol.equipment]
-    first = color_of(scene.state_of(device.from))
+    (first, second) = (color_of(scene.state_of(device.from)), color_of(scene.state_of(device.to)))
     half = footprint(device.kind).half
     match device.kind {
       :turbine => lines.push((symbol.center, symbol.at(0, 34), first))
       :ground => {}
       :breaker | :switch if device.position == :open => {}
-      :source | :breaker | :switch | :transformer => {
+      :transformer => {
+        lines.push((symbol.at(-half, 0), symbol.center, first))
+        lines.push((symbol.center, symbol.at(half, 0), second))
+      }
+      :source | :breaker | :switch => {
         lines.push((symbol.at(-half, 0), symbol.at(half, 0), first))
       }
     }
