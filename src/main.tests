@@ -1,5 +1,7 @@
 // These tests run the real main on a simulated machine.
 import server/scenarios { CommandResult, read_file, run_command, write_file }
+import ./farms
+import ./scenes { Framing }
 
 const farm = """
   title Ring
@@ -179,6 +181,43 @@ test "with --whole, it keeps its place on the page too" with scenarios {
     for name in ["step-01.svg", "step-02.svg", "step-03.svg"] {
       expect diagram_in(name).0 == diagram_in("step-00.svg").0
       expect labels_in(name) == labels_in("step-00.svg")
+    }
+  })
+}
+
+// Other modules' tests look at the ink of these scenes, so this ties them to what the command
+// saves.
+fn expect_scenes_saved(text: Str, framing: Framing) {
+  write_file("in", text)
+  ran = run_command(if framing == :whole { "in -o out --whole" } else { "in -o out" })
+  var count = 0, is_stopped = false, entries = ""
+  scenes.each_scene(text, framing, scene => {
+    expect saved("step-{count.zero_pad(2)}.svg") == scene.svg
+    entries.add(scene.account.entry())
+    is_stopped = scene.frame.is_stop()
+    count += 1
+  })
+
+  expect read_file("out/step-{count.zero_pad(2)}.svg") is none
+  expect ran.stdout.cut('\n').1 == entries and ran.exit_code == if is_stopped { 1 } else { 0 }
+}
+
+test "what's saved and printed is each scene in turn" (seed: u64, framing: Framing) with scenarios {
+  scenarios.run(main, autostart: false, () => {
+    expect_scenes_saved(scenes.showroom, framing)
+    expect_scenes_saved(farms.busy_plan(seed).safe_farm().text, framing)
+  })
+}
+
+test "a sheet that's refused leaves an earlier run's panels as they were" with scenarios {
+  with_steps("open QA", () => {
+    expect run_command("in -o out").exit_code == 0
+    before = ["step-00.svg", "step-01.svg"].map(saved)
+    for text in [farm + "open QC", farm.replace("ground GA", "ground GA closed")] {
+      write_file("in", text)
+      ran = run_command("in -o out")
+      expect ran.exit_code == 2 and ran.stdout.is_empty()
+      expect ["step-00.svg", "step-01.svg"].map(saved) == before
     }
   })
 }
