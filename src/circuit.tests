@@ -1,3 +1,5 @@
+import random
+
 fn between(kind: Kind, from: Size, to: Size, position: Position = :closed) -> Device {
   Device { kind, from, to, position }
 }
@@ -82,4 +84,64 @@ test "opening a switch is never refused" (parts: List<(Kind, Section, Section, P
   }
 
   for at in 0..devices.size { _ = board.after(at, :open) }
+}
+
+fn conducts(device: Device) -> Bool {
+  device.kind == :transformer or device.kind is :breaker | :switch and device.position == :closed
+}
+
+// The fewest devices between a source and each section, or 99 where there's no way.
+fn distances(devices: [Device], count: Size) -> List<Int> {
+  var fewest = List.filled(count, 99)
+  for _ in 0..count {
+    for device in devices {
+      if device.kind == :source { fewest[device.from] = 0 }
+      if not conducts(device) { continue }
+      fewest[device.from] = min(fewest[device.from], fewest[device.to] + 1)
+      fewest[device.to] = min(fewest[device.to], fewest[device.from] + 1)
+    }
+  }
+
+  fewest
+}
+
+test "a short's route is a closed path through the fewest devices, to the first live ground" (
+  seed: u64,
+) {
+  var rng = random.new(seed)
+  kinds: List<Kind> = [
+    :ground,
+    :ground,
+    :transformer,
+    :breaker,
+    :breaker,
+    :switch,
+    :switch,
+    :switch,
+  ]
+  devices = List.filled_by(24, at => {
+    (kind, from, position) = (kinds[rng.below(8)], rng.below(9), Position.all[rng.below(2)])
+    if at % 12 == 5 { return attached(:source, from) }
+    if kind == :ground {
+      attached(kind, from, position)
+    } else {
+      between(kind, from, rng.below(9), position)
+    }
+  })
+
+  _ = Board(Circuit { section_count: 9, devices }) catch short {
+    fewest = distances(devices, 9)
+    expect short.ground == devices.find_where(device => {
+      device.kind == :ground and device.position == :closed and fewest[device.from] < 99
+    })
+
+    Short { source, ground, sections, by_way_of } = short
+    expect devices[source].kind == :source and devices[source].from == sections[0]
+    expect sections.last() == devices[ground].from and sections.size == by_way_of.size + 1
+    expect by_way_of.size == fewest[devices[ground].from]
+    for i, at in by_way_of {
+      expect conducts(devices[at])
+      expect Set.of([devices[at].from, devices[at].to]) == Set.of(sections[i..i + 2])
+    }
+  }
 }
