@@ -34,6 +34,7 @@
 - Where a large farm's lines overlap in the thumbnail, live is drawn over isolated, and both over
   grounded.
 - The starting panel shows the whole farm. A name that a crop's edge would cut is left out.
-- Names are case-sensitive, and a line with a control character is refused.
+- Names are case-sensitive. A line with a control character is refused, even if it's a comment. Tabs
+  are allowed, and a line that's all white space is blank.
 - A panel's number has two digits, or as many as the last step's. A sheet that's in the output
   folder under a panel's name is refused, so that it isn't removed.

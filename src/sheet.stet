@@ -41,7 +41,15 @@ pub fn parse(text: Str) -> Sheet fails Mistake {
   var reader = Reader {}
   for index, line in text.trim_prefix("\u{feff}").lines() {
     reader.line = index + 1
-    if not line.is_blank() and not line.trim().starts_with("#") { reader.read_line(line) }
+    if line.is_blank() { continue }
+
+    // An editor may show a lone carriage return as a new line, so one in a comment or a note would
+    // hide the step after it.
+    if line.trim().chars.any(c => c != '\t' and c.is_unsafe_to_print()) {
+      fail reader.mistake("this line has a control character in it")
+    }
+
+    if not line.trim().starts_with("#") { reader.read_line(line) }
   }
 
   if reader.sheet.bars.is_empty() { fail Mistake { line: none, message: "the sheet has no bar" } }
@@ -52,10 +60,6 @@ fn Reader.mistake(self, message: Str) -> Mistake { Mistake { line: @line, messag
 
 fn Reader.read_line(edit self, line: Str) fails Mistake {
   words = line.words().list()
-  if words.any(word => word.chars.any(c => c.is_unsafe_to_print())) {
-    fail @mistake("this line has a control character in it")
-  }
-
   if Kind.from_name(words[0]) is some(kind) and kind != :source {
     @read_equipment(kind, words[1..])
     return

@@ -83,3 +83,9 @@ test "a damaged sheet is read or refused, and never panics" (position: u16, new_
 test "a line of any white space is blank" {
   expect parse("bar W\n \t\u{b}\u{c}\r\r\n").bars == ["W"]
 }
+
+test "a step can't hide behind a carriage return in a note or a comment" {
+  line = each("open Q: Lock it.\rclose Q", "# Now restore it.\rclose Q", "# \u{1b}[2J")
+  expect mistake_in(line) == "5: this line has a control character in it"
+  expect mistake_in("\topen\tQ:\tLock it.\r\r\n") == "none"
+}
