@@ -1,5 +1,6 @@
 // Chooses the part of the diagram that a panel shows.
-import ./diagram { Diagram, Symbol }
+import ./circuit { Device }
+import ./diagram { Diagram, Symbol, bleed }
 import ./geometry { Rect, bounding }
 import ./rehearsal { Frame }
 
@@ -29,23 +30,68 @@ pub fn focus(frame: Frame) -> Focus {
   }
 }
 
-pub fn whole_page(diagram: Diagram) -> Rect { diagram.area().grown(page_margin) }
+// Whether the window holds all the ink of something that the layout puts in `area`.
+spec fn shows(window: Rect, area: Rect) -> Bool {
+  window.left + bleed <= area.left
+    and area.right + bleed <= window.right
+    and window.top + bleed <= area.top
+    and area.bottom + bleed <= window.bottom
+}
 
-// The starting panel shows the whole farm. A step's shows its switch and the sections that changed,
-// with the equipment on them and some of their surroundings. A refused step's shows the whole way
-// from the source to the ground.
+spec fn shows_symbol(window: Rect, symbol: Symbol) -> Bool {
+  shows(window, symbol.body) and shows(window, symbol.label)
+}
+
+// Whether it shows the cables of these sections, and all the equipment that's on them or ends them.
+spec fn shows_sections(
+  window: Rect,
+  diagram: Diagram,
+  devices: [Device],
+  sections: [Size],
+) -> Bool {
+  (every stroke in diagram.strokes {
+    if sections.has(stroke.section) { shows(window, stroke.shape.area()) }
+  })
+    and every symbol in diagram.symbols {
+      if devices.get(symbol.equipment) is some(device)
+          and (sections.has(device.from) or sections.has(device.to)) {
+        shows_symbol(window, symbol)
+      }
+    }
+}
+
+spec fn shows_equipment(window: Rect, diagram: Diagram, equipment: Size) -> Bool {
+  every symbol in diagram.symbols {
+    if symbol.equipment == equipment { shows_symbol(window, symbol) }
+  }
+}
+
+// A step's panel has to show its switch and the sections that changed. A refused step's has to show
+// its switch and the whole way from the source to the ground.
+pub spec fn shows_step(window: Rect, diagram: Diagram, frame: Frame) -> Bool {
+  event = frame.event else return true
+  devices = frame.board.circuit.devices
+  shows_equipment(window, diagram, event.step.switch) and match event.outcome {
+    :moved(changed) => shows_sections(window, diagram, devices, changed)
+    :already_there => true
+    :refused(short) => shows_sections(window, diagram, devices, short.sections)
+      and shows_equipment(window, diagram, short.source)
+      and shows_equipment(window, diagram, short.ground)
+  }
+}
+
+pub fn whole_page(diagram: Diagram) -> Rect {
+  claim every stroke in diagram.strokes { shows(result, stroke.shape.area()) }
+  claim every symbol in diagram.symbols { shows_symbol(result, symbol) }
+  claim every caption in diagram.captions { shows(result, caption.area) }
+
+  diagram.area().grown(page_margin)
+}
+
+// The starting panel shows the whole farm, and a step's shows it with some of its surroundings.
 pub fn window(diagram: Diagram, frame: Frame) -> Rect {
-  claim if frame.event is some(event) {
-    every symbol in diagram.symbols {
-      if symbol.equipment == event.step.switch { result.contains(symbol.area()) }
-    }
-  }
-
-  claim if frame.event is some(event) and event.outcome is :moved(changed) {
-    every stroke in diagram.strokes {
-      if changed.has(stroke.section) { result.contains(stroke.shape.area()) }
-    }
-  }
+  claim shows_step(result, diagram, frame)
+  claim if frame.event is none { result == whole_page(diagram) }
 
   page = whole_page(diagram)
   subject = bounding(subject_areas(diagram, frame)) else return page
@@ -68,7 +114,9 @@ fn subject_areas(diagram: Diagram, frame: Frame) -> List<Rect> {
 // Widens a range about its middle, and slides it back from the page's edge, where there's nothing
 // to see.
 fn widened(low: Int, high: Int, least: Int, page_low: Int, page_high: Int) -> (Int, Int) {
-  claim if page_low <= low <= high <= page_high { result.0 <= low and high <= result.1 }
+  claim if page_low + bleed <= low and high + bleed <= page_high {
+    result.0 + bleed <= low and high + bleed <= result.1
+  }
 
   size = max(high - low + 2 * context, least)
   start = max(min(low - (size - (high - low)) / 2, page_high - size), page_low)

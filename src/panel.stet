@@ -35,6 +35,8 @@ pub fn render(
   account: Account,
   window: Rect,
 ) -> Text {
+  proved require crop.shows_step(window, diagram, frame)
+
   colors = theme(frame.is_stop())
   heading = colors.heading_prefix + account.heading
   (legend, legend_right) = key(colors, frame.event is not none)
