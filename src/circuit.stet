@@ -189,3 +189,21 @@ pub proof fn nothing_is_grounded_without_a_ground(board: Board) {
   require board.states.has(:grounded)
   claim any device in board.circuit.devices { is_closed_ground(device) }
 }
+
+// Nobody is ever stopped from opening a switch, since that can only take paths away.
+pub proof fn opening_is_safe(devices: [Device], switch: Size) {
+  claim if has_short(with_position(devices, switch, :open)) { has_short(devices) }
+
+  opened = with_position(devices, switch, :open)
+  prove every device in opened {
+    if is_supplied(opened, device.from) { is_supplied(devices, device.from) }
+  } by {
+    reach.paths_survive(
+      supply_edges(opened),
+      source_sections(opened),
+      supply_edges(devices),
+      source_sections(devices),
+      device.from,
+    )
+  }
+}

@@ -115,6 +115,25 @@ pub proof fn ends_are_alike(edges: [Edge], starts: [Size], edge: Edge) {
   if has_path(edges, starts, edge.b) { path_extends(edges, starts, edge.b, edge.a) }
 }
 
+// A path is still there when edges and starts are added.
+pub proof fn paths_survive(
+  edges: [Edge],
+  starts: [Size],
+  more_edges: [Edge],
+  more_starts: [Size],
+  goal: Int,
+) {
+  require every edge in edges { more_edges.has(edge) }
+  require every start in starts { more_starts.has(start) }
+  claim if has_path(edges, starts, goal) { has_path(more_edges, more_starts, goal) }
+
+  prove every walk: Walk {
+    if leads_to(edges, starts, walk.nodes, goal) { has_path(more_edges, more_starts, goal) }
+  } by {
+    walk_is_path(more_edges, more_starts, walk, goal)
+  }
+}
+
 // Whether the marked nodes include the starts, and no edge leads out of them.
 spec fn is_sealed(edges: [Edge], starts: [Size], is_marked: [Bool]) -> Bool {
   (every start in starts { start < is_marked.size and is_marked[start] }) and every edge in edges {

@@ -24,6 +24,10 @@ fn perform(edit board: Board, step: Step) -> Outcome {
     board.circuit.devices == with_position((old board).circuit.devices, step.switch, step.position)
   }
 
+  claim if result is :refused(_) {
+    step.position == :closed and board.circuit.devices[step.switch].position == :open
+  }
+
   claim board.states.size == (old board).states.size
   claim every section in 0..board.states.size {
     (board.states[section] != (old board).states[section])
@@ -31,6 +35,7 @@ fn perform(edit board: Board, step: Step) -> Outcome {
   }
 
   if board.circuit.devices[step.switch].position == step.position { return :already_there }
+  proof circuit.opening_is_safe(board.circuit.devices, step.switch)
   next = board.after(step.switch, step.position) catch short { return :refused(short) }
   var changed = List<Size>()
   for section, state in next.states {
@@ -44,6 +49,7 @@ fn perform(edit board: Board, step: Step) -> Outcome {
 // Shows the start and then each step, up to and including one that's refused. Returns whether
 // every step was carried out.
 pub fn play<E>(take start: Board, steps: [Step], show: fn(Frame) fails E) -> Bool fails E {
+  claim before perform(_, step) { steps.get(perform.calls.size) == step }
   claim before perform(_, _) { perform never returned :refused(_) }
   claim if succeeds { result == (perform never returned :refused(_)) }
   claim if succeeds and result { perform.calls.size == steps.size }
