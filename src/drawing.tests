@@ -105,7 +105,9 @@ fn is_blank(color: Color?) -> Bool { color is some(:white | :pale) }
 fn expect_arch(picture: Picture, crossing: Spot, state: State) {
   arch = viewer.arc(crossing, 9.0, pi, pi).filter(at => (at.x - crossing.x).abs() > 4.0)
   expect state_along(picture, arch[1..arch.size - 1]) == state
-  expect [-4.5, 4.5].all(x => is_blank(picture.color_at(crossing.plus(x, 0.0))))
+  for y in [0.0, -1.0] {
+    expect [-4.5, 4.5].all(x => is_blank(picture.color_at(crossing.plus(x, y))))
+  }
 }
 
 test "each bar, cable, joint and hop is inked in its section's state" (framing: Framing) {

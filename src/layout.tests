@@ -38,6 +38,53 @@ fn expect_legible(drawn: Diagram, wired: Wiring) {
   }
 }
 
+// A joint has a dot, unless it's only a corner, so that it can't be taken for a crossing.
+fn expect_dotted_joints(drawn: Diagram) {
+  dots = drawn.strokes.filter_map(stroke => if stroke.shape is :junction(at) { at } else { none })
+  lines =
+    drawn.strokes.map(stroke => stroke.shape).filter(shape => shape is :bar(_, _) | :cable(_, _))
+  for shape in lines {
+    :cable(from, to) = shape else continue
+    for end in [from, to] {
+      meeting = lines.map(line => line.area()).filter(area => area.touches(Rect.between(end, end)))
+      ways = meeting.sum(
+        area => [
+          area.left < end.x,
+          end.x < area.right,
+          area.top < end.y,
+          end.y < area.bottom,
+        ].count(is_way => is_way)
+      )
+      if ways > 2 { expect dots.has(end) }
+    }
+  }
+}
+
+// A bar's own name is just left of it, and a string's is just right of where it leaves its bar.
+fn expect_true_captions(parsed: Sheet, drawn: Diagram, wired: Wiring) {
+  bars = drawn.strokes
+    .filter(stroke => stroke.shape is :bar(_, _))
+    .sorted_by(bar => bar.shape.area().left)
+  expect bars.map(bar => bar.section) == wired.bar_sections
+  for at, bar in bars {
+    left = bar.shape.area().left
+    expect caption_near(drawn, Point { x: left - 12, y: 0 }) == parsed.bars[at]
+  }
+
+  for run in parsed.runs {
+    :string(name, _) = run.route else continue
+    first = run.equipment.first() else continue
+    symbol =
+      drawn.symbols.first_where(symbol => symbol.equipment == first) else panic("it has a symbol")
+    expect caption_near(drawn, Point { x: symbol.center.x + 16, y: 20 }) == "String {name}"
+  }
+}
+
+fn caption_near(drawn: Diagram, point: Point) -> Text {
+  drawn.captions.first_where(caption => caption.area.touches(Rect.between(point, point)))?.text
+    else ""
+}
+
 fn expect_sound_layout(text: Str) {
   parsed = sheet.parse(text)
   wired = wiring.wire(parsed)
@@ -46,6 +93,8 @@ fn expect_sound_layout(text: Str) {
     == List.filled_by(parsed.equipment.size, at => Size(at))
   expect_true_to_wiring(drawn, wired)
   expect_legible(drawn, wired)
+  expect_dotted_joints(drawn)
+  expect_true_captions(parsed, drawn, wired)
 }
 
 test "any farm is drawn true to its wiring, with nothing overlapping" (plan: Plan) {

@@ -99,6 +99,7 @@ fn expect_readable_words(scene: Scene) {
 
 test "every word is on the page and clear of the rest, and only a STOP panel is red" {
   on_showroom(expect_readable_words)
+  each_scene("bar B\nsource S to B\nground G\nclose G", :cropped, expect_readable_words)
 
   long = "W".repeat(300)
   for text in [
@@ -149,5 +150,21 @@ test "a busy farm's words and highlights are right too" (seed: u64) {
   each_scene(farms.busy_plan(seed).safe_farm().text, :cropped, scene => {
     expect_readable_words(scene)
     expect_true_highlight(scene)
+  })
+}
+
+test "the way to ground is highlighted through a closed switch, and broken at the open one" {
+  kind = each("switch", "breaker")
+  text =
+    "bar W\nsource Grid to W\nstring A from W\n{kind} Q1\n{kind} Q2 open\nground G closed\nclose Q2"
+  each_scene(text, :cropped, scene => {
+    if not scene.frame.is_stop() { return }
+    bands = scene.picture.marks.filter(mark => mark.stroke() is some(:pale | :white))
+    picture = viewer.Picture { page: scene.picture.page, marks: bands, words: [], view: none }
+    [_, closed, open, _] = scene.diagram.symbols else panic("there are four symbols")
+    for along in -8..=8 {
+      expect picture.color_at(scene.spot(closed.at(along, -7))) == :pale
+      expect picture.color_at(scene.spot(open.at(along, -7))) == :white
+    }
   })
 }
