@@ -126,12 +126,6 @@ pub proof fn paths_survive(
   require every edge in edges { more_edges.has(edge) }
   require every start in starts { more_starts.has(start) }
   claim if has_path(edges, starts, goal) { has_path(more_edges, more_starts, goal) }
-
-  prove every walk: Walk {
-    if leads_to(edges, starts, walk.nodes, goal) { has_path(more_edges, more_starts, goal) }
-  } by {
-    walk_is_path(more_edges, more_starts, walk, goal)
-  }
 }
 
 // Whether the marked nodes include the starts, and no edge leads out of them.
