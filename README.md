@@ -69,15 +69,35 @@ Proved, for any circuit of sections and switches:
 - A section's state is live exactly when a path of closed switches and transformers reaches a
   source. Otherwise it's grounded exactly when closed switches alone reach a closed ground switch,
   and isolated if they don't.
-- A step is refused exactly when it would leave a closed ground switch on a live section. A refused
-  step changes nothing, and no step is carried out after it. Any other sets just its own switch.
-- The window that's chosen for a step holds the rectangles that the layout gives for its switch,
-  and for every cable whose state changed. That the ink stays inside those was only checked by eye.
+- A step is refused exactly when it would leave a closed ground switch on a live section, so opening
+  a switch never is. A refused step changes nothing, and no step is carried out after it. Any other
+  sets just its own switch. Steps are taken in the sheet's order.
+- The window that a step's panel is given, cropped or `--whole`, holds its switch, the cables of
+  every section that changed, and the equipment on them with its labels. At a STOP, it holds the
+  source, the ground switch and the sections of the route that was found. This is about the
+  rectangles that the layout gives those things, with 6 pixels to spare on each side.
 
-Only tested:
-- Reading a sheet and dividing it into sections. Generated sheets are played against a slow model.
-- The layout: on generated farms, the cables of a section touch, those of different sections meet
-  only at a hop, and no labels or symbols overlap.
-- That the SVG shows each state and window as they were worked out, that the states look different
-  even without color, and that equipment has the same coordinates in every panel.
-- The route that a STOP panel names, the printed words, and the removal of old panels.
+The proofs start from the circuit, and stop at the states and the window. Nothing is proved about
+the sheet's text or the SVG, or that the program never panics. Indexes and sums that the compiler
+can't prove safe are checked as it runs.
+
+Only tested, on hand-written and generated farms, some of which start with closed ground switches:
+- Reading a sheet, dividing it into sections, and handing each step's result to its panel. Sheets
+  are played against a slow model.
+- The layout: the cables of a section touch, those of different sections meet only at a hop, a
+  branch has a dot, bars and strings have their own names, and no labels or symbols overlap.
+- The ink. A small SVG viewer, src/viewer.tests, reads panels back and finds the color at a point.
+  - Bars, cables, hops, turbines and windings look as the table above says for their states. The
+    states look different even without color, and the key gives each its right name.
+  - Each breaker, blade and label shows its switch's position, and a hop is an arch.
+  - Ink stays within 6 pixels of its rectangle, and touches nothing that it isn't wired to.
+  - A panel shows the window that it was given, at one scale, and equipment keeps its coordinates.
+  - The thumbnail shows each state, each open switch and the window, and the highlight marks just
+    what the step did.
+  - The command saves exactly the panels that were read back.
+- That a STOP names a closed path through the fewest devices, the printed words, and the removal of
+  old panels.
+
+The viewer has no fonts. It takes text to be monospaced, at about 0.6 of its size for each column,
+so a wider fallback font could overrun a label unnoticed. On a farm of dozens of strings, the
+thumbnail is too small to show each gap or hop.
