@@ -89,3 +89,18 @@ test "a step can't hide behind a carriage return in a note or a comment" {
   expect mistake_in(line) == "5: this line has a control character in it"
   expect mistake_in("\topen\tQ:\tLock it.\r\r\n") == "none"
 }
+
+// A word processor or a web page puts in a no-break space, and a Japanese keyboard a wide one.
+test "a position that follows any kind of space isn't taken for part of the name" {
+  space = each("\u{a0}", "\u{2003}", "\u{202f}", "\u{3000}")
+  sheet = parse("bar W\nstring A from W\nswitch L{space}open\nground G{space}closed")
+  expect sheet.equipment.map(item => (item.name, item.position)) == [("L", :open), ("G", :closed)]
+}
+
+test "any kind of space can indent a line or part its words, and a note keeps its own" {
+  space = each("\u{a0}", "\u{2003}", "\u{202f}", "\u{3000}")
+  (farm, _) = every_kind_of_line.cut_text("open SA")
+  expect parse(space + farm.replace(" ", space)) == parse(farm)
+  expect parse("{farm}open{space}SA{space}: 33{space}kV").steps
+    == [Step { switch: 3, position: :open, note: "33{space}kV" }]
+}
