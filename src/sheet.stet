@@ -1,5 +1,6 @@
 // Reads an instructor's sheet: the farm's equipment, and the steps to rehearse on it. README.md
 // describes the format.
+import unicode
 import ./circuit { Kind, Position }
 
 // Bars, runs and equipment refer to each other by their places in these lists.
@@ -49,7 +50,7 @@ pub fn parse(text: Str) -> Sheet fails Mistake {
       fail reader.mistake("this line has a control character in it")
     }
 
-    if not line.trim().starts_with("#") { reader.read_line(line) }
+    if not unicode.trim(line).starts_with("#") { reader.read_line(line) }
   }
 
   if reader.sheet.bars.is_empty() { fail Mistake { line: none, message: "the sheet has no bar" } }
@@ -59,7 +60,7 @@ pub fn parse(text: Str) -> Sheet fails Mistake {
 fn Reader.mistake(self, message: Str) -> Mistake { Mistake { line: @line, message } }
 
 fn Reader.read_line(edit self, line: Str) fails Mistake {
-  words = line.words().list()
+  words = unicode.words(line)
   if Kind.from_name(words[0]) is some(kind) and kind != :source {
     @read_equipment(kind, words[1..])
     return
@@ -141,7 +142,7 @@ fn Reader.add_equipment(edit self, take equipment: Equipment) fails Mistake {
 
 fn Reader.read_step(edit self, position: Position, line: Str) fails Mistake {
   (operation, note) = line.cut(':')
-  [_, name] = operation.words().list()
+  [_, name] = unicode.words(operation)
     else fail @mistake("expected `{verb(position)} SWITCH` or `{verb(position)} SWITCH: NOTE`")
   :equipment(switch) = @find(name) else fail @mistake("{name} isn't a switch")
   if not @sheet.equipment[switch].kind.is_switch { fail @mistake("{name} isn't a switch") }
