@@ -104,3 +104,8 @@ test "any kind of space can indent a line or part its words, and a note keeps it
   expect parse("{farm}open{space}SA{space}: 33{space}kV").steps
     == [Step { switch: 3, position: :open, note: "33{space}kV" }]
 }
+
+test "a switch whose name was left out isn't named for its position" {
+  expect mistake_in("switch open") == "5: expected a name before `open`"
+  expect mistake_in("ground closed") == "5: expected a name before `closed`"
+}
