@@ -109,3 +109,16 @@ test "a switch whose name was left out isn't named for its position" {
   expect mistake_in("switch open") == "5: expected a name before `open`"
   expect mistake_in("ground closed") == "5: expected a name before `closed`"
 }
+
+test "however a line is put together, a switch starts in the position that the line ends with" {
+  kind = each(Kind.all.filter(kind => kind.is_switch))
+  before = each("", "L", "open", "closed", "L M", "L open", "L closed")
+  position = each(Position.all)
+  line = "{kind.name} {before} {position.name}".replace(" ", each(" ", "\t", "\u{a0}"))
+  sheet = parse("bar W\nstring A from W\n{line}") catch _ {
+    expect before != "L"
+    return
+  }
+
+  expect sheet.equipment.map(item => item.position) == [position]
+}
