@@ -61,6 +61,7 @@ the options, and 3 if output couldn't be written.
 | `open NAME`, `close NAME` | A step. A colon and a note for the trainee may follow. |
 
 A name is one word with no colon, is used for one thing, and is declared before it's mentioned.
+A switch needs a name even if no step uses it, so `switch open` is refused.
 Indentation is optional, and a line that begins with `#` is a comment.
 
 ## What's proved, and what's tested

@@ -123,6 +123,8 @@ fn Reader.read_equipment(edit self, kind: Kind, words: [Str]) fails Mistake {
   }
 
   position: Position = match words {
+    [word] if kind.is_switch and Position.from_name(word) is not none =>
+      fail @mistake("expected a name before `{word}`")
     [_] => if kind == :ground { :open } else { :closed }
     [_, "open"] if kind.is_switch => :open
     [_, "closed"] if kind.is_switch => :closed
