@@ -122,3 +122,10 @@ test "however a line is put together, a switch starts in the position that the l
 
   expect sheet.equipment.map(item => item.position) == [position]
 }
+
+test "two names that look the same are one name" {
+  expect mistake_in("switch Q\u{200b}") == "5: the name Q\u{200b} is already taken"
+  expect mistake_in("switch \u{c5}1\nswitch A\u{30a}1") == "6: the name A\u{30a}1 is already taken"
+  expect mistake_in("switch \u{c5}1\nopen A\u{30a}1") == "none"
+  expect mistake_in("switch \u{200b} open") == "5: a name can't be invisible"
+}
