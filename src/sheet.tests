@@ -129,3 +129,34 @@ test "two names that look the same are one name" {
   expect mistake_in("switch \u{c5}1\nopen A\u{30a}1") == "none"
   expect mistake_in("switch \u{200b} open") == "5: a name can't be invisible"
 }
+
+// What a sheet says apart from its names, or else the line at which it's refused.
+fn meaning(text: Str) -> (List<Position>, List<Size>, List<Step>, Int?) {
+  sheet = parse(text) catch mistake { return ([], [], [], mistake.line) }
+  ends = sheet.runs.flat_map(run => match run.route {
+    :supply(bar) | :string(_, bar) => List.filled(1, bar)
+    :link(from, to) | :tie(from, to) => [from, to]
+  })
+
+  (sheet.equipment.map(item => item.position), ends, sheet.steps, none)
+}
+
+test "wherever a name is used, a spelling that looks the same means the same" {
+  farm = "bar Vä\nbar Öst\nstring Å from Vä\nswitch Qé\nstring Ø from Öst\n"
+  (line, name) = each(
+    ("bar _", "Vä"),
+    ("turbine _", "Qé"),
+    ("switch _", "open"),
+    ("source G to _", "Öst"),
+    ("string S from _", "Öst"),
+    ("link _ to Ø", "Å"),
+    ("link Å to _", "Å"),
+    ("tie Vä to _", "Öst"),
+    ("tie _ to Vä", "Vä"),
+    ("open _: Lock it.", "Qé"),
+  )
+
+  hidden = each("", "\u{ad}", "\u{200b}", "\u{200d}", "\u{2060}", "\u{fe0f}", "\u{feff}")
+  look_alike = each(name + hidden, hidden + unicode.nfd(name))
+  expect meaning(farm + line.replace("_", look_alike)) == meaning(farm + line.replace("_", name))
+}
