@@ -34,8 +34,10 @@
 - Where a large farm's lines overlap in the thumbnail, live is drawn over isolated, and both over
   grounded.
 - The starting panel shows the whole farm. A name that a crop's edge would cut is left out.
-- Names are case-sensitive. A line with a control character is refused, even if it's a comment. Tabs
-  are allowed, and a line that's all white space is blank.
+- Names are case-sensitive. Invisible characters and the way that an accent was typed don't tell two
+  names apart. Letters of different alphabets do, even a Latin and a Cyrillic A.
+- A line with a control character is refused, even if it's a comment. Tabs are allowed, and a line
+  that's all white space is blank.
 - Any Unicode space, such as a no-break one, separates words. A note keeps such spaces.
 - A panel's number has two digits, or as many as the last step's. A sheet that's in the output
   folder under a panel's name is refused, so that it isn't removed.

@@ -32,7 +32,7 @@ type Named = bar(Size) | string(Size) | equipment(Size)
 
 type Reader {
   sheet: Sheet = Sheet {},
-  names: Map<Text, Named> = Map(),
+  names: Map<Text, Named> = Map(),  // by `as_seen`
   line: Int = 0,
   has_title: Bool = false,
   is_in_run: Bool = false,  // whether a line of equipment may come next
@@ -86,12 +86,14 @@ fn Reader.read_line(edit self, line: Str) fails Mistake {
       @start_run(:string(name, @find_bar(bar)))
     }
     ["link", from, "to", to] => {
-      if from == to { fail @mistake("a link joins two different strings") }
-      @start_run(:link(@find_string(from), @find_string(to)))
+      (first, second) = (@find_string(from), @find_string(to))
+      if first == second { fail @mistake("a link joins two different strings") }
+      @start_run(:link(first, second))
     }
     ["tie", from, "to", to] => {
-      if from == to { fail @mistake("a tie joins two different bars") }
-      @start_run(:tie(@find_bar(from), @find_bar(to)))
+      (first, second) = (@find_bar(from), @find_bar(to))
+      if first == second { fail @mistake("a tie joins two different bars") }
+      @start_run(:tie(first, second))
     }
     ["open", ..] => @read_step(:open, line)
     ["close", ..] => @read_step(:closed, line)
@@ -123,7 +125,7 @@ fn Reader.read_equipment(edit self, kind: Kind, words: [Str]) fails Mistake {
   }
 
   position: Position = match words {
-    [word] if kind.is_switch and Position.from_name(word) is not none =>
+    [word] if kind.is_switch and Position.from_name(as_seen(word)) is not none =>
       fail @mistake("expected a name before `{word}`")
     [_] => if kind == :ground { :open } else { :closed }
     [_, "open"] if kind.is_switch => :open
@@ -156,14 +158,26 @@ pub table verb(position: Position) -> Str {
   :closed => "close"
 }
 
+// A word without what a reader can't see: invisible characters, and how its accents were typed.
+fn as_seen(word: Str) -> Text {
+  var visible = ""
+  for c in word.chars {
+    if not unicode.is_default_ignorable(c) { visible.push_char(c) }
+  }
+
+  unicode.nfc(visible)
+}
+
 fn Reader.declare(edit self, name: Str, named: Named) fails Mistake {
   if name.has(':') { fail @mistake("a name can't have a colon in it") }
-  if @names.has(name) { fail @mistake("the name {name} is already taken") }
-  @names[name] = named
+  seen = as_seen(name)
+  if seen.is_empty() { fail @mistake("a name can't be invisible") }
+  if @names.has(seen) { fail @mistake("the name {name} is already taken") }
+  @names[seen] = named
 }
 
 fn Reader.find(self, name: Str) -> Named fails Mistake {
-  @names.get(name) else fail @mistake("nothing above this line is named {name}")
+  @names.get(as_seen(name)) else fail @mistake("nothing above this line is named {name}")
 }
 
 fn Reader.find_bar(self, name: Str) -> Size fails Mistake {
