@@ -1,6 +1,26 @@
 #!/bin/sh
-# A sheet's text takes time in proportion to its length. Each run here takes well under a second.
+# A sheet's text takes time in proportion to its length, whatever it's made of and wherever it goes.
+# Each run here takes under a second.
 set -eu
 
-python3 -X utf8 -c 'print("bar W\nstring A from W\nbreaker Q\nopen Q: a" + "\u200b" * 200000)' > long.sheet
-timeout 30 "$PROGRAM" long.sheet --out panels > /dev/null
+python3 - <<'PYTHON'
+pieces = {
+    "letters": "a",
+    "markup": "&",
+    "wide": "\u98a8",
+    "zero-width": "\u200b",
+    "accents": "\u0323\u0301",
+    "flags": "\U0001f1e9",
+    "joined-emoji": "\U0001f468\u200d",
+}
+for kind, piece in pieces.items():
+    text = "a" + piece * 200000
+    with open(kind + ".sheet", "w", encoding="utf-8") as sheet:
+        print(f"title {text}\nbar B{text}\nsource G to B{text}\nbreaker Q{text}", file=sheet)
+        print(f"open Q{text}: {text}", file=sheet)
+PYTHON
+
+for sheet in *.sheet; do
+  echo "$sheet"
+  timeout 30 "$PROGRAM" "$sheet" --out panels > /dev/null
+done
