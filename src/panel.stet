@@ -88,10 +88,15 @@ fn sidebar_text(account: Account, top: Int) -> (Html, Int) {
 fn wrapped(paragraph: Str) -> List<Text> {
   var rows = List<Text>()
   for long_row in wrapping.at_spaces(paragraph, F64(sidebar_width), word => F64(text_width(word))) {
-    var row = ""
+    var row = "", width = 0
     for grapheme in unicode.graphemes(long_row) {
-      if text_width(row) + text_width(grapheme) > sidebar_width { rows.push(replace(edit row, "")) }
+      if width + text_width(grapheme) > sidebar_width {
+        rows.push(replace(edit row, ""))
+        width = 0
+      }
+
       row.add(grapheme)
+      width += text_width(grapheme)
     }
 
     rows.push(row)
