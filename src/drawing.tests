@@ -343,3 +343,7 @@ test "ink stays by its own rectangle, and touches nothing that it isn't wired to
 test "it does on a busy farm too" (seed: u64) {
   expect_ink_in_its_place(farms.busy_plan(seed).safe_farm().text)
 }
+
+test "a bar's name stays off the bar, even in letters that a monospaced font lacks" {
+  expect_ink_in_its_place("bar ⅧⅧ")
+}

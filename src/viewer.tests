@@ -149,9 +149,7 @@ pub fn view(svg: Str) -> Picture {
       :text(text) => if is_in_text {
         edit words = picture.words[picture.words.size - 1]
         words.text.add(text)
-        columns = unicode.display_width(words.text)
-        words.area.right =
-          words.area.left + (columns * pens[pens.size - 1].font_size * 603).ceil_div(1000)
+        words.area.right = words.area.left + pens[pens.size - 1].width_of(words.text)
       }
       :comment(_) => {}
     }
@@ -159,6 +157,12 @@ pub fn view(svg: Str) -> Picture {
 
   if pens.size != 1 { panic("an element isn't closed") }
   picture
+}
+
+// The monospaced fonts have no Ⅷ, and Chromium's fallback for it is 1.32 of the font's size wide.
+fn Pen.width_of(self, text: Str) -> Int {
+  thousandths = 603 * unicode.display_width(text) + (1320 - 603) * text.count("Ⅷ")
+  (thousandths * @font_size).ceil_div(1000)
 }
 
 fn Pen.with_attributes(self, tag: html.Tag) -> Pen {
