@@ -344,6 +344,13 @@ test "it does on a busy farm too" (seed: u64) {
   expect_ink_in_its_place(farms.busy_plan(seed).safe_farm().text)
 }
 
+test "every label and caption stays in its place, in any alphabet" {
+  name = each("Ⅷ", "Süd", "風車", "מפסק", "⑩⚡")
+  text = scenes.showroom.replace("West", name).replace("Q", "Q{name}").replace(" B", " B{name}")
+  expect_ink_in_its_place(text)
+  each_scene(text, :cropped, expect_true_labels)
+}
+
 test "a bar's name stays off the bar, even in letters that a monospaced font lacks" {
   expect_ink_in_its_place("bar ⅧⅧ")
 }

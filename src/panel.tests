@@ -110,6 +110,12 @@ test "every word is on the page and clear of the rest, and only a STOP panel is 
   }
 }
 
+test "the words stay clear in any alphabet" {
+  long = each("Ⅷ", "ü", "風", "מ", "⑩⚡").repeat(90)
+  text = each("title {long}\nbar B", "bar B\nstring A from B\nswitch {long}\nopen {long}: {long}")
+  each_scene(text, :cropped, expect_readable_words)
+}
+
 // A step's highlight is on the sections that it changed, and a STOP's on the way to ground. A box
 // marks the switch, and at a STOP the source and the ground switch as well.
 fn expect_true_highlight(scene: Scene) {

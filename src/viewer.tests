@@ -3,7 +3,6 @@
 // doesn't know, since that could hide or move the ink. It draws rounded corners square.
 import html
 import math { pi }
-import unicode
 import ./geometry { Point, Rect }
 
 pub data Spot { x: F64, y: F64 }
@@ -51,6 +50,7 @@ data Pen {
   dashes: (F64, F64)? = none,
   is_round: Bool = false,
   font_size: Int = 16,
+  text_length: Int? = none,
   origin: Point = Point { x: 0, y: 0 },
   clip: Rect? = none,
 }
@@ -61,7 +61,7 @@ pub type Mark { pen: Pen, pub spots: List<Spot>, pub area: Rect }
 pub fn Mark.part(self) -> Str { @pen.part }
 pub fn Mark.stroke(self) -> Color? { @pen.stroke }
 
-// A line of text. Its area is worked out for a monospaced font.
+// A line of text. Its area is worked out without a font.
 pub data Words { part: Text, text: Text, color: Color?, area: Rect }
 
 // An inner <svg>, which shows the `window` of its own coordinates in a `frame` on the page.
@@ -159,9 +159,11 @@ pub fn view(svg: Str) -> Picture {
   picture
 }
 
-// The monospaced fonts have no Ⅷ, and Chromium's fallback for it is 1.32 of the font's size wide.
+// Only ASCII is sure to be in a monospaced font. Anything else may come from a much wider fallback,
+// unless the SVG says how long the text is.
 fn Pen.width_of(self, text: Str) -> Int {
-  thousandths = 603 * unicode.display_width(text) + (1320 - 603) * text.count("Ⅷ")
+  if @text_length is some(length) { return length }
+  thousandths = text.char_list().sum(c => if Int(c) < 128 { 603 } else { 3000 })
   (thousandths * @font_size).ceil_div(1000)
 }
 
@@ -176,12 +178,14 @@ fn Pen.with_attributes(self, tag: html.Tag) -> Pen {
       "stroke-linecap" if value == "round" => pen.is_round = true
       "stroke-dasharray" => pen.dashes = if value == "none" { none } else { pair(value) }
       "font-size" => pen.font_size = whole(value)
+      "textlength" if tag.get("lengthadjust") == "spacingAndGlyphs" =>
+        pen.text_length = whole(value)
       "transform" if value.starts_with("translate(") => {
         (x, y) = pair(value.trim_prefix("translate(").trim_suffix(")"))
         pen.origin = Point { x: pen.origin.x + floor(x), y: pen.origin.y + floor(y) }
       }
       "x" | "y" | "width" | "height" | "rx" | "cx" | "cy" | "r" | "d" | "viewbox" => {}
-      "xmlns" | "class" | "font-family" | "font-weight" | "stroke-linejoin" => {}
+      "xmlns" | "class" | "font-family" | "font-weight" | "stroke-linejoin" | "lengthadjust" => {}
       else => panic("the viewer doesn't know {name}={value}")
     }
   }
