@@ -34,6 +34,7 @@
 - Where a large farm's lines overlap in the thumbnail, live is drawn over isolated, and both over
   grounded.
 - The starting panel shows the whole farm. A name that a crop's edge would cut is left out.
+- A line of text with anything but ASCII in it is squeezed or stretched to the room that it's given.
 - Names are case-sensitive. Invisible characters and the way that an accent was typed don't tell two
   names apart. Letters of different alphabets do, even a Latin and a Cyrillic A.
 - A line with a control character is refused, even if it's a comment. Tabs are allowed, and a line

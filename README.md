@@ -99,6 +99,7 @@ Only tested, on hand-written and generated farms, some of which start with close
 - That a STOP names a closed path through the fewest devices, the printed words, and the removal of
   old panels.
 
-The viewer has no fonts. It takes text to be monospaced, at about 0.6 of its size for each column,
-so a wider fallback font could overrun a label unnoticed. On a farm of dozens of strings, the
-thumbnail is too small to show each gap or hop.
+The viewer has no fonts. It takes ASCII text to be monospaced, at about 0.6 of its size for each
+column. Any other line has to be fitted to its room by SVG's `textLength`, so it could still overrun
+in a program that ignores that. On a farm of dozens of strings, the thumbnail is too small to show
+each gap or hop.

@@ -41,7 +41,8 @@ pub table footprint(kind: Kind) -> Footprint {
   :ground      => Footprint { half: 13, out: 56, back: 4 }
 }
 
-// Text is set in a monospaced font, so that its size is known without the font at hand.
+// Text is set in a monospaced font, or else fitted to this width, so that its size is known without
+// the font at hand.
 pub const line_height = 16
 pub fn text_width(text: Str) -> Int { 8 * unicode.display_width(text) }
 

@@ -202,16 +202,30 @@ fn ground(symbol: Symbol, state: State, is_closed: Bool) -> Html {
 }
 
 fn label(area: Rect, name: Str, device: Device) -> Html {
-  position: Html = if device.kind.is_switch {
-    "<tspan fill='{faint_ink}'> {device.position.name}</tspan>"
-  } else {
-    ""
-  }
-
-  "<text x='{area.left}' y='{area.bottom - 3}' fill='{ink}'>{name}{position}</text>\n"
+  position = if device.kind.is_switch { " {device.position.name}" } else { "" }
+  lettering(Point { x: area.left, y: area.bottom - 3 }, name, :plain, ink, aside: position)
 }
 
 fn heading(caption: Caption) -> Html {
-  Caption { text, area } = caption
-  "<text x='{area.left}' y='{area.bottom - 3}' fill='{ink}' font-weight='bold'>{text}</text>\n"
+  lettering(Point { x: caption.area.left, y: caption.area.bottom - 3 }, caption.text, :bold, ink)
+}
+
+pub table Face | size: Int | weight: Str | width_percent: Int {
+  plain        | 13        | "normal"    | 100
+  bold         | 13        | "bold"      | 100
+  headline     | 21        | "bold"      | 160
+}
+
+// The room that a line of text is given.
+pub fn Face.width(self, text: Str) -> Int { text_width(text) * @width_percent / 100 }
+
+// Sets a line of text from the start of its baseline, followed by a fainter `aside`. A letter
+// outside ASCII may come from a fallback font of any width, so such a line is fitted to its room.
+pub fn lettering(start: Point, text: Str, face: Face, color: Str, aside: Str = "") -> Html {
+  length: Int? = if text.is_ascii() { none } else { face.width(text + aside) }
+  faint: Html = if aside.is_empty() { "" } else { "<tspan fill='{faint_ink}'>{aside}</tspan>" }
+  """
+    <text x="{start.x}" y="{start.y}" fill="{color}" font-size="{face.size}" font-weight="{face.weight}" textLength="{length}" lengthAdjust="spacingAndGlyphs">{text}{faint}</text>
+
+    """
 }

@@ -5,7 +5,7 @@ import unicode/wrapping
 import ./circuit { State }
 import ./crop
 import ./diagram { Diagram, Shape, text_width }
-import ./drawing { faint_ink, ink }
+import ./drawing { Face, faint_ink, ink, lettering }
 import ./geometry { Point, Rect }
 import ./locator { Locator }
 import ./rehearsal { Frame }
@@ -44,7 +44,12 @@ pub fn render(
   view = Rect.at(2 * margin + sidebar_width, top, window.width(), window.height())
   locator = Locator(crop.whole_page(diagram), Point { x: margin, y: top }, sidebar_width)
   (words, words_bottom) = sidebar_text(account, locator.area.bottom + margin)
-  header_width = max(text_width(sheet.title), text_width(heading) * 8 / 5)
+  header = [
+    lettering(Point { x: margin, y: 26 }, sheet.title, :plain, "#fff"),
+    lettering(Point { x: margin, y: 55 }, heading, :headline, "#fff"),
+  ]
+
+  header_width = max(Face.plain.width(sheet.title), Face.headline.width(heading))
   width = max(max(view.right, legend_right), margin + header_width) + margin
   height = max(view.bottom, words_bottom) + key_height
   page: Html = """
@@ -52,9 +57,7 @@ pub fn render(
     <title>{heading}</title>
     <rect width="{width}" height="{height}" fill="#fff"/>
     <rect width="{width}" height="{header_height}" fill="{colors.header}"/>
-    <text x="{margin}" y="26" fill="#fff">{sheet.title}</text>
-    <text x="{margin}" y="55" fill="#fff" font-size="21" font-weight="bold">{heading}</text>
-    {locator.draw(diagram, frame.board, window)}
+    {header}{locator.draw(diagram, frame.board, window)}
     {words}
     <svg id="diagram" x="{view.left}" y="{view.top}" width="{view.width()}" height="{view.height()}" viewBox="{window.left} {window.top} {window.width()} {window.height()}">
     {drawing.highlight(diagram, frame.board, crop.focus(frame), colors.highlight)}{drawing.draw(sheet, diagram, frame.board, window)}</svg>
@@ -68,14 +71,14 @@ pub fn render(
 
 // Returns the note and the findings, and where they end.
 fn sidebar_text(account: Account, top: Int) -> (Html, Int) {
-  var paragraphs = account.findings.map(finding => (finding, "bold"))
-  if not account.note.is_empty() { paragraphs.insert(0, (account.note, "normal")) }
+  var paragraphs = account.findings.map(finding => (finding, Face.bold))
+  if not account.note.is_empty() { paragraphs.insert(0, (account.note, :plain)) }
 
   var rows = List<Html>(), y = top
-  for (paragraph, weight) in paragraphs {
+  for (paragraph, face) in paragraphs {
     for row in wrapped(paragraph) {
       y += row_height
-      rows.push("<text x='{margin}' y='{y - 6}' fill='{ink}' font-weight='{weight}'>{row}</text>\n")
+      rows.push(lettering(Point { x: margin, y: y - 6 }, row, face, ink))
     }
 
     y += row_height / 2
