@@ -28,6 +28,8 @@ fn perform(edit board: Board, step: Step) -> Outcome {
     step.position == :closed and board.circuit.devices[step.switch].position == :open
   }
 
+  claim (result is :already_there)
+    == ((old board).circuit.devices[step.switch].position == step.position)
   claim board.states.size == (old board).states.size
   claim every section in 0..board.states.size {
     (board.states[section] != (old board).states[section])

@@ -46,3 +46,11 @@ test "the start counts each state, and lists the open points apart from the clos
     ]
   })
 }
+
+test "a step that moves nothing says which position its switch already has" {
+  (position, verb) = each(("open", "open"), ("closed", "close"))
+  each_scene("bar W\nstring A from W\nswitch S {position}\n{verb} S", :cropped, scene => {
+    if scene.frame.number == 0 { return }
+    expect scene.account.findings == ["S is already {position}, so nothing changes."]
+  })
+}
