@@ -1,5 +1,5 @@
 // These tests run the real main on a simulated machine.
-import server/scenarios { CommandResult, read_file, run_command, write_file }
+import server/scenarios { CommandResult, main_host, read_file, run_command, write_file }
 import ./farms
 import ./scenes { Framing }
 
@@ -218,6 +218,37 @@ test "a sheet that's refused leaves an earlier run's panels as they were" with s
       ran = run_command("in -o out")
       expect ran.exit_code == 2 and ran.stdout.is_empty()
       expect ["step-00.svg", "step-01.svg"].map(saved) == before
+    }
+  })
+}
+
+test "whichever change to the disk fails, that's reported, or else the panels are all right"
+    with scenarios {
+  with_steps("open QA\nopen QB\nopen SA", () => {
+    names = List.filled_by(4, number => "out/step-0{number}.svg")
+    write_file("short", farm + "close GA\nopen QB")
+    expect run_command("short -o out").exit_code == 1
+    expected = names.map(name => read_file(name))
+    expect run_command("in -o out").exit_code == 0
+
+    failing = each(0..20)
+    main_host().edit_disk(disk => disk.failing_changes = [failing])
+    ran = run_command("short -o out")
+    if ran.exit_code == 3 {
+      expect ran.stderr.starts_with("switching: the output is incomplete: out")
+    } else {
+      expect ran.exit_code == 1 and names.map(name => read_file(name)) == expected
+    }
+  })
+}
+
+test "a full disk is reported" with scenarios {
+  with_steps("open QA", () => {
+    main_host().edit_disk(disk => disk.free_bytes = 100)
+    expect run_command("in -o out") == CommandResult {
+      exit_code: 3,
+      stdout: "Ring\n",
+      stderr: "switching: the output is incomplete: out/step-00.svg: the disk is full\n",
     }
   })
 }

@@ -21,6 +21,7 @@ code=0
 "$PROGRAM" large.sheet --out panels > sheet.txt 2> err.txt || code=$?
 test "$code" = 1
 test "$(ls panels | wc -l)" -eq 402
+test "$(ls panels | head -n 1)" = step-000.svg
 test "$(grep -c 'Now isolated' sheet.txt)" -eq 100
 test "$(grep -c 'Now grounded' sheet.txt)" -eq 100
 grep -qF 'STOP. Step 401 of 401' panels/step-401.svg

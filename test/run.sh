@@ -16,3 +16,9 @@ test "$(ls panels | tail -n 1)" = step-04.svg
 
 # Each panel has to be well-formed XML, or a viewer shows nothing.
 python3 -c 'import sys, xml.dom.minidom as dom; [dom.parse(name) for name in sys.argv[1:]]' panels/*
+
+# A reader that leaves after the title loses the rest, which is far more than a pipe holds.
+{ cat "$examples/cable-repair.sheet"; yes 'close QA' | head -n 50000; } > long.sheet
+{ code=0; "$PROGRAM" long.sheet 2> lost.err || code=$?; echo "$code" > lost.code; } | head -n 1
+test "$(cat lost.code)" = 3
+grep -qF 'the output is incomplete' lost.err
