@@ -62,3 +62,18 @@ test "a refused step's window reaches from the source to the ground" {
     expect drawn.symbols.all(symbol => shown.contains(symbol.area()))
   })
 }
+
+test "a window shows what's on either side of a change, and the whole of a name that it reaches" {
+  turbines = List.filled_by(12, at => "turbine A{at}\n").join("")
+  text =
+    "bar W\nstring A from W\nturbine Above\nswitch Q\n{turbines}switch End open\nturbine Below\n"
+      + "source Grid to W\nstring B from W\nturbine {"B".repeat(90)}\nopen Q"
+  each_window(text, (drawn, frame, shown) => {
+    if frame.number == 0 { return }
+    expect shown != whole_page(drawn)
+    for symbol in drawn.symbols {
+      is_source = frame.board.circuit.devices[symbol.equipment].kind == :source
+      expect shown.contains(symbol.area()) != is_source
+    }
+  })
+}
