@@ -9,6 +9,10 @@
 - **How can a panel be cropped while equipment keeps its position?** Here every panel is a window
   onto one drawing, at one scale. The window moves, and the equipment doesn't. So panels differ
   in size. With `--whole`, equipment keeps its place on the page as well.
+- **Should a large farm's panels have a thumbnail?** Here they do, at the usual size. From about 30
+  strings, an open switch's gap can shrink to nothing there, and at 64 most do, so an open link
+  between two live strings looks closed. The panel's own diagram is right. The alternatives are a
+  larger thumbnail, which makes every panel wider, or only an outline with the window marked.
 
 ## Rules that must always hold
 1. A section is shown live exactly when a closed path reaches a source, by any route, including a
@@ -19,7 +23,8 @@
    safe step is never refused.
 4. Equipment is in the same place in every panel.
 5. A panel never crops away the switch that was operated, or a section whose state changed.
-6. The drawing tells the truth about the wiring: cables that are joined touch, and others don't.
+6. The drawing tells the truth about the wiring: cables that are joined touch, and others don't. A large
+   farm's thumbnail is the exception, as asked above.
 
 ## Other rules
 - A step that asks for the position that a switch already has is allowed, and its panel says so.
@@ -42,3 +47,5 @@
 - Any Unicode space, such as a no-break one, separates words. A note keeps such spaces.
 - A panel's number has two digits, or as many as the last step's. A sheet that's in the output
   folder under a panel's name is refused, so that it isn't removed.
+- If output can't be written, even to a closed pipe, the run ends there. The earlier run's panels may
+  be gone, and only some of the new ones saved.

@@ -72,7 +72,8 @@ Proved, for any circuit of sections and switches:
   and isolated if they don't.
 - A step is refused exactly when it would leave a closed ground switch on a live section, so opening
   a switch never is. A refused step changes nothing, and no step is carried out after it. Any other
-  sets just its own switch. Steps are taken in the sheet's order.
+  sets just its own switch, and counts as "already there" exactly when the switch was. Steps are
+  taken in the sheet's order.
 - The window that a step's panel is given, cropped or `--whole`, holds its switch, the cables of
   every section that changed, and the equipment on them with its labels. At a STOP, it holds the
   source, the ground switch and the sections of the route that was found. This is about the
@@ -83,8 +84,10 @@ the sheet's text or the SVG, or that the program never panics. Indexes and sums 
 can't prove safe are checked as it runs.
 
 Only tested, on hand-written and generated farms, some of which start with closed ground switches:
-- Reading a sheet, dividing it into sections, and handing each step's result to its panel. Sheets
-  are played against a slow model.
+- Reading a sheet, dividing it into sections, and handing each step's result to its panel and to the
+  next step. Sheets are played against a slow model.
+- That a small change gets a small window, with some surroundings. The whole farm would satisfy the
+  proof.
 - The layout: the cables of a section touch, those of different sections meet only at a hop, a
   branch has a dot, bars and strings have their own names, and no labels or symbols overlap.
 - The ink. A small SVG viewer, src/viewer.tests, reads panels back and finds the color at a point.
@@ -96,8 +99,8 @@ Only tested, on hand-written and generated farms, some of which start with close
   - The thumbnail shows each state, each open switch and the window, and the highlight marks just
     what the step did.
   - The command saves exactly the panels that were read back.
-- That a STOP names a closed path through the fewest devices, the printed words, and the removal of
-  old panels.
+- That a STOP names a closed path through the fewest devices, the printed words, the removal of old
+  panels, and that a failed write is reported.
 
 The viewer has no fonts. It takes ASCII text to be monospaced, at about 0.6 of its size for each
 column. Any other line has to be fitted to its room by SVG's `textLength`, so it could still overrun
