@@ -11,8 +11,9 @@
   in size. With `--whole`, equipment keeps its place on the page as well.
 - **Should a large farm's panels have a thumbnail?** Here they do, at the usual size. From about 30
   strings, an open switch's gap can shrink to nothing there, and at 64 most do, so an open link
-  between two live strings looks closed. The panel's own diagram is right. The alternatives are a
-  larger thumbnail, which makes every panel wider, or only an outline with the window marked.
+  between two live strings looks closed. That falls short of rule 6, though the panel's own diagram
+  is right. The alternatives are a larger thumbnail, which makes every panel wider, or only an
+  outline with the window marked.
 
 ## Rules that must always hold
 1. A section is shown live exactly when a closed path reaches a source, by any route, including a
@@ -23,8 +24,7 @@
    safe step is never refused.
 4. Equipment is in the same place in every panel.
 5. A panel never crops away the switch that was operated, or a section whose state changed.
-6. The drawing tells the truth about the wiring: cables that are joined touch, and others don't. A large
-   farm's thumbnail is the exception, as asked above.
+6. The drawing tells the truth about the wiring: cables that are joined touch, and others don't.
 
 ## Other rules
 - A step that asks for the position that a switch already has is allowed, and its panel says so.
