@@ -1,5 +1,7 @@
 // These tests run the real main on a simulated machine.
-import server/scenarios { CommandResult, main_host, read_file, run_command, write_file }
+import server/scenarios {
+  CommandResult, main_host, read_file, run_command, start_command, write_file,
+}
 import ./farms
 import ./scenes { Framing }
 
@@ -250,5 +252,22 @@ test "a full disk is reported" with scenarios {
       stdout: "Ring\n",
       stderr: "switching: the output is incomplete: out/step-00.svg: the disk is full\n",
     }
+  })
+}
+
+const stopped = "switching: stopped at a step that would connect a supply to ground\n"
+
+test "a reader that leaves costs no panel, and doesn't hide a stop" with scenarios {
+  with_steps("close L\nopen QA\nclose GA\nopen L", () => {
+    names = List.filled_by(4, number => "step-0{number}.svg")
+    expect run_command("in -o out").exit_code == 1
+    before = names.map(saved)
+
+    command = start_command("in -o out")
+    command.close_output()
+    expect command.wait_for_exit(1s) == 3
+    expect names.map(name => read_file("out/{name}") else "missing") == before
+    expect command.stderr()
+      == "switching: the output is incomplete: standard output: it's closed\n" + stopped
   })
 }

@@ -22,3 +22,30 @@ python3 -c 'import sys, xml.dom.minidom as dom; [dom.parse(name) for name in sys
 { code=0; "$PROGRAM" long.sheet 2> lost.err || code=$?; echo "$code" > lost.code; } | head -n 1
 test "$(cat lost.code)" = 3
 grep -qF 'the output is incomplete' lost.err
+
+# With --out, the run saves every panel all the same, whatever is wrong with standard output.
+python3 - "$examples" <<'PYTHON'
+import os, pathlib, subprocess, sys
+
+def run(sheet, **streams):
+    ran = subprocess.run([os.environ["PROGRAM"], sheet, "--out", "kept"], **streams)
+    return ran, {file.name: file.read_bytes() for file in pathlib.Path("kept").iterdir()}
+
+reader, broken_pipe = os.pipe()
+os.close(reader)
+for name, stops in [("cable-repair", 0), ("backfeed-trap", 1)]:
+    sheet = f"{sys.argv[1]}/{name}.sheet"
+    _, expected = run(sheet, capture_output=True)
+    for streams in [
+        {"stdout": broken_pipe},
+        {"stdout": open(sheet)},  # It's open only for reading.
+        {"preexec_fn": lambda: os.close(1)},
+    ]:
+        ran, panels = run(sheet, stderr=subprocess.PIPE, text=True, **streams)
+        assert ran.returncode == 3 and panels == expected, (name, streams, sorted(panels))
+        assert ran.stderr.count("the output is incomplete") == 1, ran.stderr
+        assert ran.stderr.count("stopped at a step") == stops, ran.stderr
+
+    ran, panels = run(sheet, stdout=broken_pipe, stderr=broken_pipe)
+    assert ran.returncode == 3 and panels == expected, (name, sorted(panels))
+PYTHON
