@@ -2,6 +2,7 @@
 import server/scenarios {
   CommandResult, main_host, read_file, run_command, start_command, write_file,
 }
+import system { FakeDisk, FakeEnv, FakeLog, FsError }
 import ./farms
 import ./scenes { Framing }
 
@@ -270,4 +271,96 @@ test "a reader that leaves costs no panel, and doesn't hide a stop" with scenari
     expect command.stderr()
       == "switching: the output is incomplete: standard output: it's closed\n" + stopped
   })
+}
+
+// Standard output, where just one write fails. So anything that's printed after it would show.
+shared type FlakyOutput { failing_write: Size?, reason: FsError, writes: Size = 0, text: Text = "" }
+
+FlakyOutput is Stdout {
+  fn write(edit self, _data: [u8]) { panic("a buffered write can't report its failure") }
+  fn flush(edit self) -> Stdout.flush { :done }
+
+  fn write_unbuffered(edit self, data: [u8], _more_ms: Int) -> Stdout.write_unbuffered {
+    @writes += 1
+    if @failing_write == @writes - 1 { return :failed(@reason) }
+    @text.add(data.utf8_lossy())
+    :done
+  }
+}
+
+data Run { exit_code: u8, printed: Text, errors: List<Text>, files: Map<Text, List<u8>> }
+
+// Runs main on a sheet named "in", beside a folder that has an earlier run's panels.
+fn run_with(
+  text: Str,
+  arguments: Str,
+  take output: FlakyOutput,
+  failing_change: Int? = none,
+) -> Run {
+  var disk = FakeDisk.new()
+  disk.files["in"] = copy text.bytes
+  for name in ["out/step-00.svg", "out/step-99.svg"] { disk.files[name] = copy "old".bytes }
+  if failing_change is some(change) { disk.failing_changes = [change] }
+  env = FakeEnv { arguments: arguments.words().map(word => Text(word)), trusts_arguments: true }
+  with Fs, Disk, FileInfo, FileControl = take disk,
+      Env = env,
+      Log = FakeLog.new(),
+      Stdout = take output {
+    exit_code = main()
+    Run { exit_code, printed: Stdout.text, errors: Log.lines, files: Fs.files }
+  }
+}
+
+fn working() -> FlakyOutput { FlakyOutput { failing_write: none, reason: :other } }
+
+// What's printed before the write with this number. The title and each entry take one each.
+fn printed_before(write: Size, whole: Str) -> Text {
+  if write == 0 {
+    ""
+  } else {
+    whole.split_text("\n\n").list().first_items(write).join("\n\n") + "\n"
+  }
+}
+
+fn expect_same_panels(text: Str, arguments: Str, pick: Size, reason: FsError) {
+  good = run_with(text, arguments, working())
+  write = pick % (good.printed.count("\n\n") + 1)
+  ran = run_with(text, arguments, FlakyOutput { failing_write: write, reason })
+  expect ran.files.keys().sorted() == good.files.keys().sorted() and ran.files == good.files
+  expect ran.exit_code == 3 and ran.printed == printed_before(write, good.printed)
+  expect ran.errors[0].starts_with("switching: the output is incomplete: standard output")
+  expect ran.errors[1..] == good.errors
+}
+
+const safe_steps = "open QA\nopen SA\nclose GA"
+const unsafe_steps = "close L\nopen QA\nclose GA\nopen L"
+
+test "whichever print fails, the same panels are saved, no more is printed, and that's reported" {
+  text = farm + each(safe_steps, unsafe_steps)
+  expect_same_panels(text, each("in -o out", "in -o out --whole"), each(0..5), :closed)
+}
+
+test "that holds for any farm, and any reason" (seed: u64, pick: u8, reason: FsError) {
+  if reason == :canceled { return }  // A port never fails with this.
+  expect_same_panels(farms.busy_plan(seed).safe_farm().text, "in -o out", pick, reason)
+}
+
+test "without --out, the run ends at the print that fails" {
+  (text, write) = (farm + each(safe_steps, unsafe_steps), each(0..5))
+  ran = run_with(text, "in", FlakyOutput { failing_write: write, reason: :closed })
+  expect ran.printed == printed_before(write, run_with(text, "in", working()).printed)
+  expect ran.exit_code == 3
+    and ran.errors == ["switching: the output is incomplete: standard output: it's closed"]
+}
+
+test "a failed change to the disk ends the run in the same way, even if printing had failed" {
+  change = each(0..20)
+  alone = run_with(farm + unsafe_steps, "in -o out", working(), change)
+  output = FlakyOutput { failing_write: each(0..5), reason: :closed }
+  both = run_with(farm + unsafe_steps, "in -o out", output, change)
+  expect both.exit_code == 3 and both.files == alone.files
+  if alone.exit_code == 3 {
+    expect both.errors == alone.errors and both.errors.size == 1
+    expect both.errors[0].starts_with("switching: the output is incomplete: out")
+  }
 }
