@@ -25,6 +25,8 @@
 4. Equipment is in the same place in every panel.
 5. A panel never crops away the switch that was operated, or a section whose state changed.
 6. The drawing tells the truth about the wiring: cables that are joined touch, and others don't.
+7. Which panels are saved, and what's in them, never depends on whether the words could be printed.
+8. A run that lost any output exits with 3.
 
 ## Other rules
 - A step that asks for the position that a switch already has is allowed, and its panel says so.
@@ -47,5 +49,6 @@
 - Any Unicode space, such as a no-break one, separates words. A note keeps such spaces.
 - A panel's number has two digits, or as many as the last step's. A sheet that's in the output
   folder under a panel's name is refused, so that it isn't removed.
-- If output can't be written, even to a closed pipe, the run ends there. The earlier run's panels may
-  be gone, and only some of the new ones saved.
+- If a panel can't be saved or removed, or the folder can't be made, the run ends there. The earlier
+  run's panels may be gone, and only some of the new ones saved. Standard error then names just that
+  failure, even if printing had failed before it.

@@ -22,7 +22,10 @@ A step that would ground a supply gets a red STOP panel, which shows the switch 
 way that the fault would take. The second example ends with one.
 
 The exit code is 0 if every step was carried out, 1 after a stop, 2 for a mistake in the sheet or
-the options, and 3 if output couldn't be written.
+the options, and 3 if output couldn't be written. If printing fails, as it may after `| head`, a run
+with `--out` prints no more but still saves every panel. It then says on standard error that the
+output is incomplete, and also if the sequence was stopped, and exits with 3. Without `--out`, it
+ends there.
 
 ## Writing a sheet
 
@@ -101,6 +104,7 @@ Only tested, on hand-written and generated farms, some of which start with close
   - The command saves exactly the panels that were read back.
 - That a STOP names a closed path through the fewest devices, the printed words, the removal of old
   panels, and that a failed write is reported.
+- That the same panels are saved whichever print fails, and that nothing is printed after it.
 
 The viewer has no fonts. It takes ASCII text to be monospaced, at about 0.6 of its size for each
 column. Any other line has to be fitted to its room by SVG's `textLength`, so it could still overrun

@@ -32,8 +32,12 @@ fn read_sheet(file: cli.File) -> Sheet fails Failure {
   }
 }
 
-// Returns whether every step was carried out.
-fn run(options: Options) -> Bool fails Failure {
+// `is_complete` says whether every step was carried out.
+data Ending { is_complete: Bool, print_failure: io.Error? }
+
+fn incomplete_output(cause: io.Error) -> Text { "the output is incomplete: {cause.unquoted()}" }
+
+fn run(options: Options) -> Ending fails Failure {
   parsed = read_sheet(options.sheet)
   wired = wiring.wire(parsed)
   board = Board(wired.circuit) catch short {
@@ -43,18 +47,30 @@ fn run(options: Options) -> Bool fails Failure {
 
   rehearse(options, parsed, wired, board) catch failure {
     fail match failure {
-      io.Error(e) => Failure.lost_output("the output is incomplete: {e.unquoted()}")
+      io.Error(e) => Failure.lost_output(incomplete_output(e))
       folder.SheetIsAPanel(_) => Failure.bad_input("a panel would replace {options.sheet.text()}")
     }
   }
 }
 
-fn rehearse(options: Options, parsed: Sheet, wired: Wiring, take board: Board) -> Bool {
+// Prints until a write fails. That ends the run, unless there are panels to save.
+type Printer { has_panels: Bool, failure: io.Error? = none }
+
+fn Printer.print(edit self, text: Str) {
+  if @failure is not none { return }
+  io.write_stdout(text) catch e {
+    if not @has_panels { fail e }
+    @failure = e
+  }
+}
+
+fn rehearse(options: Options, parsed: Sheet, wired: Wiring, take board: Board) -> Ending {
   diagram = layout.lay_out(parsed, wired)
   out_folder = options.out?.path()
   if out_folder is some(out) { folder.prepare(out, options.sheet.path()) }
-  io.write_stdout("{parsed.title}\n")
-  rehearsal.play(board, parsed.steps, frame => {
+  var printer = Printer { has_panels: out_folder is not none }
+  printer.print("{parsed.title}\n")
+  is_complete = rehearsal.play(board, parsed.steps, frame => {
     account = wording.account(parsed, wired, frame)
     if out_folder is some(out) {
       window = if options.whole { crop.whole_page(diagram) } else { crop.window(diagram, frame) }
@@ -62,8 +78,10 @@ fn rehearse(options: Options, parsed: Sheet, wired: Wiring, take board: Board) -
       folder.save(out, folder.panel_name(frame.number, parsed.steps.size), svg)
     }
 
-    io.write_stdout(account.entry())
+    printer.print(account.entry())
   })
+
+  Ending { is_complete, print_failure: printer.failure }
 }
 
 fn report(exit_code: u8, message: Str) -> u8 {
@@ -72,16 +90,16 @@ fn report(exit_code: u8, message: Str) -> u8 {
 
 fn main() -> u8 {
   options = cli.read<Options>("switching") catch e { return cli.report(e) }
-  is_complete = run(options) catch failure {
+  ending = run(options) catch failure {
     return match failure {
       :bad_input(message) => report(2, message)
       :lost_output(message) => report(3, message)
     }
   }
 
-  if is_complete {
-    0
-  } else {
-    report(1, "stopped at a step that would connect a supply to ground")
-  }
+  // Lost output outranks a stop, though both are reported.
+  var exit_code: u8 = 0
+  if ending.print_failure is some(e) { exit_code = report(3, incomplete_output(e)) }
+  if ending.is_complete { return exit_code }
+  report(max(exit_code, 1), "stopped at a step that would connect a supply to ground")
 }
