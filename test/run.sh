@@ -49,3 +49,11 @@ for name, stops in [("cable-repair", 0), ("backfeed-trap", 1)]:
     ran, panels = run(sheet, stdout=broken_pipe, stderr=broken_pipe)
     assert ran.returncode == 3 and panels == expected, (name, sorted(panels))
 PYTHON
+
+# The help is output too.
+"$PROGRAM" --help > help.txt
+test "$(head -n 1 help.txt)" = 'usage: switching [options] SHEET'
+code=0
+"$PROGRAM" --help 1< help.txt 2> help.err || code=$?
+test "$code" = 3
+grep -qF 'the output is incomplete' help.err
