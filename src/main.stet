@@ -88,8 +88,18 @@ fn report(exit_code: u8, message: Str) -> u8 {
   io.report(exit_code, "switching: {system.unquoted_line(message)}")
 }
 
+// The library would print this too, but has its own exit codes for a failed write.
+fn print_help(lines: [LogLine]) -> u8 {
+  help = lines.map(line => "{line}\n").join("")
+  io.write_stdout(help) catch e { return report(3, incomplete_output(e)) }
+  0
+}
+
 fn main() -> u8 {
-  options = cli.read<Options>("switching") catch e { return cli.report(e) }
+  options = cli.read<Options>("switching", prints_help: false) catch e {
+    return if e.reason == :help { print_help(e.help) } else { cli.report(e) }
+  }
+
   ending = run(options) catch failure {
     return match failure {
       :bad_input(message) => report(2, message)
