@@ -82,9 +82,12 @@ Proved, for any circuit of sections and switches:
   source, the ground switch and the sections of the route that was found. This is about the
   rectangles that the layout gives those things, with 6 pixels to spare on each side.
 
-The proofs start from the circuit, and stop at the states and the window. Nothing is proved about
-the sheet's text or the SVG, or that the program never panics. Indexes and sums that the compiler
-can't prove safe are checked as it runs.
+Also proved, for any run that doesn't panic: if a print, a save, a removal or the making of the
+folder fails, the exit code is 3. After a failed print, no other is tried.
+
+The proofs about a farm start from the circuit, and stop at the states and the window. Nothing is
+proved about the sheet's text or the SVG, or that the program never panics. Indexes and sums that
+the compiler can't prove safe are checked as it runs.
 
 Only tested, on hand-written and generated farms, some of which start with closed ground switches:
 - Reading a sheet, dividing it into sections, and handing each step's result to its panel and to the
@@ -104,7 +107,7 @@ Only tested, on hand-written and generated farms, some of which start with close
   - The command saves exactly the panels that were read back.
 - That a STOP names a closed path through the fewest devices, the printed words, the removal of old
   panels, and that a failed write is reported.
-- That the same panels are saved whichever print fails, and that nothing is printed after it.
+- That the same panels are saved whichever print fails, and what standard error then says.
 
 The viewer has no fonts. It takes ASCII text to be monospaced, at about 0.6 of its size for each
 column. Any other line has to be fitted to its room by SVG's `textLength`, so it could still overrun

@@ -96,6 +96,10 @@ fn print_help(lines: [LogLine]) -> u8 {
 }
 
 fn main() -> u8 {
+  claim if io.write_stdout failed { result == 3 }
+  claim if io.make_folders failed or io.remove failed or io.save failed { result == 3 }
+  claim before io.write_stdout(_) { io.write_stdout never failed }
+
   options = cli.read<Options>("switching", prints_help: false) catch e {
     return if e.reason == :help { print_help(e.help) } else { cli.report(e) }
   }
