@@ -1,5 +1,5 @@
 import ./farms
-import ./scenes { Scene, color_of, each_scene, spots_along, state_along }
+import ./scenes { Framing, Scene, color_of, each_scene, spots_along, state_along }
 import ./viewer { Color, Mark, Spot }
 import ./crop
 
@@ -148,4 +148,25 @@ test "a crossing is an arch in the thumbnail too, so that it can't pass for a jo
     expect [-1.6, 1.6].all(x => scene.picture.color_at(at.plus(x, 0.5)) == :white)
     expect [-1.6, 1.6].all(x => scene.picture.color_at(at.plus(x, -3.5)) == :red)
   })
+}
+
+const warning = "Overview only: gaps may not show."
+
+fn has_warning(scene: Scene) -> Bool { scene.picture.words.any(words => words.text == warning) }
+
+// Strings that are paired by open backup links. With 64, it's a farm that the owner reported.
+fn wide_farm(strings: Int) -> Text {
+  var text = "title Wide farm\nbar West\nsource Grid to West\n"
+  for at in 1..=strings {
+    text.add("string S{at} from West\nbreaker Q{at}\nturbine W{at}\n")
+    if at % 2 == 0 { text.add("link S{at - 1} to S{at}\nswitch L{at / 2} open\n") }
+  }
+
+  text + "open Q1\n"
+}
+
+test "a thumbnail that's too small for its open links says that it's only an overview" {
+  var warnings = List<Bool>()
+  each_scene(wide_farm(64), each(Framing.all), scene => warnings.push(has_warning(scene)))
+  expect warnings == [true, true]
 }
