@@ -1,6 +1,8 @@
 import ./farms
 import ./scenes { Framing, Scene, color_of, each_scene, spots_along, state_along }
-import ./viewer { Color, Mark, Spot }
+import ./viewer { Color, Mark, Picture, Spot }
+import ./circuit { Kind }
+import ./diagram { Symbol }
 import ./crop
 
 // A panel's thumbnail. It works out for itself where the farm should land on the gray ground.
@@ -121,7 +123,7 @@ fn crowded_farm() -> Text {
 test "where a crowded thumbnail's lines overlap, a ground never hides a line that isn't grounded" {
   each_scene(crowded_farm(), :whole, scene => {
     small = thumbnail(scene)
-    picture = viewer.Picture { page: scene.picture.page, marks: small.marks, words: [], view: none }
+    picture = Picture { page: scene.picture.page, marks: small.marks, words: [], view: none }
     for (from, to, color) in expected_lines(scene) {
       spots = spots_along(small.spot(from), small.spot(to))
       if color == :green or spots.size < 2 { continue }
@@ -169,4 +171,105 @@ test "a thumbnail that's too small for its open links says that it's only an ove
   var warnings = List<Bool>()
   each_scene(wide_farm(64), each(Framing.all), scene => warnings.push(has_warning(scene)))
   expect warnings == [true, true]
+}
+
+// The colors in each pixel along an open breaker or switch: on the cable's line, and on its edges.
+fn colors_in_gap(
+  small: Thumbnail,
+  picture: Picture,
+  symbol: Symbol,
+  kind: Kind,
+) -> List<List<Color?>> {
+  half = footprint(kind).half
+  (x, y) = if symbol.heading == :down { (1.0, 0.0) } else { (0.0, 1.0) }
+  spots_along(small.spot(symbol.at(-half, 0)), small.spot(symbol.at(half, 0))).map(
+    at => [-2.5, -1.5, -0.5, 0.5, 1.5, 2.5].map(out => picture.color_at(at.plus(x * out, y * out)))
+  )
+}
+
+// A gap has to be longer than the 3 pixels between an isolated cable's dashes, and free of cables.
+fn expect_visible_gaps(scene: Scene) {
+  small = thumbnail(scene)
+  picture = Picture { page: scene.picture.page, marks: small.marks, words: [], view: none }
+  for symbol in scene.diagram.symbols {
+    device = scene.frame.board.circuit.devices[symbol.equipment]
+    if device.kind is not :breaker | :switch or device.position == :closed { continue }
+    gap = colors_in_gap(small, picture, symbol, device.kind)
+    expect gap.size >= 4
+    expect not gap.join([]).any(color => color is some(:red | :blue | :green | :yellow))
+  }
+}
+
+// It's just below the thumbnail's ink, and above the note and the findings.
+fn expect_warning_in_place(scene: Scene) {
+  [line] = scene.picture.words.filter(words => words.text == warning) else panic("it's there once")
+  marks = thumbnail(scene).marks
+  ground = marks[0].area
+  expect line.color == :dark and scene.picture.page.contains(line.area)
+  expect line.area.left <= (ground.left + ground.right) / 2 <= line.area.right
+  expect marks.all(mark => mark.area.bottom < line.area.top) and line.area.top <= ground.bottom + 12
+  expect line.area.right < scene.view.frame.left
+  for words in scene.picture.words {
+    if words.part.is_empty() and words.color != :white {
+      expect words.area.top >= line.area.bottom + 12
+    }
+  }
+
+  expect not scene.account.entry().contains(warning)
+}
+
+// Returns whether the sheet's panels have the warning, which they all have to agree on.
+fn expect_gaps_or_warning(text: Str) -> Bool {
+  var warnings = List<Bool>()
+  for framing in Framing.all {
+    each_scene(text, framing, scene => {
+      if has_warning(scene) { expect_warning_in_place(scene) } else { expect_visible_gaps(scene) }
+      warnings.push_unique(has_warning(scene))
+    })
+  }
+
+  expect warnings.size == 1
+  warnings[0]
+}
+
+// Few whole plans are small enough to go without the warning, so this keeps only some of the runs.
+fn trimmed_farm(seed: u64) -> Text {
+  var plan = farms.busy_plan(seed)
+  plan.runs.truncate(Int(seed % 13))
+  plan.safe_farm().text
+}
+
+test "a thumbnail shows the gap at every open breaker and switch, or warns" (seed: u64) {
+  _ = expect_gaps_or_warning(trimmed_farm(seed))
+}
+
+test "those farms fall on both sides of the warning" {
+  warned = List.filled_by(20, seed => trimmed_farm(u64(seed))).count(expect_gaps_or_warning)
+  expect 5 <= warned <= 15
+}
+
+// One string of open breakers, with a ground between each two, since that makes the thickest line.
+fn tall_farm(breakers: Int) -> Text {
+  parts = List.filled_by(breakers, at => "breaker Q{at} open\nground G{at} closed\n")
+  "bar W\nsource Grid to W\nstring A from W\n{parts.join("")}open G0: Tell control."
+}
+
+test "a farm gets the warning once it's too wide or too tall, and shows its gaps until then" {
+  size = each([1, 2, 3, 4, 5, 6, 7, 8, 9, 10, 16, 32, 64])
+  expect expect_gaps_or_warning(wide_farm(size)) == (size > 8)
+  expect expect_gaps_or_warning(tall_farm(size)) == (size > 8)
+}
+
+test "the warning starts where README.md says, whatever the switches' positions" {
+  position = each("open", "closed")
+  var widths = List<Int>()
+  for letters in 100..125 {
+    text = "bar W\nsource Grid to W\nstring A from W\nbreaker {"Q".repeat(letters)} {position}"
+    each_scene(text, :whole, scene => {
+      expect has_warning(scene) == (scene.window.width() > 1152)
+      widths.push(scene.window.width())
+    })
+  }
+
+  expect widths[0] < 1152 < widths[widths.size - 1]
 }
