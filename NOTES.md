@@ -9,11 +9,6 @@
 - **How can a panel be cropped while equipment keeps its position?** Here every panel is a window
   onto one drawing, at one scale. The window moves, and the equipment doesn't. So panels differ
   in size. With `--whole`, equipment keeps its place on the page as well.
-- **Should a large farm's panels have a thumbnail?** Here they do, at the usual size. From about 30
-  strings, an open switch's gap can shrink to nothing there, and at 64 most do, so an open link
-  between two live strings looks closed. That falls short of rule 6, though the panel's own diagram
-  is right. The alternatives are a larger thumbnail, which makes every panel wider, or only an
-  outline with the window marked.
 
 ## Rules that must always hold
 1. A section is shown live exactly when a closed path reaches a source, by any route, including a
@@ -24,9 +19,12 @@
    safe step is never refused.
 4. Equipment is in the same place in every panel.
 5. A panel never crops away the switch that was operated, or a section whose state changed.
-6. The drawing tells the truth about the wiring: cables that are joined touch, and others don't.
+6. The drawing tells the truth about the wiring: cables that are joined touch, and others don't. The
+   one exception is a thumbnail that says that it's only an overview. A main diagram has none.
 7. Which panels are saved, and what's in them, never depends on whether the words could be printed.
 8. A run that lost any output exits with 3.
+9. A thumbnail shows the gap at every open breaker and switch, or says that it's only an overview.
+   The farm's drawing alone decides which, so all of a sheet's panels say so, or none do.
 
 ## Other rules
 - A step that asks for the position that a switch already has is allowed, and its panel says so.

@@ -12,6 +12,11 @@ It prints what each step does. With `--out`, it also saves `step-00.svg` for the
 and then a panel for each step. It first removes any `step-NN.svg` files from that folder. Panels
 are cropped around the change, beside a thumbnail of the whole farm, unless you pass `--whole`.
 
+A thumbnail that's under a quarter of full size has the line "Overview only: gaps may not show."
+below it, and can't be trusted for the wiring. That's when the whole drawing, as the starting panel
+shows it, is more than 1,152 pixels wide or 880 tall. Any other thumbnail has a gap of at least 4
+pixels at every open breaker and switch.
+
 | State | Drawn as | Meaning |
 |-|-|-|
 | live | solid red | A closed path reaches a source. |
@@ -102,8 +107,9 @@ Only tested, on hand-written and generated farms, some of which start with close
   - Each breaker, blade and label shows its switch's position, and a hop is an arch.
   - Ink stays within 6 pixels of its rectangle, and touches nothing that it isn't wired to.
   - A panel shows the window that it was given, at one scale, and equipment keeps its coordinates.
-  - The thumbnail shows each state, each open switch and the window, and the highlight marks just
-    what the step did.
+  - The thumbnail shows each state and the window. It has a clear gap at each open breaker and
+    switch, or else the line that says it's only an overview.
+  - The highlight marks just what the step did.
   - The command saves exactly the panels that were read back.
 - That a STOP names a closed path through the fewest devices, the printed words, the removal of old
   panels, and that a failed write is reported.
@@ -111,5 +117,4 @@ Only tested, on hand-written and generated farms, some of which start with close
 
 The viewer has no fonts. It takes ASCII text to be monospaced, at about 0.6 of its size for each
 column. Any other line has to be fitted to its room by SVG's `textLength`, so it could still overrun
-in a program that ignores that. On a farm of dozens of strings, the thumbnail is too small to show
-each gap or hop.
+in a program that ignores that.

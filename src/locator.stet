@@ -2,19 +2,32 @@
 // scale in every panel, so that a trainee can tell where a crop comes from.
 import markup
 import ./circuit { Board, State }
-import ./diagram { Diagram, footprint, hop_radius }
-import ./drawing { arch, ink, line }
+import ./diagram { Diagram, footprint, hop_radius, line_height, text_width }
+import ./drawing { arch, ink, lettering, line }
 import ./geometry { Point, Rect }
 
 const max_height = 220
+const overview_warning = "Overview only: gaps may not show."
+const warning_lead = 6  // from the thumbnail down to the warning, past the window's frame
 
 // `page` is the part of the diagram that's shrunk to fill `area`.
-pub type Locator { page: Rect, pub readonly area: Rect }
+pub type Locator { page: Rect, area: Rect }
 
 pub fn Locator.new(page: Rect, corner: Point, max_width: Int) -> Locator {
   width = min(max_width, (page.width() * max_height).ceil_div(page.height()))
   height = min(max_height, (page.height() * max_width).ceil_div(page.width()))
   Locator { page, area: Rect.at(corner.x + (max_width - width) / 2, corner.y, width, height) }
+}
+
+// Whether it's too small to be trusted for the wiring. At a quarter of full size, the shortest gap,
+// a breaker's, still has 4 pixels, which is more than there is between an isolated cable's dashes.
+fn Locator.is_overview(self) -> Bool {
+  4 * @area.width() < @page.width() or 4 * @area.height() < @page.height()
+}
+
+// Where the thumbnail ends, along with any warning.
+pub fn Locator.bottom(self) -> Int {
+  @area.bottom + if @is_overview() { warning_lead + line_height } else { 0 }
 }
 
 fn Locator.place(self, point: Point) -> Point {
@@ -43,8 +56,14 @@ pub fn Locator.draw(self, diagram: Diagram, board: Board, window: Rect) -> Html 
   """
     <g id="locator">{drawing.rectangle(@area, "#f1f3f6", "none")}{drawing.rectangle(shown, "#fff", "none")}
     {layers}
-    {drawing.rectangle(shown.grown(2), "none", ink)}</g>
+    {drawing.rectangle(shown.grown(2), "none", ink)}{@warning()}</g>
     """
+}
+
+fn Locator.warning(self) -> Html {
+  if not @is_overview() { return "" }
+  left = (@area.left + @area.right - text_width(overview_warning)) / 2
+  lettering(Point { x: left, y: @bottom() - 3 }, overview_warning, :plain, ink)
 }
 
 fn Locator.conductors(self, diagram: Diagram, board: Board, state: State) -> Html {
@@ -90,4 +109,10 @@ test "the farm keeps its shape, and its corners land on the thumbnail's" {
   expect wide.place(Point { x: 1900, y: 450 }) == Point { x: 210, y: 70 }
   expect Locator(Rect.at(0, 0, 100, 2200), Point { x: 0, y: 0 }, 200).area
     == Rect.at(95, 0, 10, 220)
+}
+
+test "it's only an overview if the farm is more than 1,152 wide or 880 tall" {
+  (width, height) = (each(1, 300, 1152, 1153, 90_000), each(1, 300, 880, 881, 90_000))
+  locator = Locator(Rect.at(8, -90, width, height), Point { x: 24, y: 96 }, 288)
+  expect locator.is_overview() == (width > 1152 or height > 880)
 }

@@ -43,7 +43,7 @@ pub fn render(
   top = header_height + margin
   view = Rect.at(2 * margin + sidebar_width, top, window.width(), window.height())
   locator = Locator(crop.whole_page(diagram), Point { x: margin, y: top }, sidebar_width)
-  (words, words_bottom) = sidebar_text(account, locator.area.bottom + margin)
+  (words, words_bottom) = sidebar_text(account, locator.bottom() + margin)
   header = [
     lettering(Point { x: margin, y: 26 }, sheet.title, :plain, "#fff"),
     lettering(Point { x: margin, y: 55 }, heading, :headline, "#fff"),
