@@ -273,3 +273,15 @@ test "the warning starts where README.md says, whatever the switches' positions"
 
   expect widths[0] < 1152 < widths[widths.size - 1]
 }
+
+test "the window's frame doesn't bridge an open link that it runs along" {
+  // The turbines put the link just below the window around QA.
+  turbines = List.filled_by(3, at => "turbine A{at}\n").join("")
+  text = "bar W\nsource Grid to W\nstring A from W\nbreaker QA\n{turbines}string B from W\n"
+    + "link A to B\nswitch L open\nclose QA"
+  each_scene(text, :cropped, scene => {
+    link = scene.diagram.symbols[scene.diagram.symbols.size - 1]
+    gap = colors_in_gap(thumbnail(scene), scene.picture, link, :switch)
+    expect not gap.join([]).has(:dark)
+  })
+}
