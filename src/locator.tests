@@ -4,6 +4,7 @@ import ./viewer { Color, Mark, Picture, Spot }
 import ./circuit { Kind }
 import ./diagram { Symbol }
 import ./crop
+import ./panel
 
 // A panel's thumbnail. It works out for itself where the farm should land on the gray ground.
 data Thumbnail { farm: Rect, ground: List<Spot>, marks: List<Mark> }
@@ -187,7 +188,7 @@ fn colors_in_gap(
   )
 }
 
-// A gap has to be longer than the 3 pixels between an isolated cable's dashes, and free of cables.
+// A gap has to be longer than the 3 pixels between an isolated cable's dashes, and free of ink.
 fn expect_visible_gaps(scene: Scene) {
   small = thumbnail(scene)
   picture = Picture { page: scene.picture.page, marks: small.marks, words: [], view: none }
@@ -196,7 +197,7 @@ fn expect_visible_gaps(scene: Scene) {
     if device.kind is not :breaker | :switch or device.position == :closed { continue }
     gap = colors_in_gap(small, picture, symbol, device.kind)
     expect gap.size >= 4
-    expect not gap.join([]).any(color => color is some(:red | :blue | :green | :yellow))
+    expect gap.join([]).all(color => color is some(:white | :pale))
   }
 }
 
@@ -284,4 +285,51 @@ test "the window's frame doesn't bridge an open link that it runs along" {
     gap = colors_in_gap(thumbnail(scene), scene.picture, link, :switch)
     expect not gap.join([]).has(:dark)
   })
+}
+
+// Gaps run both ways here, in cables of all three states.
+const gapped_farm = """
+  bar W
+  source Grid to W
+  string A from W
+  breaker QA open
+  ground GA closed
+  switch SA open
+  string B from W
+  link A to B
+  breaker QL open
+  switch SL open
+  """
+
+// A starting panel may be given any window, so this slides each of its sides over the whole farm.
+test "wherever the window is, its frame keeps out of the gaps, and takes nothing from a cable" {
+  each_scene(gapped_farm, :whole, whole => {
+    Scene { sheet, diagram, frame, account, window: page, .. } = whole
+    for inset in 1..max(page.width(), page.height()) by 2 {
+      (x, y) = (min(inset, page.width() - 1), min(inset, page.height() - 1))
+      for window in [
+        Rect { ..page, left: page.left + x },
+        Rect { ..page, right: page.right - x },
+        Rect { ..page, top: page.top + y },
+        Rect { ..page, bottom: page.bottom - y },
+      ] {
+        picture = viewer.view(panel.render(sheet, diagram, frame, account, window))
+        scene = Scene { ..whole, window, picture }
+        expect_visible_gaps(scene)
+        expect_unbroken_cables(scene)
+      }
+    }
+  })
+}
+
+// The frame may cover a cable, but it never leaves a false gap. An isolated one has its dashes.
+fn expect_unbroken_cables(scene: Scene) {
+  small = thumbnail(scene)
+  picture = Picture { page: scene.picture.page, marks: small.marks, words: [], view: none }
+  for (from, to, color) in expected_lines(scene) {
+    if color == :blue { continue }
+    for at in spots_along(small.spot(from), small.spot(to)) {
+      expect picture.color_at(at) is some(:red | :green | :yellow | :dark)
+    }
+  }
 }
