@@ -38,6 +38,8 @@
   first, and the route to it through the fewest devices. Whole sections are highlighted.
 - Where a large farm's lines overlap in the thumbnail, live is drawn over isolated, and both over
   grounded.
+- The frame that marks the window in a thumbnail is broken where it meets an open breaker's or
+  switch's gap, unless the thumbnail is only an overview.
 - The starting panel shows the whole farm. A name that a crop's edge would cut is left out.
 - A line of text with anything but ASCII in it is squeezed or stretched to the room that it's given.
 - Names are case-sensitive. Invisible characters and the way that an accent was typed don't tell two

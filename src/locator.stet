@@ -7,6 +7,8 @@ import ./drawing { arch, ink, lettering, line }
 import ./geometry { Point, Rect }
 
 const max_height = 220
+const backdrop = "#f1f3f6"
+const gap_clearance = 4  // on each side of a gap, which is more than the thickest cable needs
 const overview_warning = "Overview only: gaps may not show."
 const warning_lead = 6  // from the thumbnail down to the warning, past the window's frame
 
@@ -51,13 +53,35 @@ pub fn Locator.draw(self, diagram: Diagram, board: Board, window: Rect) -> Html 
     @place(Point { x: window.right, y: window.bottom }),
   )
 
+  frame = shown.grown(2)
+
   // A large farm's lines overlap here, so the more dangerous state goes on top.
   layers = [State.grounded, :isolated, :live].map(state => @conductors(diagram, board, state))
   """
-    <g id="locator">{drawing.rectangle(@area, "#f1f3f6", "none")}{drawing.rectangle(shown, "#fff", "none")}
+    <g id="locator">{drawing.rectangle(@area, backdrop, "none")}{drawing.rectangle(shown, "#fff", "none")}
     {layers}
-    {drawing.rectangle(shown.grown(2), "none", ink)}{@warning()}</g>
+    {drawing.rectangle(frame, "none", ink)}{@frame_breaks(diagram, board, frame)}{@warning()}</g>
     """
+}
+
+// Rubs the window's frame out of each open breaker's or switch's gap, which it would seem to close.
+// An overview is too crowded for that, since a neighboring cable could be rubbed out too.
+fn Locator.frame_breaks(self, diagram: Diagram, board: Board, frame: Rect) -> Html {
+  if @is_overview() { return "" }
+  var breaks = List<Rect>()
+  for symbol in diagram.symbols {
+    device = board.circuit.devices[symbol.equipment]
+    if device.kind is not :breaker | :switch or device.position == :closed { continue }
+    half = footprint(device.kind).half
+    gap = Rect.between(
+      @place(symbol.at(-half, 0)).moved(symbol.heading, 0, -gap_clearance),
+      @place(symbol.at(half, 0)).moved(symbol.heading, 0, gap_clearance),
+    )
+
+    breaks.append(frame.sides().filter_map(side => side.grown(1).overlap(gap)))
+  }
+
+  Html.join(breaks.map(area => drawing.rectangle(area, backdrop, "none")))
 }
 
 fn Locator.warning(self) -> Html {

@@ -1,7 +1,7 @@
 import ./farms
 import ./scenes { Framing, Scene, color_of, each_scene, spots_along, state_along }
 import ./viewer { Color, Mark, Picture, Spot }
-import ./circuit { Kind }
+import ./circuit { Device, Kind }
 import ./diagram { Symbol }
 import ./crop
 import ./panel
@@ -14,6 +14,10 @@ fn thumbnail(scene: Scene) -> Thumbnail {
   Thumbnail { farm: crop.whole_page(scene.diagram), ground: marks[0].spots, marks }
 }
 
+fn Thumbnail.picture(self) -> Picture {
+  Picture { page: @marks[0].area, marks: @marks, words: [], view: none }
+}
+
 fn Thumbnail.spot(self, point: Point) -> Spot {
   (corner, far) = (@ground[0], @ground[2])
   Spot {
@@ -24,6 +28,13 @@ fn Thumbnail.spot(self, point: Point) -> Spot {
       corner.y + (far.y - corner.y) * F64(point.y - @farm.top) / F64(@farm.height()) + 1e-9
     ).floor(),
   }
+}
+
+fn open_switches(scene: Scene) -> List<(Symbol, Kind)> {
+  scene.diagram.symbols.filter_map(symbol => {
+    Device { kind, position, .. } = scene.frame.board.circuit.devices[symbol.equipment]
+    if kind is :breaker | :switch and position == :open { (symbol, kind) } else { none }
+  })
 }
 
 // Each line that the thumbnail should have: its two ends, and its color.
@@ -70,13 +81,31 @@ fn expect_true_thumbnail(scene: Scene) {
     .map(((from, to, color)) => "{small.spot(from)} to {small.spot(to)} in {color}")
   expect shown.sorted() == expected.sorted()
 
-  // The clear patch is the panel's window, and the last thing that's drawn is a frame around it.
+  // The clear patch is the panel's window, and the last ink that's drawn is a frame around it.
   Rect { left, top, right, bottom } = scene.view.window
   corners =
     [Point { x: left, y: top }, Point { x: right, y: bottom }].map(point => small.spot(point))
-  (patch, edge) = (small.marks[1], small.marks[small.marks.size - 1])
+  patch = small.marks[1]
+  edge = small.marks.last_where(mark => mark.stroke() is not none) else panic("nothing is drawn")
   expect [patch.spots[0], patch.spots[2]] == corners
   expect edge.stroke() == :dark and edge.area == patch.area.grown(3)
+
+  // Only an open breaker or switch may break that frame.
+  gaps = open_switches(scene).map(((symbol, kind)) => {
+    half = footprint(kind).half
+    (small.spot(symbol.at(-half, 0)), small.spot(symbol.at(half, 0)))
+  })
+
+  picture = small.picture()
+  for side in 0..4 {
+    for at in spots_along(edge.spots[side], edge.spots[side + 1]) {
+      expect picture.color_at(at) == :dark
+        or not has_warning(scene) and gaps.any(((from, to)) => {
+          spots_along(from, to)
+            .any(gap => (gap.x - at.x).abs() <= 4.0 and (gap.y - at.y).abs() <= 4.0)
+        })
+    }
+  }
 }
 
 fn expect_true_thumbnails(text: Str) {
@@ -124,7 +153,7 @@ fn crowded_farm() -> Text {
 test "where a crowded thumbnail's lines overlap, a ground never hides a line that isn't grounded" {
   each_scene(crowded_farm(), :whole, scene => {
     small = thumbnail(scene)
-    picture = Picture { page: scene.picture.page, marks: small.marks, words: [], view: none }
+    picture = small.picture()
     for (from, to, color) in expected_lines(scene) {
       spots = spots_along(small.spot(from), small.spot(to))
       if color == :green or spots.size < 2 { continue }
@@ -191,11 +220,9 @@ fn colors_in_gap(
 // A gap has to be longer than the 3 pixels between an isolated cable's dashes, and free of ink.
 fn expect_visible_gaps(scene: Scene) {
   small = thumbnail(scene)
-  picture = Picture { page: scene.picture.page, marks: small.marks, words: [], view: none }
-  for symbol in scene.diagram.symbols {
-    device = scene.frame.board.circuit.devices[symbol.equipment]
-    if device.kind is not :breaker | :switch or device.position == :closed { continue }
-    gap = colors_in_gap(small, picture, symbol, device.kind)
+  picture = small.picture()
+  for (symbol, kind) in open_switches(scene) {
+    gap = colors_in_gap(small, picture, symbol, kind)
     expect gap.size >= 4
     expect gap.join([]).all(color => color is some(:white | :pale))
   }
@@ -314,7 +341,8 @@ test "wherever the window is, its frame keeps out of the gaps, and takes nothing
         Rect { ..page, bottom: page.bottom - y },
       ] {
         picture = viewer.view(panel.render(sheet, diagram, frame, account, window))
-        scene = Scene { ..whole, window, picture }
+        scene = Scene { ..whole, window, picture, view: picture.view else panic("it has a view") }
+        expect_true_thumbnail(scene)
         expect_visible_gaps(scene)
         expect_unbroken_cables(scene)
       }
@@ -325,7 +353,7 @@ test "wherever the window is, its frame keeps out of the gaps, and takes nothing
 // The frame may cover a cable, but it never leaves a false gap. An isolated one has its dashes.
 fn expect_unbroken_cables(scene: Scene) {
   small = thumbnail(scene)
-  picture = Picture { page: scene.picture.page, marks: small.marks, words: [], view: none }
+  picture = small.picture()
   for (from, to, color) in expected_lines(scene) {
     if color == :blue { continue }
     for at in spots_along(small.spot(from), small.spot(to)) {
