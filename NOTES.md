@@ -1,15 +1,5 @@
 # Notes
 
-## Open questions about the spec
-- **Does a ground reach through a transformer?** Here it doesn't, since the windings aren't joined.
-  The far side is shown isolated until it has a ground of its own. Supply does pass through, in
-  both directions, so a ground on one side and a source on the other stops the sequence.
-- **Can a turbine make a section live?** Here it can't. The spec says "a declared source", so only
-  a `source` line counts, and a turbine takes the state of its cable.
-- **How can a panel be cropped while equipment keeps its position?** Here every panel is a window
-  onto one drawing, at one scale. The window moves, and the equipment doesn't. So panels differ
-  in size. With `--whole`, equipment keeps its place on the page as well.
-
 ## Rules that must always hold
 1. A section is shown live exactly when a closed path reaches a source, by any route, including a
    backup link.
@@ -25,6 +15,12 @@
 8. A run that lost any output exits with 3.
 9. A thumbnail shows the gap at every open breaker and switch, or says that it's only an overview.
    The farm's drawing alone decides which, so all of a sheet's panels say so, or none do.
+10. A ground doesn't pass through a transformer, so the far side is isolated until it has a ground
+    of its own. Supply does, in both directions, so a ground on one side and a source on the other
+    stops the sequence.
+11. A turbine is never a source. It takes the state of its cable.
+12. A crop is a window onto one drawing, at one scale. The window moves, and the equipment doesn't,
+    so panels differ in size. With `--whole`, equipment keeps its place on the page as well.
 
 ## Other rules
 - A step that asks for the position that a switch already has is allowed, and its panel says so.
