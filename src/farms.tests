@@ -106,6 +106,17 @@ fn Plan.built(self, never_grounded: Set<Text>) -> Farm {
   farm
 }
 
+// Strings that are paired by open backup links. With 64, it's a farm that the owner reported.
+pub fn wide_farm(strings: Int) -> Text {
+  var text = "title Wide farm\nbar West\nsource Grid to West\n"
+  for at in 1..=strings {
+    text.add("string S{at} from West\nbreaker Q{at}\nturbine W{at}\n")
+    if at % 2 == 0 { text.add("link S{at - 1} to S{at}\nswitch L{at / 2} open\n") }
+  }
+
+  text + "open Q1\n"
+}
+
 test "busy farms often start with a closed ground switch, both safely and not" {
   plans = List.filled_by(40, seed => busy_plan(u64(seed)))
   expect plans.count(plan => model.states(plan.farm()) is none) >= 10

@@ -186,20 +186,9 @@ const warning = "Overview only: gaps may not show."
 
 fn has_warning(scene: Scene) -> Bool { scene.picture.words.any(words => words.text == warning) }
 
-// Strings that are paired by open backup links. With 64, it's a farm that the owner reported.
-fn wide_farm(strings: Int) -> Text {
-  var text = "title Wide farm\nbar West\nsource Grid to West\n"
-  for at in 1..=strings {
-    text.add("string S{at} from West\nbreaker Q{at}\nturbine W{at}\n")
-    if at % 2 == 0 { text.add("link S{at - 1} to S{at}\nswitch L{at / 2} open\n") }
-  }
-
-  text + "open Q1\n"
-}
-
 test "a thumbnail that's too small for its open links says that it's only an overview" {
   var warnings = List<Bool>()
-  each_scene(wide_farm(64), each(Framing.all), scene => warnings.push(has_warning(scene)))
+  each_scene(farms.wide_farm(64), each(Framing.all), scene => warnings.push(has_warning(scene)))
   expect warnings == [true, true]
 }
 
@@ -284,7 +273,7 @@ fn tall_farm(breakers: Int) -> Text {
 
 test "a farm gets the warning once it's too wide or too tall, and shows its gaps until then" {
   size = each([1, 2, 3, 4, 5, 6, 7, 8, 9, 10, 16, 32, 64])
-  expect expect_gaps_or_warning(wide_farm(size)) == (size > 8)
+  expect expect_gaps_or_warning(farms.wide_farm(size)) == (size > 8)
   expect expect_gaps_or_warning(tall_farm(size)) == (size > 8)
 }
 

@@ -364,3 +364,211 @@ test "a failed change to the disk ends the run in the same way, even if printing
     expect both.errors[0].starts_with("switching: the output is incomplete: out")
   }
 }
+
+fn has_warning(name: Str) -> Bool { saved(name).contains(">Overview only: gaps may not show.<") }
+
+fn with_sheet(text: Str, scene: fn()) {
+  scenarios.run(main, autostart: false, files: [("in", text.bytes)], scene: scene)
+}
+
+test "a wide farm's panels say that the thumbnail is an overview, and its words don't"
+    with scenarios {
+  with_sheet(farms.wide_farm(64), () => {
+    links = List.filled_by(32, at => "L{at + 1}").join(", ")
+    expect run_command("in --out out") == CommandResult {
+      stdout: """
+        Wide farm
+
+        Starting state
+          Sections: 65 live, 0 isolated, 0 grounded.
+          Open points: {links}.
+          Closed ground switches: none.
+
+        Step 1 of 1: Open breaker Q1
+          Now isolated: W1.
+
+        """,
+    }
+
+    expect ["step-00.svg", "step-01.svg"].all(has_warning)
+  })
+}
+
+test "a small farm's panels don't say so" with scenarios {
+  text = """
+    title Backfeed
+    bar West
+    source Grid to West
+    string A from West
+    breaker QA
+    ground GA
+    turbine A1
+    string B from West
+    breaker QB
+    turbine B1
+    link A to B
+    switch L open
+    close L
+    open QA
+    close GA
+    open L
+    """
+
+  with_sheet(text, () => {
+    expect run_command("in --out out") == CommandResult {
+      exit_code: 1,
+      stderr: stopped,
+      stdout: """
+        Backfeed
+
+        Starting state
+          Sections: 3 live, 0 isolated, 0 grounded.
+          Open points: L.
+          Closed ground switches: none.
+
+        Step 1 of 4: Close switch L
+          No section changes state.
+
+        Step 2 of 4: Open breaker QA
+          No section changes state.
+
+        Step 3 of 4: Close ground switch GA
+          STOP: this would connect source Grid to ground through GA, by way of QB, L.
+          GA stays open, and the sequence ends here.
+
+        """,
+    }
+
+    for number in 0..4 { expect not has_warning("step-0{number}.svg") }
+  })
+}
+
+test "a ground doesn't pass through a transformer" with scenarios {
+  text = """
+    title Both sides of a transformer
+    bar West
+    source Grid to West
+    breaker QH
+    ground GH
+    transformer T1
+    ground GL
+    breaker QL
+    open QL
+    open QH
+    close GH
+    close GL
+    """
+
+  with_sheet(text, () => {
+    expect run_command("in") == CommandResult {
+      stdout: """
+        Both sides of a transformer
+
+        Starting state
+          Sections: 4 live, 0 isolated, 0 grounded.
+          Open points: none.
+          Closed ground switches: none.
+
+        Step 1 of 4: Open breaker QL
+          Now isolated: bar West.
+
+        Step 2 of 4: Open breaker QH
+          Now isolated: cable QH/T1, cable T1/QL.
+
+        Step 3 of 4: Close ground switch GH
+          Now grounded: cable QH/T1.
+
+        Step 4 of 4: Close ground switch GL
+          Now grounded: cable T1/QL.
+
+        """,
+    }
+  })
+}
+
+test "supply passes backward through a transformer" with scenarios {
+  text = """
+    title Supply goes back through a transformer
+    bar West
+    source Grid to West
+    breaker QH
+    ground GH
+    transformer T1
+    breaker QL
+    source Diesel to West
+    breaker QD open
+    open QH
+    close GH
+    close QD
+    """
+
+  with_sheet(text, () => {
+    expect run_command("in") == CommandResult {
+      exit_code: 1,
+      stderr: stopped,
+      stdout: """
+        Supply goes back through a transformer
+
+        Starting state
+          Sections: 5 live, 0 isolated, 0 grounded.
+          Open points: QD.
+          Closed ground switches: none.
+
+        Step 1 of 3: Open breaker QH
+          Now isolated: bar West, cable QH/T1, cable T1/QL.
+
+        Step 2 of 3: Close ground switch GH
+          Now grounded: cable QH/T1.
+
+        Step 3 of 3: Close breaker QD
+          STOP: this would connect source Diesel to ground through GH, by way of QD, QL, T1.
+          QD stays open, and the sequence ends here.
+
+        """,
+    }
+  })
+}
+
+test "a turbine isn't a source" with scenarios {
+  text = """
+    title Turbines are not sources
+    bar West
+    source Grid to West
+    string A from West
+    breaker QA
+    ground GA
+    turbine A1
+    turbine A2
+    open QA
+    close GA
+    """
+
+  with_sheet(text, () => {
+    expect run_command("in") == CommandResult {
+      stdout: """
+        Turbines are not sources
+
+        Starting state
+          Sections: 2 live, 0 isolated, 0 grounded.
+          Open points: none.
+          Closed ground switches: none.
+
+        Step 1 of 2: Open breaker QA
+          Now isolated: A1, A2.
+
+        Step 2 of 2: Close ground switch GA
+          Now grounded: A1, A2.
+
+        """,
+    }
+  })
+}
+
+test "a folder that can't be made is named, and nothing is printed" with scenarios {
+  with_sheet("bar West\nsource Grid to West\nbreaker Q\nopen Q\n", () => {
+    write_file("taken", "not a folder\n")
+    ran = run_command("in --out taken")
+    expect ran.exit_code == 3 and ran.stdout.is_empty()
+    expect ran.stderr.starts_with("switching: the output is incomplete: taken")
+  })
+}

@@ -25,3 +25,10 @@ test "$(ls panels | head -n 1)" = step-000.svg
 test "$(grep -c 'Now isolated' sheet.txt)" -eq 100
 test "$(grep -c 'Now grounded' sheet.txt)" -eq 100
 grep -qF 'STOP. Step 401 of 401' panels/step-401.svg
+test "$(grep -l 'Overview only' panels/* | wc -l)" -eq 402
+
+# A standard output that can't be written costs no panel.
+code=0
+"$PROGRAM" large.sheet --out kept 1< /dev/null 2> lost.err || code=$?
+test "$code" = 3
+diff -r panels kept

@@ -6,6 +6,7 @@ examples=$(dirname "$0")/../examples
 "$PROGRAM" "$examples/cable-repair.sheet" --out panels > repair.txt
 grep -qF 'Now grounded: cable SA1/SA2.' repair.txt
 test "$(ls panels | wc -l)" -eq 8
+test -z "$(grep -l 'Overview only' panels/*)"
 
 # This sequence stops at step 4, and the longer one's later panels mustn't be left beside it.
 code=0
@@ -13,6 +14,7 @@ code=0
 test "$code" = 1
 grep -qF 'to ground through GA, by way of T1, Q1, ST1, QT, ST2, QC, LC, LA.' trap.txt
 test "$(ls panels | tail -n 1)" = step-04.svg
+test -z "$(grep -l 'Overview only' panels/*)"
 
 # Each panel has to be well-formed XML, or a viewer shows nothing.
 python3 -c 'import sys, xml.dom.minidom as dom; [dom.parse(name) for name in sys.argv[1:]]' panels/*
