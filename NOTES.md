@@ -48,3 +48,4 @@
 - If a panel can't be saved or removed, or the folder can't be made, the run ends there. The earlier
   run's panels may be gone, and only some of the new ones saved. Standard error then names just that
   failure, even if printing had failed before it.
+- The help counts as output under rule 8. A message that standard error can't take doesn't.

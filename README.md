@@ -87,8 +87,8 @@ Proved, for any circuit of sections and switches:
   source, the ground switch and the sections of the route that was found. This is about the
   rectangles that the layout gives those things, with 6 pixels to spare on each side.
 
-Also proved, for any run that doesn't panic: if a print, a save, a removal or the making of the
-folder fails, the exit code is 3. After a failed print, no other is tried.
+Also proved, for any run that doesn't panic: if a print to standard output, a save, a removal or the
+making of the folder fails, the exit code is 3. After a failed print, no other is tried.
 
 The proofs about a farm start from the circuit, and stop at the states and the window. Nothing is
 proved about the sheet's text or the SVG, or that the program never panics. Indexes and sums that
