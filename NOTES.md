@@ -1,14 +1,22 @@
 # Notes
 
+## Open questions
+- Should every crop grow to hold every permit in force? The ticket on permits says that each panel
+  shows each padlock and work area, but gives only some steps a crop that holds them. For now, a
+  panel marks those that are in its crop, and names every permit in force. `--whole` shows them all.
+
 ## Rules that must always hold
 1. A section is shown live exactly when a closed path reaches a source, by any route, including a
    backup link.
 2. A section is shown grounded only when closed switches join it to a closed ground switch. One
    that is merely cut off is shown isolated, and the two never look alike.
-3. No step ever connects a supply to ground. The sequence stops at the first one that would, and a
-   safe step is never refused.
+3. No step ever connects a supply to ground. The sequence stops at the first one that would. A step
+   is refused only for that, or because it would move a locked switch, take the ground off a
+   permit's work area, or issue a permit for an area that isn't all grounded.
 4. Equipment is in the same place in every panel.
-5. A panel never crops away the switch that was operated, or a section whose state changed.
+5. A panel never crops away the switch that was operated, or a section whose state changed. Nor
+   does it crop away the work area or a lock of the permit that its step issues or cancels, or the
+   work area of a permit that its STOP names.
 6. The drawing tells the truth about the wiring: cables that are joined touch, and others don't. The
    one exception is a thumbnail that says that it's only an overview. A main diagram has none.
 7. Which panels are saved, and what's in them, never depends on whether the words could be printed.
@@ -21,6 +29,11 @@
 11. A turbine is never a source. It takes the state of its cable.
 12. A crop is a window onto one drawing, at one scale. The window moves, and the equipment doesn't,
     so panels differ in size. With `--whole`, equipment keeps its place on the page as well.
+13. From a permit's issue to its cancellation, its whole work area is grounded, and nothing that it
+    locked moves. Its locks are fixed when it's issued.
+14. A lock is reported in place of any other reason for a stop, even a supply to ground.
+15. Padlocks and the marks on work areas work without color, and hide no state, label or switch
+    position. A sheet without permits has no trace of them in its words or its panels.
 
 ## Other rules
 - A step that asks for the position that a switch already has is allowed, and its panel says so.
@@ -48,4 +61,9 @@
 - If a panel can't be saved or removed, or the folder can't be made, the run ends there. The earlier
   run's panels may be gone, and only some of the new ones saved. Standard error then names just that
   failure, even if printing had failed before it.
+- A permit's name stays taken after it's cancelled.
+- A stop for taking a ground off names just the permits whose work areas would lose it.
+- A crop that reaches a locked switch grows to hold all of it, so it never shows without its padlock.
+- Every panel of a sheet with permits has both of their marks in its key. The thumbnail has neither.
+- A permit that isn't issued has its work area highlighted, but not hatched.
 - The help counts as output under rule 8. A message that standard error can't take doesn't.
