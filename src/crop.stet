@@ -13,19 +13,22 @@ const least_height = 360
 pub data Focus { sections: Set<Size> = Set(), equipment: List<Size> = [] }
 
 pub fn focus(frame: Frame) -> Focus {
-  claim if frame.event is some(event) { result.equipment.has(event.step.switch) }
+  claim if frame.event is some(event) and event.step.switch() is some(switch) {
+    result.equipment.has(switch)
+  }
+
   claim if frame.event is some(event) and event.outcome is :moved(changed) {
     every section in changed { result.sections.has(section) }
   }
 
   event = frame.event else return Focus {}
-  switch = event.step.switch
+  operated: List<Size> = if event.step.switch() is some(switch) { [switch] } else { [] }
   match event.outcome {
-    :moved(changed) => Focus { sections: Set.of(changed), equipment: [switch] }
-    :already_there => Focus { equipment: [switch] }
-    :refused(short) => Focus {
+    :moved(changed) => Focus { sections: Set.of(changed), equipment: operated }
+    :already_there => Focus { equipment: operated }
+    :refused(:short(short)) => Focus {
       sections: Set.of(short.sections),
-      equipment: [switch, short.source, short.ground],
+      equipment: operated + [short.source, short.ground],
     }
   }
 }
@@ -71,10 +74,16 @@ spec fn shows_equipment(window: Rect, diagram: Diagram, equipment: Size) -> Bool
 pub spec fn shows_step(window: Rect, diagram: Diagram, frame: Frame) -> Bool {
   event = frame.event else return true
   devices = frame.board.circuit.devices
-  shows_equipment(window, diagram, event.step.switch) and match event.outcome {
+  shows_switch = if event.step.action is :operate(switch, _) {
+    shows_equipment(window, diagram, switch)
+  } else {
+    true
+  }
+
+  shows_switch and match event.outcome {
     :moved(changed) => shows_sections(window, diagram, devices, changed)
     :already_there => true
-    :refused(short) => shows_sections(window, diagram, devices, short.sections)
+    :refused(:short(short)) => shows_sections(window, diagram, devices, short.sections)
       and shows_equipment(window, diagram, short.source)
       and shows_equipment(window, diagram, short.ground)
   }

@@ -7,7 +7,7 @@ import ./crop
 import ./folder
 import ./layout
 import ./panel
-import ./rehearsal
+import ./rehearsal { Refusal }
 import ./sheet { Sheet }
 import ./wiring { Wiring }
 import ./wording
@@ -32,8 +32,8 @@ fn read_sheet(file: cli.File) -> Sheet fails Failure {
   }
 }
 
-// `is_complete` says whether every step was carried out.
-data Ending { is_complete: Bool, print_failure: io.Error? }
+// There's no refusal if every step was carried out.
+data Ending { refusal: Refusal?, print_failure: io.Error? }
 
 fn incomplete_output(cause: io.Error) -> Text { "the output is incomplete: {cause.unquoted()}" }
 
@@ -70,7 +70,7 @@ fn rehearse(options: Options, parsed: Sheet, wired: Wiring, take board: Board) -
   if out_folder is some(out) { folder.prepare(out, options.sheet.path()) }
   var printer = Printer { has_panels: out_folder is not none }
   printer.print("{parsed.title}\n")
-  is_complete = rehearsal.play(board, parsed.steps, frame => {
+  last = rehearsal.play(board, parsed.steps, frame => {
     account = wording.account(parsed, wired, frame)
     if out_folder is some(out) {
       window = if options.whole { crop.whole_page(diagram) } else { crop.window(diagram, frame) }
@@ -81,7 +81,7 @@ fn rehearse(options: Options, parsed: Sheet, wired: Wiring, take board: Board) -
     printer.print(account.entry())
   })
 
-  Ending { is_complete, print_failure: printer.failure }
+  Ending { refusal: last.refusal(), print_failure: printer.failure }
 }
 
 fn report(exit_code: u8, message: Str) -> u8 {
@@ -114,6 +114,6 @@ fn main() -> u8 {
   // Lost output outranks a stop, though both are reported.
   var exit_code: u8 = 0
   if ending.print_failure is some(e) { exit_code = report(3, incomplete_output(e)) }
-  if ending.is_complete { return exit_code }
-  report(max(exit_code, 1), "stopped at a step that would connect a supply to ground")
+  refusal = ending.refusal else return exit_code
+  report(max(exit_code, 1), wording.stop_message(refusal))
 }

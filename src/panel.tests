@@ -19,7 +19,7 @@ fn expect_each_change_in_view(text: Str) {
     expect scene.view.window == scene.window and scene.picture.page.contains(scene.view.frame)
 
     board = scene.frame.board
-    operated = scene.frame.event?.step.switch
+    operated = scene.frame.event?.step.switch()
     changed = Set.of(
       List
         .filled_by(board.states.size, at => Size(at))
@@ -121,11 +121,11 @@ test "the words stay clear in any alphabet" {
 fn expect_true_highlight(scene: Scene) {
   var sections = List<Size>(), boxed = List<Size>()
   if scene.frame.event is some(event) {
-    boxed.push(event.step.switch)
+    if event.step.action is :operate(switch, _) { boxed.push(switch) }
     match event.outcome {
       :moved(changed) => sections = changed
       :already_there => {}
-      :refused(short) => {
+      :refused(:short(short)) => {
         sections = short.sections
         boxed.extend([short.source, short.ground])
       }

@@ -1,44 +1,55 @@
 // Plays a sheet's steps in order, and stops at one that would connect a supply to ground.
-import ./circuit { Board, Short, has_short, with_position }
+import ./circuit { Board, Position, Short, has_short, with_position }
 import ./sheet { Step }
 
 pub type Outcome =
   | moved(changed: List<Size>)  // with the sections whose state changed
   | already_there
-  | refused(Short)
+  | refused(Refusal)
+
+pub type Refusal = | short(Short)
 
 // What one panel shows: the board after a step, or as it starts if there's no step.
 pub data Frame { number: Size, board: Board, event: Event? }
 
 pub data Event { step: Step, outcome: Outcome }
 
+pub fn Frame.refusal(self) -> Refusal? {
+  if @event is some(event) and event.outcome is :refused(refusal) { refusal } else { none }
+}
+
 pub fn Frame.is_stop(self) -> Bool { @event is some(event) and event.outcome is :refused(_) }
 
-fn perform(edit board: Board, step: Step) -> Outcome {
-  require step.switch < board.circuit.devices.size
+fn perform(edit frame: Frame, step: Step) -> Outcome {
+  match step.action {
+    :operate(switch, position) => operate(edit frame.board, switch, position)
+  }
+}
+
+fn operate(edit board: Board, switch: Size, position: Position) -> Outcome {
+  require switch < board.circuit.devices.size
   claim (result is :refused(_))
-    == has_short(with_position((old board).circuit.devices, step.switch, step.position))
+    == has_short(with_position((old board).circuit.devices, switch, position))
   claim if result is :refused(_) {
     board == old board
   } else {
-    board.circuit.devices == with_position((old board).circuit.devices, step.switch, step.position)
+    board.circuit.devices == with_position((old board).circuit.devices, switch, position)
   }
 
   claim if result is :refused(_) {
-    step.position == :closed and board.circuit.devices[step.switch].position == :open
+    position == :closed and board.circuit.devices[switch].position == :open
   }
 
-  claim (result is :already_there)
-    == ((old board).circuit.devices[step.switch].position == step.position)
+  claim (result is :already_there) == ((old board).circuit.devices[switch].position == position)
   claim board.states.size == (old board).states.size
   claim every section in 0..board.states.size {
     (board.states[section] != (old board).states[section])
       == (result is :moved(changed) and changed.has(section))
   }
 
-  if board.circuit.devices[step.switch].position == step.position { return :already_there }
-  proof circuit.opening_is_safe(board.circuit.devices, step.switch)
-  next = board.after(step.switch, step.position) catch short { return :refused(short) }
+  if board.circuit.devices[switch].position == position { return :already_there }
+  proof circuit.opening_is_safe(board.circuit.devices, switch)
+  next = board.after(switch, position) catch short { return :refused(:short(short)) }
   var changed = List<Size>()
   for section, state in next.states {
     if state != board.states[section] { changed.push(section) }
@@ -48,23 +59,26 @@ fn perform(edit board: Board, step: Step) -> Outcome {
   :moved(changed)
 }
 
-// Shows the start and then each step, up to and including one that's refused. Returns whether
-// every step was carried out.
-pub fn play<E>(take start: Board, steps: [Step], show: fn(Frame) fails E) -> Bool fails E {
+// Shows the start and then each step, up to and including one that's refused. Returns the last
+// frame.
+pub fn play<E>(take start: Board, steps: [Step], show: fn(Frame) fails E) -> Frame fails E {
   claim before perform(_, step) { steps.get(perform.calls.size) == step }
   claim before perform(_, _) { perform never returned :refused(_) }
-  claim if succeeds { result == (perform never returned :refused(_)) }
-  claim if succeeds and result { perform.calls.size == steps.size }
+  claim if succeeds {
+    (not result.is_stop()) == (perform never returned :refused(_))
+  }
+
+  claim if succeeds and not result.is_stop() { perform.calls.size == steps.size }
 
   var frame = Frame { number: 0, board: start, event: none }
   show(frame)
   for step in steps {
-    outcome = perform(edit frame.board, step)
+    outcome = perform(edit frame, step)
     frame.number += 1
     frame.event = Event { step, outcome }
     show(frame)
-    if outcome is :refused(_) { return false }
+    if outcome is :refused(_) { break }
   }
 
-  true
+  frame
 }

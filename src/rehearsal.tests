@@ -23,13 +23,13 @@ fn expect_to_match_model(take farm: Farm) {
   }
 
   var shown = List<List<(State, State)>>()
-  is_complete = play(Board(wired.circuit), parsed.steps, frame => {
+  last = play(Board(wired.circuit), parsed.steps, frame => {
     expect frame.number == shown.size
     states = frame.board.states
     shown.push(frame.board.circuit.devices.map(device => (states[device.from], states[device.to])))
   })
 
-  expect shown == expected and is_complete == is_safe
+  expect shown == expected and last.is_stop() != is_safe
 }
 
 test "from the sheet's text to each frame, the states and the stop match the model" (plan: Plan) {
@@ -57,14 +57,15 @@ test "nothing is played after a refused step" {
     """)
 
   var outcomes = List<Outcome>()
-  expect not play(Board(wiring.wire(parsed).circuit), parsed.steps, frame => {
+  last = play(Board(wiring.wire(parsed).circuit), parsed.steps, frame => {
     if frame.event is some(event) { outcomes.push(event.outcome) }
   })
 
-  expect outcomes == [
-    :already_there,
-    :moved([1]),
-    :moved([1]),
-    :refused(Short { source: 0, ground: 2, sections: [0, 1], by_way_of: [1] }),
-  ]
+  expect last.is_stop()
+    and outcomes == [
+      :already_there,
+      :moved([1]),
+      :moved([1]),
+      :refused(:short(Short { source: 0, ground: 2, sections: [0, 1], by_way_of: [1] })),
+    ]
 }

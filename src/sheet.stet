@@ -24,7 +24,14 @@ pub type Route =
 // The position is the one before the first step.
 pub data Equipment { name: Text, kind: Kind, position: Position }
 
-pub data Step { switch: Size, position: Position, note: Text }
+pub data Step { action: Action, note: Text }
+
+pub type Action = | operate(switch: Size, position: Position)
+
+// The switch that the step asks to move, if there is one.
+pub fn Step.switch(self) -> Size? {
+  if @action is :operate(switch, _) { switch } else { none }
+}
 
 pub data Mistake { line: Int?, message: Text }
 
@@ -95,8 +102,7 @@ fn Reader.read_line(edit self, line: Str) fails Mistake {
       if first == second { fail @mistake("a tie joins two different bars") }
       @start_run(:tie(first, second))
     }
-    ["open", ..] => @read_step(:open, line)
-    ["close", ..] => @read_step(:closed, line)
+    ["open" | "close", ..] => @read_step(line)
     else => fail @mistake(usage(words[0]))
   }
 }
@@ -109,6 +115,7 @@ fn usage(keyword: Str) -> Text {
     "string" => "expected `string NAME from BAR`"
     "link" => "expected `link STRING to STRING`"
     "tie" => "expected `tie BAR to BAR`"
+    "open" | "close" => "expected `{keyword} SWITCH` or `{keyword} SWITCH: NOTE`"
     else => "a line can't begin with `{keyword}`. Use title, bar, source, string, link, tie, "
       + "transformer, turbine, breaker, switch, ground, open or close"
   }
@@ -144,18 +151,16 @@ fn Reader.add_equipment(edit self, take equipment: Equipment) fails Mistake {
   @sheet.equipment.push(equipment)
 }
 
-fn Reader.read_step(edit self, position: Position, line: Str) fails Mistake {
-  (operation, note) = line.cut(':')
-  [_, name] = unicode.words(operation)
-    else fail @mistake("expected `{verb(position)} SWITCH` or `{verb(position)} SWITCH: NOTE`")
-  :equipment(switch) = @find(name) else fail @mistake("{name} isn't a switch")
-  if not @sheet.equipment[switch].kind.is_switch { fail @mistake("{name} isn't a switch") }
-  @sheet.steps.push(Step { switch, position, note: (note else "").words().list().join(" ") })
-}
+fn Reader.read_step(edit self, line: Str) fails Mistake {
+  (order, note) = line.cut(':')
+  words = unicode.words(order)
+  action: Action = match words {
+    ["open", name] => :operate(@find_switch(name), :open)
+    ["close", name] => :operate(@find_switch(name), :closed)
+    else => fail @mistake(usage(words[0]))
+  }
 
-pub table verb(position: Position) -> Str {
-  :open   => "open"
-  :closed => "close"
+  @sheet.steps.push(Step { action, note: (note else "").words().list().join(" ") })
 }
 
 // A word without what a reader can't see: invisible characters, and how its accents were typed.
@@ -188,4 +193,9 @@ fn Reader.find_bar(self, name: Str) -> Size fails Mistake {
 fn Reader.find_string(self, name: Str) -> Size fails Mistake {
   :string(run) = @find(name) else fail @mistake("{name} isn't a string")
   run
+}
+
+fn Reader.find_switch(self, name: Str) -> Size fails Mistake {
+  if @find(name) is :equipment(at) and @sheet.equipment[at].kind.is_switch { return at }
+  fail @mistake("{name} isn't a switch")
 }

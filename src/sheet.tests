@@ -35,8 +35,8 @@ test "every kind of line is read" {
   expect sheet.equipment.filter(item => item.kind.is_switch).map(item => item.position)
     == [:open, :closed, :open, :closed]
   expect sheet.steps == [
-    Step { switch: 3, position: :open, note: "Permit #4: cable fault" },
-    Step { switch: 4, position: :closed, note: "" },
+    Step { action: :operate(3, :open), note: "Permit #4: cable fault" },
+    Step { action: :operate(4, :closed), note: "" },
   ]
 }
 
@@ -102,7 +102,7 @@ test "any kind of space can indent a line or part its words, and a note keeps it
   (farm, _) = every_kind_of_line.cut_text("open SA")
   expect parse(space + farm.replace(" ", space)) == parse(farm)
   expect parse("{farm}open{space}SA{space}: 33{space}kV").steps
-    == [Step { switch: 3, position: :open, note: "33{space}kV" }]
+    == [Step { action: :operate(3, :open), note: "33{space}kV" }]
 }
 
 test "a switch whose name was left out isn't named for its position" {

@@ -1,7 +1,7 @@
 // Says in words what a frame shows, for the printed sheet and for the panels.
 import ./circuit { Short, State }
-import ./rehearsal { Event, Frame }
-import ./sheet { Sheet }
+import ./rehearsal { Event, Frame, Refusal }
+import ./sheet { Action, Sheet, Step }
 import ./wiring { Wiring }
 
 // `findings` has a sentence for each thing that the step did.
@@ -9,9 +9,7 @@ pub data Account { heading: Text, note: Text = "", findings: List<Text> }
 
 pub fn account(sheet: Sheet, wiring: Wiring, frame: Frame) -> Account {
   Event { step, outcome } = frame.event else return starting_account(sheet, frame)
-  switch = sheet.equipment[step.switch]
-  noun = if switch.kind == :ground { "ground switch" } else { switch.kind.name }
-  verb = if step.position == :open { "Open" } else { "Close" }
+  (deed, name) = subject(sheet, step.action)
   findings: List<Text> = match outcome {
     :moved([]) => ["No section changes state."]
     :moved(changed) => State.all.filter_map(state => {
@@ -20,18 +18,39 @@ pub fn account(sheet: Sheet, wiring: Wiring, frame: Frame) -> Account {
         .map(section => wiring.section_names[section])
       if names.is_empty() { none } else { "Now {state.name}: {names.join(", ")}." }
     })
-    :already_there => ["{switch.name} is already {step.position.name}, so nothing changes."]
-    :refused(short) => [
+    :already_there => ["{name} is already {position_after(frame, step)}, so nothing changes."]
+    :refused(:short(short)) => [
       "STOP: this would connect {short_route(sheet, short)}.",
-      "{switch.name} stays open, and the sequence ends here.",
+      "{name} stays {position_after(frame, step)}, and the sequence ends here.",
     ]
   }
 
   Account {
-    heading: "Step {frame.number} of {sheet.steps.size}: {verb} {noun} {switch.name}",
+    heading: "Step {frame.number} of {sheet.steps.size}: {deed} {name}",
     note: step.note,
     findings,
   }
+}
+
+// What a step does, and the name of what it does that to.
+fn subject(sheet: Sheet, action: Action) -> (Text, Text) {
+  match action {
+    :operate(at, position) => {
+      switch = sheet.equipment[at]
+      noun = if switch.kind == :ground { "ground switch" } else { switch.kind.name }
+      verb = if position == :open { "Open" } else { "Close" }
+      ("{verb} {noun}", switch.name)
+    }
+  }
+}
+
+fn position_after(frame: Frame, step: Step) -> Text {
+  switch = step.switch() else panic("this outcome comes only of operating a switch")
+  frame.board.circuit.devices[switch].position.name
+}
+
+pub table stop_message(refusal: Refusal) -> Str {
+  :short(_) => "stopped at a step that would connect a supply to ground"
 }
 
 fn starting_account(sheet: Sheet, frame: Frame) -> Account {
