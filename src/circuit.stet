@@ -28,7 +28,7 @@ spec fn is_closed_switch(device: Device) -> Bool {
   (device.kind == :breaker or device.kind == :switch) and device.position == :closed
 }
 
-spec fn is_closed_ground(device: Device) -> Bool {
+pub spec fn is_closed_ground(device: Device) -> Bool {
   device.kind == :ground and device.position == :closed
 }
 
@@ -60,6 +60,11 @@ pub spec fn is_supplied(devices: [Device], section: Int) -> Bool {
 // Whether a path of closed switches alone leads from a closed ground switch to the section.
 pub spec fn is_tied_to_ground(devices: [Device], section: Int) -> Bool {
   has_path(switch_edges(devices), ground_sections(devices), section)
+}
+
+// Whether a path of closed switches and transformers leads from the area to the section.
+pub spec fn is_joined(devices: [Device], area: [Size], section: Int) -> Bool {
+  has_path(supply_edges(devices), area, section)
 }
 
 pub spec fn has_short(devices: [Device]) -> Bool {
@@ -95,15 +100,20 @@ pub fn Device.carries_supply(self) -> Bool { @kind == :transformer or @carries_g
 fn Device.is_grounding(self) -> Bool { @kind == :ground and @position == :closed }
 fn Device.edge(self) -> Edge { Edge { a: @from, b: @to } }
 
+// Returns a flag for each section, which is set if a supply in the area would reach it.
+pub fn Circuit.joined_to(self, area: [Size]) -> List<Bool> {
+  require area.all(section => section < @section_count)
+  claim result.size == @section_count
+  claim every section in 0..@section_count { result[section] == is_joined(@devices, area, section) }
+
+  edges = @devices.filter(device => device.carries_supply()).map(device => device.edge())
+  reach.reached(@section_count, edges, area)
+}
+
 fn Circuit.states(self) -> List<State> {
   claim are_true_states(self, result)
 
-  is_live = reach.reached(
-    @section_count,
-    @devices.filter(device => device.carries_supply()).map(device => device.edge()),
-    @devices.filter(device => device.kind == :source).map(device => device.from),
-  )
-
+  is_live = @joined_to(@devices.filter(device => device.kind == :source).map(device => device.from))
   is_grounded = reach.reached(
     @section_count,
     @devices.filter(device => device.carries_ground()).map(device => device.edge()),

@@ -1,0 +1,32 @@
+import ./sheet
+import ./wiring
+
+// The names of the switches that a permit at the turbine Work locks, or none if it isn't issued.
+fn locks_on(runs: Str) -> Text? {
+  parsed = sheet.parse("bar W\nsource Grid to W\n{runs}")
+  board = Board(wiring.wire(parsed).circuit)
+  work = parsed.equipment.find_where(item => item.name == "Work") else panic("there's no Work")
+  permit = try issue(board, 0, [board.circuit.devices[work].from])
+  permit.locks.map(at => parsed.equipment[at].name).join(" ")
+}
+
+const cut_off = "string A from W\nbreaker Q open\nturbine Work\n"
+
+test "a permit needs a grounded work area, and not just a dead one" {
+  expect locks_on("string A from W\nturbine Work") is none
+  expect locks_on(cut_off + "ground G") is none
+  expect locks_on(cut_off + "transformer T\nground G closed") is none
+  expect locks_on(cut_off + "ground G closed") == "Q G"
+}
+
+test "the zone goes on through closed switches and transformers, and stops at an open one" {
+  beyond = "ground G1 closed\nswitch S1\nground G2\ntransformer T\nground G3 closed\n"
+    + "switch S2 open\nground G4 closed\nswitch S3 open"
+  expect locks_on(cut_off + beyond) == "Q G1 G3 S2"
+}
+
+test "an open switch with both sides in the zone isn't locked" {
+  ring = "ground G closed\nstring B from W\nbreaker QB open\n"
+    + "link A to B\nswitch L1\nlink A to B\nswitch L2 open"
+  expect locks_on(cut_off + ring) == "Q G QB"
+}
