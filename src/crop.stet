@@ -26,6 +26,8 @@ pub fn focus(frame: Frame) -> Focus {
   match event.outcome {
     :moved(changed) => Focus { sections: Set.of(changed), equipment: operated }
     :already_there => Focus { equipment: operated }
+    :issued(permit) => Focus { sections: Set.of(permit.area), equipment: permit.locks }
+    :refused(:not_grounded(area)) => Focus { sections: Set.of(area) }
     :refused(:short(short)) => Focus {
       sections: Set.of(short.sections),
       equipment: operated + [short.source, short.ground],
@@ -70,7 +72,8 @@ spec fn shows_equipment(window: Rect, diagram: Diagram, equipment: Size) -> Bool
 }
 
 // A step's panel has to show its switch and the sections that changed. A refused step's has to show
-// its switch and the whole way from the source to the ground.
+// its switch and the whole way from the source to the ground. A permit's has to show its work area
+// and its locks.
 pub spec fn shows_step(window: Rect, diagram: Diagram, frame: Frame) -> Bool {
   event = frame.event else return true
   devices = frame.board.circuit.devices
@@ -83,6 +86,9 @@ pub spec fn shows_step(window: Rect, diagram: Diagram, frame: Frame) -> Bool {
   shows_switch and match event.outcome {
     :moved(changed) => shows_sections(window, diagram, devices, changed)
     :already_there => true
+    :issued(permit) => shows_sections(window, diagram, devices, permit.area)
+      and every lock in permit.locks { shows_equipment(window, diagram, lock) }
+    :refused(:not_grounded(area)) => shows_sections(window, diagram, devices, area)
     :refused(:short(short)) => shows_sections(window, diagram, devices, short.sections)
       and shows_equipment(window, diagram, short.source)
       and shows_equipment(window, diagram, short.ground)

@@ -11,6 +11,7 @@ fn each_window(text: Str, check: fn(Diagram, Frame, Rect)) {
   _ = rehearsal.play(
     Board(wired.circuit),
     parsed.steps,
+    wired.work_areas,
     frame => check(drawn, frame, window(drawn, frame)),
   )
 }

@@ -24,7 +24,7 @@ test "every cable is drawn once, in its section's state" (seed: u64) {
   parsed = sheet.parse(farms.busy_plan(seed).safe_farm().text)
   wired = wiring.wire(parsed)
   drawn = layout.lay_out(parsed, wired)
-  _ = rehearsal.play(Board(wired.circuit), parsed.steps.first_items(4), frame => {
+  _ = rehearsal.play(Board(wired.circuit), parsed.steps.first_items(4), wired.work_areas, frame => {
     svg = draw(parsed, drawn, frame.board, drawn.area()).into_text()
     for state in State.all {
       pieces = Set.of(group(svg, state).replace("'", "M").replace("\"", "M").split('M').list())

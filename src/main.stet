@@ -70,7 +70,7 @@ fn rehearse(options: Options, parsed: Sheet, wired: Wiring, take board: Board) -
   if out_folder is some(out) { folder.prepare(out, options.sheet.path()) }
   var printer = Printer { has_panels: out_folder is not none }
   printer.print("{parsed.title}\n")
-  last = rehearsal.play(board, parsed.steps, frame => {
+  last = rehearsal.play(board, parsed.steps, wired.work_areas, frame => {
     account = wording.account(parsed, wired, frame)
     if out_folder is some(out) {
       window = if options.whole { crop.whole_page(diagram) } else { crop.window(diagram, frame) }
@@ -81,6 +81,7 @@ fn rehearse(options: Options, parsed: Sheet, wired: Wiring, take board: Board) -
     printer.print(account.entry())
   })
 
+  if wording.closing(parsed, last) is some(text) { printer.print(text) }
   Ending { refusal: last.refusal(), print_failure: printer.failure }
 }
 

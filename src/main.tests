@@ -572,3 +572,136 @@ test "a folder that can't be made is named, and nothing is printed" with scenari
     expect ran.stderr.starts_with("switching: the output is incomplete: taken")
   })
 }
+
+const permit_stop = "switching: stopped at a step that breaks the permit rules\n"
+
+const repair_farm = """
+  title Cable repair
+  bar West
+  source Grid to West
+  string A from West
+    breaker QA
+    turbine A1
+    switch SA1
+    ground GA1
+    ground GA2
+    switch SA2
+    turbine A2
+  string B from West
+    breaker QB
+    turbine B1
+  link A to B
+    switch LAB open
+
+  """
+
+const repair_start = """
+  Cable repair
+
+  Starting state
+    Sections: 5 live, 0 isolated, 0 grounded.
+    Open points: LAB.
+    Closed ground switches: none.
+
+  """
+
+const transformer_farm = """
+  title Transformer work
+  bar West
+  source Grid to West
+    breaker Q1
+    ground GH
+    transformer T1
+    ground GL
+  string A from West
+    breaker QA
+    turbine A1
+  string B from West
+    breaker QB
+    turbine B1
+
+  """
+
+const transformer_start = """
+  Transformer work
+
+  Starting state
+    Sections: 5 live, 0 isolated, 0 grounded.
+    Open points: none.
+    Closed ground switches: none.
+
+  """
+
+test "a permit isn't issued for a work area that's live or only isolated" with scenarios {
+  steps = """
+    open SA1
+    permit P1 at SA1
+    close GA1
+    """
+
+  with_sheet(repair_farm + steps, () => {
+    expect run_command("in") == CommandResult {
+      exit_code: 1,
+      stderr: permit_stop,
+      stdout: repair_start + """
+
+        Step 1 of 3: Open switch SA1
+          Now isolated: cable SA1/SA2, A2.
+
+        Step 2 of 3: Issue permit P1
+          STOP: the work area isn't grounded.
+          Live: A1.
+          Isolated: cable SA1/SA2.
+          Permit P1 isn't issued, and the sequence ends here.
+
+        """,
+    }
+  })
+}
+
+test "a permit's zone goes through a transformer, but its ground doesn't" with scenarios {
+  steps = """
+    open Q1
+    open QA
+    close GH
+    permit P1 at GH: The zone goes on past the transformer.
+    permit P2 at T1
+    """
+
+  with_sheet(transformer_farm + steps, () => {
+    expect run_command("in --out panels") == CommandResult {
+      exit_code: 1,
+      stderr: permit_stop,
+      stdout: transformer_start + """
+
+        Step 1 of 5: Open breaker Q1
+          Now isolated: bar West, cable Q1/T1, A1, B1.
+
+        Step 2 of 5: Open breaker QA
+          No section changes state.
+
+        Step 3 of 5: Close ground switch GH
+          Now grounded: cable Q1/T1.
+
+        Step 4 of 5: Issue permit P1
+          The zone goes on past the transformer.
+          Work area: cable Q1/T1.
+          Locked open: Q1, QA.
+          Locked closed: GH.
+
+        Step 5 of 5: Issue permit P2
+          STOP: the work area isn't grounded.
+          Isolated: bar West.
+          Permit P2 isn't issued, and the sequence ends here.
+
+        """,
+    }
+  })
+}
+
+test "the permits still in force are printed last, and the loss of that line is reported" {
+  text = farm + safe_steps + "\npermit P2 at A1\npermit P1 at GA"
+  expect run_with(text, "in", working()).printed
+    .ends_with("GA.\n\nPermits still in force: P2, P1.\n")
+  expect_same_panels(text, "in -o out", each(0..8), :closed)
+}

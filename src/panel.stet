@@ -8,7 +8,7 @@ import ./diagram { Diagram, Shape, text_width }
 import ./drawing { Face, faint_ink, ink, lettering }
 import ./geometry { Point, Rect }
 import ./locator { Locator }
-import ./rehearsal { Frame }
+import ./rehearsal { Frame, Refusal }
 import ./sheet { Sheet }
 import ./wording { Account }
 
@@ -20,11 +20,19 @@ const key_height = 44
 const rule_color = "#c9d0d8"
 
 // A panel that stops the sequence has to be unmistakable.
-data Theme { header: Str, highlight: Str, highlight_meaning: Str, heading_prefix: Str }
+data Theme { header: Str, highlight: Str, heading_prefix: Str }
 
 table theme(is_stop: Bool) -> Theme {
-  false => Theme { header: ink, highlight: "#e6defa", highlight_meaning: "this step", heading_prefix: "" }
-  true  => Theme { header: "#b01414", highlight: "#ffd08a", highlight_meaning: "sections between supply and ground", heading_prefix: "STOP. " }
+  false => Theme { header: ink, highlight: "#e6defa", heading_prefix: "" }
+  true  => Theme { header: "#b01414", highlight: "#ffd08a", heading_prefix: "STOP. " }
+}
+
+fn highlight_meaning(refusal: Refusal?) -> Str {
+  match refusal {
+    none => "this step"
+    some(:short(_)) => "sections between supply and ground"
+    some(_) => "the work that this stop protects"
+  }
 }
 
 // Returns an SVG file. `window` is the part of the diagram to show, at its full size.
@@ -39,7 +47,7 @@ pub fn render(
 
   colors = theme(frame.is_stop())
   heading = colors.heading_prefix + account.heading
-  (legend, legend_right) = key(colors, frame.event is not none)
+  (legend, legend_right) = key(frame, colors)
   top = header_height + margin
   view = Rect.at(2 * margin + sidebar_width, top, window.width(), window.height())
   locator = Locator(crop.whole_page(diagram), Point { x: margin, y: top }, sidebar_width)
@@ -109,11 +117,11 @@ fn wrapped(paragraph: Str) -> List<Text> {
 }
 
 // Returns the key, in a row along y = 0, and where it ends.
-fn key(colors: Theme, has_highlight: Bool) -> (Html, Int) {
+fn key(frame: Frame, colors: Theme) -> (Html, Int) {
   sample: Shape = :cable(Point { x: 0, y: 0 }, Point { x: 37, y: 0 })
   var entries = State.all.map(state => (drawing.conductors([sample], state), state.name))
-  if has_highlight {
-    entries.push((drawing.band([sample], colors.highlight), colors.highlight_meaning))
+  if frame.event is not none {
+    entries.push((drawing.band([sample], colors.highlight), highlight_meaning(frame.refusal())))
   }
 
   var row = List<Html>(), x = margin

@@ -125,6 +125,11 @@ fn expect_true_highlight(scene: Scene) {
     match event.outcome {
       :moved(changed) => sections = changed
       :already_there => {}
+      :issued(permit) => {
+        sections = permit.area
+        boxed = permit.locks
+      }
+      :refused(:not_grounded(area)) => sections = area
       :refused(:short(short)) => {
         sections = short.sections
         boxed.extend([short.source, short.ground])

@@ -1,16 +1,22 @@
-// Plays a sheet's steps in order, and stops at one that would connect a supply to ground.
+// Plays a sheet's steps in order, and stops at one that would connect a supply to ground or break
+// the permit rules.
 import ./circuit { Board, Position, Short, has_short, with_position }
+import ./permits { Permit }
 import ./sheet { Step }
 
 pub type Outcome =
   | moved(changed: List<Size>)  // with the sections whose state changed
   | already_there
+  | issued(Permit)
   | refused(Refusal)
 
-pub type Refusal = | short(Short)
+pub type Refusal =
+  | short(Short)
+  | not_grounded(area: List<Size>)  // the work area of a permit that isn't issued
 
-// What one panel shows: the board after a step, or as it starts if there's no step.
-pub data Frame { number: Size, board: Board, event: Event? }
+// What one panel shows: the board and the permits in force after a step, or at the start if there's
+// no step. The permits are in the order that they were issued.
+pub data Frame { number: Size, board: Board, permits: List<Permit>, event: Event? }
 
 pub data Event { step: Step, outcome: Outcome }
 
@@ -20,10 +26,17 @@ pub fn Frame.refusal(self) -> Refusal? {
 
 pub fn Frame.is_stop(self) -> Bool { @event is some(event) and event.outcome is :refused(_) }
 
-fn perform(edit frame: Frame, step: Step) -> Outcome {
+fn perform(edit frame: Frame, step: Step, work_areas: [List<Size>]) -> Outcome {
   match step.action {
     :operate(switch, position) => operate(edit frame.board, switch, position)
+    :issue(number) => issue(edit frame, number, work_areas[number])
   }
+}
+
+fn issue(edit frame: Frame, number: Size, area: [Size]) -> Outcome {
+  permit = permits.issue(frame.board, number, area) else return :refused(:not_grounded(area))
+  frame.permits.push(permit)
+  :issued(permit)
 }
 
 fn operate(edit board: Board, switch: Size, position: Position) -> Outcome {
@@ -61,19 +74,24 @@ fn operate(edit board: Board, switch: Size, position: Position) -> Outcome {
 
 // Shows the start and then each step, up to and including one that's refused. Returns the last
 // frame.
-pub fn play<E>(take start: Board, steps: [Step], show: fn(Frame) fails E) -> Frame fails E {
-  claim before perform(_, step) { steps.get(perform.calls.size) == step }
-  claim before perform(_, _) { perform never returned :refused(_) }
+pub fn play<E>(
+  take start: Board,
+  steps: [Step],
+  work_areas: [List<Size>],
+  show: fn(Frame) fails E,
+) -> Frame fails E {
+  claim before perform(_, step, _) { steps.get(perform.calls.size) == step }
+  claim before perform(_, _, _) { perform never returned :refused(_) }
   claim if succeeds {
     (not result.is_stop()) == (perform never returned :refused(_))
   }
 
   claim if succeeds and not result.is_stop() { perform.calls.size == steps.size }
 
-  var frame = Frame { number: 0, board: start, event: none }
+  var frame = Frame { number: 0, board: start, permits: [], event: none }
   show(frame)
   for step in steps {
-    outcome = perform(edit frame, step)
+    outcome = perform(edit frame, step, work_areas)
     frame.number += 1
     frame.event = Event { step, outcome }
     show(frame)

@@ -23,7 +23,7 @@ fn expect_to_match_model(take farm: Farm) {
   }
 
   var shown = List<List<(State, State)>>()
-  last = play(Board(wired.circuit), parsed.steps, frame => {
+  last = play(Board(wired.circuit), parsed.steps, wired.work_areas, frame => {
     expect frame.number == shown.size
     states = frame.board.states
     shown.push(frame.board.circuit.devices.map(device => (states[device.from], states[device.to])))
@@ -57,7 +57,7 @@ test "nothing is played after a refused step" {
     """)
 
   var outcomes = List<Outcome>()
-  last = play(Board(wiring.wire(parsed).circuit), parsed.steps, frame => {
+  last = play(Board(wiring.wire(parsed).circuit), parsed.steps, [], frame => {
     if frame.event is some(event) { outcomes.push(event.outcome) }
   })
 

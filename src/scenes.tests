@@ -29,7 +29,7 @@ pub fn each_scene(text: Str, framing: Framing, check: fn(Scene)) {
   parsed = sheet.parse(text)
   wired = wiring.wire(parsed)
   drawn = layout.lay_out(parsed, wired)
-  _ = rehearsal.play(Board(wired.circuit), parsed.steps, frame => {
+  _ = rehearsal.play(Board(wired.circuit), parsed.steps, wired.work_areas, frame => {
     account = wording.account(parsed, wired, frame)
     window = if framing == :whole { crop.whole_page(drawn) } else { crop.window(drawn, frame) }
     svg = panel.render(parsed, drawn, frame, account, window)

@@ -3,12 +3,13 @@
 import unicode
 import ./circuit { Kind, Position }
 
-// Bars, runs and equipment refer to each other by their places in these lists.
+// Bars, runs, equipment and permits refer to each other by their places in these lists.
 pub data Sheet {
   title: Text = "Switching sheet",
   bars: List<Text> = [],
   runs: List<Run> = [],
   equipment: List<Equipment> = [],
+  permits: List<Job> = [],
   steps: List<Step> = [],
 }
 
@@ -24,9 +25,14 @@ pub type Route =
 // The position is the one before the first step.
 pub data Equipment { name: Text, kind: Kind, position: Position }
 
+// What a permit is asked for. The name is the permit's.
+pub data Job { name: Text, place: Place }
+
+pub type Place = bar(Size) | equipment(Size)
+
 pub data Step { action: Action, note: Text }
 
-pub type Action = | operate(switch: Size, position: Position)
+pub type Action = operate(switch: Size, position: Position) | issue(permit: Size)
 
 // The switch that the step asks to move, if there is one.
 pub fn Step.switch(self) -> Size? {
@@ -35,7 +41,7 @@ pub fn Step.switch(self) -> Size? {
 
 pub data Mistake { line: Int?, message: Text }
 
-type Named = bar(Size) | string(Size) | equipment(Size)
+type Named = bar(Size) | string(Size) | equipment(Size) | permit(Size)
 
 type Reader {
   sheet: Sheet = Sheet {},
@@ -102,7 +108,7 @@ fn Reader.read_line(edit self, line: Str) fails Mistake {
       if first == second { fail @mistake("a tie joins two different bars") }
       @start_run(:tie(first, second))
     }
-    ["open" | "close", ..] => @read_step(line)
+    ["open" | "close" | "permit", ..] => @read_step(line)
     else => fail @mistake(usage(words[0]))
   }
 }
@@ -116,8 +122,9 @@ fn usage(keyword: Str) -> Text {
     "link" => "expected `link STRING to STRING`"
     "tie" => "expected `tie BAR to BAR`"
     "open" | "close" => "expected `{keyword} SWITCH` or `{keyword} SWITCH: NOTE`"
+    "permit" => "expected `permit NAME at PLACE` or `permit NAME at PLACE: NOTE`"
     else => "a line can't begin with `{keyword}`. Use title, bar, source, string, link, tie, "
-      + "transformer, turbine, breaker, switch, ground, open or close"
+      + "transformer, turbine, breaker, switch, ground, open, close or permit"
   }
 }
 
@@ -157,10 +164,18 @@ fn Reader.read_step(edit self, line: Str) fails Mistake {
   action: Action = match words {
     ["open", name] => :operate(@find_switch(name), :open)
     ["close", name] => :operate(@find_switch(name), :closed)
+    ["permit", name, "at", place] => :issue(@add_permit(name, @find_place(place)))
     else => fail @mistake(usage(words[0]))
   }
 
   @sheet.steps.push(Step { action, note: (note else "").words().list().join(" ") })
+}
+
+fn Reader.add_permit(edit self, name: Str, place: Place) -> Size fails Mistake {
+  permit = @sheet.permits.size
+  @declare(name, :permit(permit))
+  @sheet.permits.push(Job { name, place })
+  permit
 }
 
 // A word without what a reader can't see: invisible characters, and how its accents were typed.
@@ -198,4 +213,12 @@ fn Reader.find_string(self, name: Str) -> Size fails Mistake {
 fn Reader.find_switch(self, name: Str) -> Size fails Mistake {
   if @find(name) is :equipment(at) and @sheet.equipment[at].kind.is_switch { return at }
   fail @mistake("{name} isn't a switch")
+}
+
+fn Reader.find_place(self, name: Str) -> Place fails Mistake {
+  match @find(name) {
+    :bar(bar) => :bar(bar)
+    :equipment(at) if @sheet.equipment[at].kind != :source => :equipment(at)
+    else => fail @mistake("{name} isn't a bar, turbine, transformer, breaker or switch")
+  }
 }

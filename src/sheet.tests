@@ -154,9 +154,35 @@ test "wherever a name is used, a spelling that looks the same means the same" {
     ("tie Vä to _", "Öst"),
     ("tie _ to Vä", "Vä"),
     ("open _: Lock it.", "Qé"),
+    ("permit P at _", "Öst"),
+    ("permit _ at Qé", "Vä"),
   )
 
   hidden = each("", "\u{ad}", "\u{200b}", "\u{200d}", "\u{2060}", "\u{fe0f}", "\u{feff}")
   look_alike = each(name + hidden, hidden + unicode.nfd(name))
   expect meaning(farm + line.replace("_", look_alike)) == meaning(farm + line.replace("_", name))
+}
+
+test "a permit declares a name, and is a step" {
+  sheet = parse("bar W\nstring A from W\nturbine A1\npermit P at A1: At 9:00.\npermit at at W")
+  expect sheet.permits
+    == [Job { name: "P", place: :equipment(0) }, Job { name: "at", place: :bar(0) }]
+  expect sheet.steps
+    == [Step { action: :issue(0), note: "At 9:00." }, Step { action: :issue(1), note: "" }]
+}
+
+test "a permit needs a new name, and a place that can be worked at" {
+  no_place = "isn't a bar, turbine, transformer, breaker or switch"
+  expect mistake_in("permit P at A") == "5: A {no_place}"
+  expect mistake_in("source G to W\npermit P at G") == "6: G {no_place}"
+  expect mistake_in("permit P at Q\npermit R at P") == "6: P {no_place}"
+  expect mistake_in("permit P at P") == "5: nothing above this line is named P"
+  expect mistake_in("permit Q at A1") == "5: the name Q is already taken"
+  expect mistake_in("permit P at Q\nbar P") == "6: the name P is already taken"
+  expect mistake_in("permit P at Q\nopen P") == "6: P isn't a switch"
+  expect mistake_in("permit P at Q\nswitch S")
+    == "6: a switch belongs under a source, string, link or tie"
+  for line in ["permit", "permit P", "permit P on Q", "permit P at Q A1", "permit P:1 at Q"] {
+    expect mistake_in(line) == "5: expected `permit NAME at PLACE` or `permit NAME at PLACE: NOTE`"
+  }
 }

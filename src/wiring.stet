@@ -1,7 +1,7 @@
 // Divides a sheet's cables into sections, which makes the circuit that the sheet describes.
 import graph
 import ./circuit { Circuit, Device }
-import ./sheet { Sheet }
+import ./sheet { Place, Sheet }
 
 // The circuit has a device for each of the sheet's equipment, in the same order.
 pub data Wiring {
@@ -9,6 +9,7 @@ pub data Wiring {
   bar_sections: List<Size>,
   run_ends: List<Ends>,
   section_names: List<Text>,
+  work_areas: List<List<Size>>,  // the sections of each permit, in order
 }
 
 // The sections at the start and the end of a run.
@@ -67,9 +68,21 @@ pub fn wire(sheet: Sheet) -> Wiring {
   bar_sections = copy sections[..sheet.bars.size]
   Wiring {
     section_names: name_sections(sheet, circuit, bar_sections),
+    work_areas: sheet.permits.map(job => work_area(job.place, circuit, bar_sections)),
     run_ends: run_ends.map(ends => Ends { first: sections[ends.first], last: sections[ends.last] }),
     circuit,
     bar_sections,
+  }
+}
+
+// Equipment that divides a cable has two sides, which a ring can make one section.
+fn work_area(place: Place, circuit: Circuit, bar_sections: [Size]) -> List<Size> {
+  match place {
+    :bar(bar) => [bar_sections[bar]]
+    :equipment(at) => {
+      Device { from, to, .. } = circuit.devices[at]
+      if from == to { [from] } else { [min(from, to), max(from, to)] }
+    }
   }
 }
 

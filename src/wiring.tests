@@ -48,3 +48,25 @@ test "a link's equipment is in order from the string that's named first" {
   expect [ground.from, link.from, link.to].map(section => wiring.section_names[section])
     == ["B1", "B1", "A1"]
 }
+
+test "a work area is the section that holds a place, or both of its sides, each once and in order" {
+  wiring = wire(sheet.parse("""
+    bar W
+    bar E
+    source Grid to E
+      transformer T
+    string A from W
+      breaker Q
+      ground G
+      turbine A1
+    string B from W
+    string C from W
+    link B to C
+      switch Ring
+    {["E", "G", "A1", "Q", "T", "Ring"].map(place => "permit P{place} at {place}").join("\n")}
+    """))
+
+  expect wiring.work_areas.map(
+    area => area.map(section => wiring.section_names[section]).join(" + ")
+  ) == ["bar E", "A1", "A1", "bar W + A1", "bar E + cable Grid/T", "bar W"]
+}

@@ -1,5 +1,6 @@
 // Says in words what a frame shows, for the printed sheet and for the panels.
 import ./circuit { Short, State }
+import ./permits { Permit }
 import ./rehearsal { Event, Frame, Refusal }
 import ./sheet { Action, Sheet, Step }
 import ./wiring { Wiring }
@@ -12,17 +13,20 @@ pub fn account(sheet: Sheet, wiring: Wiring, frame: Frame) -> Account {
   (deed, name) = subject(sheet, step.action)
   findings: List<Text> = match outcome {
     :moved([]) => ["No section changes state."]
-    :moved(changed) => State.all.filter_map(state => {
-      names = changed
-        .filter(section => frame.board.states[section] == state)
-        .map(section => wiring.section_names[section])
-      if names.is_empty() { none } else { "Now {state.name}: {names.join(", ")}." }
+    :moved(changed) => State.all.flat_map(state => {
+      list_line("Now {state.name}", sections_in(state, changed, wiring, frame))
     })
     :already_there => ["{name} is already {position_after(frame, step)}, so nothing changes."]
-    :refused(:short(short)) => [
-      "STOP: this would connect {short_route(sheet, short)}.",
-      "{name} stays {position_after(frame, step)}, and the sequence ends here.",
-    ]
+    :issued(permit) => issue_findings(sheet, wiring, permit)
+    :refused(refusal) => {
+      sequel = if step.action is :issue(_) {
+        "Permit {name} isn't issued"
+      } else {
+        "{name} stays {position_after(frame, step)}"
+      }
+
+      reasons(sheet, wiring, frame, refusal) + ["{sequel}, and the sequence ends here."]
+    }
   }
 
   Account {
@@ -41,7 +45,51 @@ fn subject(sheet: Sheet, action: Action) -> (Text, Text) {
       verb = if position == :open { "Open" } else { "Close" }
       ("{verb} {noun}", switch.name)
     }
+    :issue(permit) => ("Issue permit", sheet.permits[permit].name)
   }
+}
+
+// One line with the names after the label, or no line if there aren't any.
+fn list_line(label: Str, names: [Text]) -> List<Text> {
+  if names.is_empty() { [] } else { ["{label}: {names.join(", ")}."] }
+}
+
+// The names of those of the sections that are in one state.
+fn sections_in(state: State, sections: [Size], wiring: Wiring, frame: Frame) -> List<Text> {
+  sections
+    .filter(section => frame.board.states[section] == state)
+    .map(section => wiring.section_names[section])
+}
+
+fn switch_names(sheet: Sheet, switches: [Size]) -> List<Text> {
+  switches.map(at => sheet.equipment[at].name)
+}
+
+fn permit_names(sheet: Sheet, named: [Permit]) -> List<Text> {
+  named.map(permit => sheet.permits[permit.number].name)
+}
+
+fn issue_findings(sheet: Sheet, wiring: Wiring, permit: Permit) -> List<Text> {
+  open = permit.locks.filter(at => sheet.equipment[at].kind != :ground)
+  closed = permit.locks.filter(at => sheet.equipment[at].kind == :ground)
+  list_line("Work area", permit.area.map(section => wiring.section_names[section]))
+    + list_line("Locked open", switch_names(sheet, open))
+    + list_line("Locked closed", switch_names(sheet, closed))
+}
+
+fn reasons(sheet: Sheet, wiring: Wiring, frame: Frame, refusal: Refusal) -> List<Text> {
+  match refusal {
+    :short(short) => ["STOP: this would connect {short_route(sheet, short)}."]
+    :not_grounded(area) => ["STOP: the work area isn't grounded."]
+      + list_line("Live", sections_in(:live, area, wiring, frame))
+      + list_line("Isolated", sections_in(:isolated, area, wiring, frame))
+  }
+}
+
+// What's printed after the last frame's entry. It may be nothing.
+pub fn closing(sheet: Sheet, last: Frame) -> Text? {
+  if last.is_stop() or last.permits.is_empty() { return none }
+  "\nPermits still in force: {permit_names(sheet, last.permits).join(", ")}.\n"
 }
 
 fn position_after(frame: Frame, step: Step) -> Text {
@@ -50,7 +98,8 @@ fn position_after(frame: Frame, step: Step) -> Text {
 }
 
 pub table stop_message(refusal: Refusal) -> Str {
-  :short(_) => "stopped at a step that would connect a supply to ground"
+  :short(_)        => "stopped at a step that would connect a supply to ground"
+  :not_grounded(_) => "stopped at a step that breaks the permit rules"
 }
 
 fn starting_account(sheet: Sheet, frame: Frame) -> Account {
