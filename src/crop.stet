@@ -27,6 +27,10 @@ pub fn focus(frame: Frame) -> Focus {
     :moved(changed) => Focus { sections: Set.of(changed), equipment: operated }
     :already_there => Focus { equipment: operated }
     :issued(permit) => Focus { sections: Set.of(permit.area), equipment: permit.locks }
+    :refused(:locked(under) | :loses_ground(under)) => Focus {
+      sections: Set.of(under.flat_map(permit => permit.area)),
+      equipment: operated,
+    }
     :refused(:not_grounded(area)) => Focus { sections: Set.of(area) }
     :refused(:short(short)) => Focus {
       sections: Set.of(short.sections),
@@ -73,7 +77,7 @@ spec fn shows_equipment(window: Rect, diagram: Diagram, equipment: Size) -> Bool
 
 // A step's panel has to show its switch and the sections that changed. A refused step's has to show
 // its switch and the whole way from the source to the ground. A permit's has to show its work area
-// and its locks.
+// and its locks, and a stop under the permit rules the work areas of the permits that it names.
 pub spec fn shows_step(window: Rect, diagram: Diagram, frame: Frame) -> Bool {
   event = frame.event else return true
   devices = frame.board.circuit.devices
@@ -88,6 +92,9 @@ pub spec fn shows_step(window: Rect, diagram: Diagram, frame: Frame) -> Bool {
     :already_there => true
     :issued(permit) => shows_sections(window, diagram, devices, permit.area)
       and every lock in permit.locks { shows_equipment(window, diagram, lock) }
+    :refused(:locked(under) | :loses_ground(under)) => every permit in under {
+      shows_sections(window, diagram, devices, permit.area)
+    }
     :refused(:not_grounded(area)) => shows_sections(window, diagram, devices, area)
     :refused(:short(short)) => shows_sections(window, diagram, devices, short.sections)
       and shows_equipment(window, diagram, short.source)

@@ -705,3 +705,40 @@ test "the permits still in force are printed last, and the loss of that line is 
     .ends_with("GA.\n\nPermits still in force: P2, P1.\n")
   expect_same_panels(text, "in -o out", each(0..8), :closed)
 }
+
+// The entry for the last step that's played.
+fn stop_after(steps: Str) -> Text {
+  ran = run_with(repair_farm + steps, "in", working())
+  expect ran.exit_code == 1 and ran.errors == [permit_stop.trim()]
+  ran.printed.split_text("\n\n").last() else panic("nothing was printed")
+}
+
+test "the cable can't be made live under the crew, as the owner made it" {
+  repair = "open SA1\nopen SA2\nclose GA1\nclose GA2\nclose LAB\npermit P1 at GA1\n"
+  expect stop_after(repair + "open GA1\nopen GA2\nclose SA2") == """
+    Step 7 of 9: Open ground switch GA1
+      STOP: GA1 is locked under P1.
+      GA1 stays closed, and the sequence ends here.
+
+    """
+}
+
+test "a lock holds even if the far side is dead" {
+  expect stop_after("open QA\nopen SA1\nclose GA1\npermit P1 at A2\nclose SA1")
+    .contains("STOP: SA1 is locked under P1.\n  SA1 stays open,")
+}
+
+test "a ground that came after the permits can't be opened once it's all that they have" {
+  steps = "open SA1\nclose GA1\npermit P3 at A2\npermit P2 at GA1\npermit P1 at SA2\n"
+    + "string C from West\nlink A to C\nground GX\nswitch SX open\n"
+    + "close GX\nopen SA2\nopen GX"
+  expect stop_after(steps)
+    .contains("STOP: this would take the ground off the work under P3, P1.\n  GX stays closed,")
+}
+
+test "a supply to ground elsewhere is reported as before, with a permit in force" {
+  steps = "open SA1\nclose GA1\npermit P1 at A2\nstring C from West\nground GX\nclose GX"
+  ran = run_with(repair_farm + steps, "in", working())
+  expect ran.exit_code == 1 and ran.errors == [stopped.trim()]
+  expect ran.printed.ends_with("through GX.\n  GX stays open, and the sequence ends here.\n")
+}

@@ -129,6 +129,8 @@ fn expect_true_highlight(scene: Scene) {
         sections = permit.area
         boxed = permit.locks
       }
+      :refused(:locked(under) | :loses_ground(under)) =>
+        sections = under.flat_map(permit => permit.area)
       :refused(:not_grounded(area)) => sections = area
       :refused(:short(short)) => {
         sections = short.sections

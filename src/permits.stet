@@ -28,6 +28,21 @@ pub spec fn has_true_locks(devices: [Device], permit: Permit) -> Bool {
   }
 }
 
+// The work area is all grounded, and each lock is as it was locked: closed for a ground switch, and
+// open for any other.
+pub spec fn is_honored(board: Board, permit: Permit) -> Bool {
+  is_all_grounded(board, permit.area) and every lock in permit.locks {
+    board.circuit.devices.get(lock) is some(device)
+      and (device.position == :closed) == (device.kind == :ground)
+  }
+}
+
+pub spec fn is_locked(in_force: [Permit], switch: Int) -> Bool {
+  any permit in in_force {
+    any lock in permit.locks { lock == switch }
+  }
+}
+
 pub fn is_grounded(board: Board, area: [Size]) -> Bool {
   claim result == is_all_grounded(board, area)
 

@@ -12,11 +12,19 @@ pub type Outcome =
 
 pub type Refusal =
   | short(Short)
-  | not_grounded(area: List<Size>)  // the work area of a permit that isn't issued
+  | locked(under: List<Permit>)
+  | loses_ground(under: List<Permit>)  // those whose work areas would no longer all be grounded
+  | not_grounded(area: List<Size>)     // the work area of a permit that isn't issued
 
 // What one panel shows: the board and the permits in force after a step, or at the start if there's
 // no step. The permits are in the order that they were issued.
-pub data Frame { number: Size, board: Board, permits: List<Permit>, event: Event? }
+pub type Frame {
+  pub readonly number: Size,
+  pub readonly board: Board,
+  pub readonly permits: List<Permit>,
+  pub readonly event: Event?,
+}
+  claim every permit in @permits { permits.is_honored(@board, permit) }
 
 pub data Event { step: Step, outcome: Outcome }
 
@@ -28,7 +36,7 @@ pub fn Frame.is_stop(self) -> Bool { @event is some(event) and event.outcome is 
 
 fn perform(edit frame: Frame, step: Step, work_areas: [List<Size>]) -> Outcome {
   match step.action {
-    :operate(switch, position) => operate(edit frame.board, switch, position)
+    :operate(switch, position) => operate(edit frame, switch, position)
     :issue(number) => issue(edit frame, number, work_areas[number])
   }
 }
@@ -39,36 +47,46 @@ fn issue(edit frame: Frame, number: Size, area: [Size]) -> Outcome {
   :issued(permit)
 }
 
-fn operate(edit board: Board, switch: Size, position: Position) -> Outcome {
-  require switch < board.circuit.devices.size
-  claim (result is :refused(_))
-    == has_short(with_position((old board).circuit.devices, switch, position))
+fn operate(edit frame: Frame, switch: Size, position: Position) -> Outcome {
+  require switch < frame.board.circuit.devices.size
+  spec was = old frame
+  spec moved = with_position(was.board.circuit.devices, switch, position)
+  claim (result is :refused(:locked(_)))
+    == (was.board.circuit.devices[switch].position != position
+      and permits.is_locked(was.permits, switch))
+  claim (result is :refused(:short(_))) == (has_short(moved) and result is not :refused(:locked(_)))
   claim if result is :refused(_) {
-    board == old board
+    frame.board == was.board
   } else {
-    board.circuit.devices == with_position((old board).circuit.devices, switch, position)
+    frame.board.circuit.devices == moved
   }
 
-  claim if result is :refused(_) {
-    position == :closed and board.circuit.devices[switch].position == :open
+  claim if result is :refused(:short(_)) {
+    position == :closed and frame.board.circuit.devices[switch].position == :open
   }
 
-  claim (result is :already_there) == ((old board).circuit.devices[switch].position == position)
-  claim board.states.size == (old board).states.size
-  claim every section in 0..board.states.size {
-    (board.states[section] != (old board).states[section])
+  claim (result is :already_there) == (was.board.circuit.devices[switch].position == position)
+  claim frame.board.states.size == was.board.states.size
+  claim every section in 0..frame.board.states.size {
+    (frame.board.states[section] != was.board.states[section])
       == (result is :moved(changed) and changed.has(section))
   }
 
-  if board.circuit.devices[switch].position == position { return :already_there }
-  proof circuit.opening_is_safe(board.circuit.devices, switch)
-  next = board.after(switch, position) catch short { return :refused(:short(short)) }
+  if frame.board.circuit.devices[switch].position == position { return :already_there }
+  holders = frame.permits.filter(permit => permit.locks.has(switch))
+  if not holders.is_empty() { return :refused(:locked(holders)) }
+
+  proof circuit.opening_is_safe(frame.board.circuit.devices, switch)
+  next = frame.board.after(switch, position) catch short { return :refused(:short(short)) }
+  exposed = frame.permits.filter(permit => not permits.is_grounded(next, permit.area))
+  if not exposed.is_empty() { return :refused(:loses_ground(exposed)) }
+
   var changed = List<Size>()
   for section, state in next.states {
-    if state != board.states[section] { changed.push(section) }
+    if state != frame.board.states[section] { changed.push(section) }
   }
 
-  board = next
+  frame.board = next
   :moved(changed)
 }
 

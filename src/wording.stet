@@ -25,7 +25,7 @@ pub fn account(sheet: Sheet, wiring: Wiring, frame: Frame) -> Account {
         "{name} stays {position_after(frame, step)}"
       }
 
-      reasons(sheet, wiring, frame, refusal) + ["{sequel}, and the sequence ends here."]
+      reasons(sheet, wiring, frame, name, refusal) + ["{sequel}, and the sequence ends here."]
     }
   }
 
@@ -65,8 +65,8 @@ fn switch_names(sheet: Sheet, switches: [Size]) -> List<Text> {
   switches.map(at => sheet.equipment[at].name)
 }
 
-fn permit_names(sheet: Sheet, named: [Permit]) -> List<Text> {
-  named.map(permit => sheet.permits[permit.number].name)
+fn permit_names(sheet: Sheet, named: [Permit]) -> Text {
+  named.map(permit => sheet.permits[permit.number].name).join(", ")
 }
 
 fn issue_findings(sheet: Sheet, wiring: Wiring, permit: Permit) -> List<Text> {
@@ -77,9 +77,13 @@ fn issue_findings(sheet: Sheet, wiring: Wiring, permit: Permit) -> List<Text> {
     + list_line("Locked closed", switch_names(sheet, closed))
 }
 
-fn reasons(sheet: Sheet, wiring: Wiring, frame: Frame, refusal: Refusal) -> List<Text> {
+fn reasons(sheet: Sheet, wiring: Wiring, frame: Frame, name: Str, refusal: Refusal) -> List<Text> {
   match refusal {
     :short(short) => ["STOP: this would connect {short_route(sheet, short)}."]
+    :locked(under) => ["STOP: {name} is locked under {permit_names(sheet, under)}."]
+    :loses_ground(under) => [
+      "STOP: this would take the ground off the work under {permit_names(sheet, under)}.",
+    ]
     :not_grounded(area) => ["STOP: the work area isn't grounded."]
       + list_line("Live", sections_in(:live, area, wiring, frame))
       + list_line("Isolated", sections_in(:isolated, area, wiring, frame))
@@ -89,7 +93,7 @@ fn reasons(sheet: Sheet, wiring: Wiring, frame: Frame, refusal: Refusal) -> List
 // What's printed after the last frame's entry. It may be nothing.
 pub fn closing(sheet: Sheet, last: Frame) -> Text? {
   if last.is_stop() or last.permits.is_empty() { return none }
-  "\nPermits still in force: {permit_names(sheet, last.permits).join(", ")}.\n"
+  "\nPermits still in force: {permit_names(sheet, last.permits)}.\n"
 }
 
 fn position_after(frame: Frame, step: Step) -> Text {
@@ -98,8 +102,8 @@ fn position_after(frame: Frame, step: Step) -> Text {
 }
 
 pub table stop_message(refusal: Refusal) -> Str {
-  :short(_)        => "stopped at a step that would connect a supply to ground"
-  :not_grounded(_) => "stopped at a step that breaks the permit rules"
+  :short(_) => "stopped at a step that would connect a supply to ground"
+  :locked(_) or :loses_ground(_) or :not_grounded(_) => "stopped at a step that breaks the permit rules"
 }
 
 fn starting_account(sheet: Sheet, frame: Frame) -> Account {
