@@ -26,7 +26,10 @@ pub fn focus(frame: Frame) -> Focus {
   match event.outcome {
     :moved(changed) => Focus { sections: Set.of(changed), equipment: operated }
     :already_there => Focus { equipment: operated }
-    :issued(permit) => Focus { sections: Set.of(permit.area), equipment: permit.locks }
+    :issued(permit) | :cancelled(permit) => Focus {
+      sections: Set.of(permit.area),
+      equipment: permit.locks,
+    }
     :refused(:locked(under) | :loses_ground(under)) => Focus {
       sections: Set.of(under.flat_map(permit => permit.area)),
       equipment: operated,
@@ -90,7 +93,7 @@ pub spec fn shows_step(window: Rect, diagram: Diagram, frame: Frame) -> Bool {
   shows_switch and match event.outcome {
     :moved(changed) => shows_sections(window, diagram, devices, changed)
     :already_there => true
-    :issued(permit) => shows_sections(window, diagram, devices, permit.area)
+    :issued(permit) | :cancelled(permit) => shows_sections(window, diagram, devices, permit.area)
       and every lock in permit.locks { shows_equipment(window, diagram, lock) }
     :refused(:locked(under) | :loses_ground(under)) => every permit in under {
       shows_sections(window, diagram, devices, permit.area)

@@ -742,3 +742,289 @@ test "a supply to ground elsewhere is reported as before, with a permit in force
   expect ran.exit_code == 1 and ran.errors == [stopped.trim()]
   expect ran.printed.ends_with("through GX.\n  GX stays open, and the sequence ends here.\n")
 }
+
+test "other work goes on under a permit, and its switches are free once it's cancelled"
+    with scenarios {
+  steps = """
+    open SA1
+    open SA2
+    close GA1
+    close GA2
+    close LAB
+    permit P1 at GA1: Joint the cable.
+    open SA1: Check the lock.
+    open QA
+    cancel P1: The crew is clear.
+    open GA1
+    open GA2
+    close SA1
+    """
+
+  with_sheet(repair_farm + steps, () => {
+    expect run_command("in --out panels") == CommandResult {
+      stdout: repair_start + """
+
+        Step 1 of 12: Open switch SA1
+          Now isolated: cable SA1/SA2, A2.
+
+        Step 2 of 12: Open switch SA2
+          No section changes state.
+
+        Step 3 of 12: Close ground switch GA1
+          Now grounded: cable SA1/SA2.
+
+        Step 4 of 12: Close ground switch GA2
+          No section changes state.
+
+        Step 5 of 12: Close switch LAB
+          Now live: A2.
+
+        Step 6 of 12: Issue permit P1
+          Joint the cable.
+          Work area: cable SA1/SA2.
+          Locked open: SA1, SA2.
+          Locked closed: GA1, GA2.
+
+        Step 7 of 12: Open switch SA1
+          Check the lock.
+          SA1 is already open, so nothing changes.
+
+        Step 8 of 12: Open breaker QA
+          Now isolated: A1.
+
+        Step 9 of 12: Cancel permit P1
+          The crew is clear.
+          Unlocked: SA1, GA1, GA2, SA2.
+
+        Step 10 of 12: Open ground switch GA1
+          No section changes state.
+
+        Step 11 of 12: Open ground switch GA2
+          Now isolated: cable SA1/SA2.
+
+        Step 12 of 12: Close switch SA1
+          No section changes state.
+
+        """,
+    }
+  })
+}
+
+test "a switch that isn't locked can't take the ground off the work" with scenarios {
+  steps = """
+    open SA1
+    close GA1
+    permit P1 at A2: Change the tower cable.
+    open SA2: A2 is grounded only through this switch.
+    cancel P1
+    """
+
+  with_sheet(repair_farm + steps, () => {
+    expect run_command("in") == CommandResult {
+      exit_code: 1,
+      stderr: permit_stop,
+      stdout: repair_start + """
+
+        Step 1 of 5: Open switch SA1
+          Now isolated: cable SA1/SA2, A2.
+
+        Step 2 of 5: Close ground switch GA1
+          Now grounded: cable SA1/SA2, A2.
+
+        Step 3 of 5: Issue permit P1
+          Change the tower cable.
+          Work area: A2.
+          Locked open: SA1, LAB.
+          Locked closed: GA1.
+
+        Step 4 of 5: Open switch SA2
+          A2 is grounded only through this switch.
+          STOP: this would take the ground off the work under P1.
+          SA2 stays closed, and the sequence ends here.
+
+        """,
+    }
+  })
+}
+
+test "a lock is reported with its permits in order, in place of a supply to ground" with scenarios {
+  steps = """
+    open SA1
+    close GA1
+    permit P2 at A2
+    close GA2
+    permit P1 at GA1
+    permit P3 at SA2
+    cancel P3
+    close LAB
+    """
+
+  with_sheet(repair_farm + steps, () => {
+    expect run_command("in --out panels") == CommandResult {
+      exit_code: 1,
+      stderr: permit_stop,
+      stdout: repair_start + """
+
+        Step 1 of 8: Open switch SA1
+          Now isolated: cable SA1/SA2, A2.
+
+        Step 2 of 8: Close ground switch GA1
+          Now grounded: cable SA1/SA2, A2.
+
+        Step 3 of 8: Issue permit P2
+          Work area: A2.
+          Locked open: SA1, LAB.
+          Locked closed: GA1.
+
+        Step 4 of 8: Close ground switch GA2
+          No section changes state.
+
+        Step 5 of 8: Issue permit P1
+          Work area: cable SA1/SA2.
+          Locked open: SA1, LAB.
+          Locked closed: GA1, GA2.
+
+        Step 6 of 8: Issue permit P3
+          Work area: cable SA1/SA2, A2.
+          Locked open: SA1, LAB.
+          Locked closed: GA1, GA2.
+
+        Step 7 of 8: Cancel permit P3
+          Still locked: SA1, GA1, GA2, LAB.
+
+        Step 8 of 8: Close switch LAB
+          STOP: LAB is locked under P2, P1.
+          LAB stays open, and the sequence ends here.
+
+        """,
+    }
+  })
+}
+
+test "a permit's locks are fixed at its issue, and hold even if another ground stays on"
+    with scenarios {
+  steps = """
+    open SA1
+    open SA2
+    close GA1
+    permit P1 at GA1
+    close GA2: An extra ground, which isn't locked.
+    open GA2
+    close GA2
+    permit P2 at GA2
+    cancel P2
+    open GA1: GA2 is still on.
+    """
+
+  with_sheet(repair_farm + steps, () => {
+    expect run_command("in") == CommandResult {
+      exit_code: 1,
+      stderr: permit_stop,
+      stdout: repair_start + """
+
+        Step 1 of 10: Open switch SA1
+          Now isolated: cable SA1/SA2, A2.
+
+        Step 2 of 10: Open switch SA2
+          No section changes state.
+
+        Step 3 of 10: Close ground switch GA1
+          Now grounded: cable SA1/SA2.
+
+        Step 4 of 10: Issue permit P1
+          Work area: cable SA1/SA2.
+          Locked open: SA1, SA2.
+          Locked closed: GA1.
+
+        Step 5 of 10: Close ground switch GA2
+          An extra ground, which isn't locked.
+          No section changes state.
+
+        Step 6 of 10: Open ground switch GA2
+          No section changes state.
+
+        Step 7 of 10: Close ground switch GA2
+          No section changes state.
+
+        Step 8 of 10: Issue permit P2
+          Work area: cable SA1/SA2.
+          Locked open: SA1, SA2.
+          Locked closed: GA1, GA2.
+
+        Step 9 of 10: Cancel permit P2
+          Unlocked: GA2.
+          Still locked: SA1, GA1, SA2.
+
+        Step 10 of 10: Open ground switch GA1
+          GA2 is still on.
+          STOP: GA1 is locked under P1.
+          GA1 stays closed, and the sequence ends here.
+
+        """,
+    }
+  })
+}
+
+test "permits on a transformer and a bar overlap, and those left in force are named"
+    with scenarios {
+  steps = """
+    open Q1
+    open QA
+    open QB
+    close GH
+    close GL
+    permit P1 at T1
+    permit P2 at West
+    cancel P1
+    permit P3 at GL
+    """
+
+  with_sheet(transformer_farm + steps, () => {
+    expect run_command("in --out panels") == CommandResult {
+      stdout: transformer_start + """
+
+        Step 1 of 9: Open breaker Q1
+          Now isolated: bar West, cable Q1/T1, A1, B1.
+
+        Step 2 of 9: Open breaker QA
+          No section changes state.
+
+        Step 3 of 9: Open breaker QB
+          No section changes state.
+
+        Step 4 of 9: Close ground switch GH
+          Now grounded: cable Q1/T1.
+
+        Step 5 of 9: Close ground switch GL
+          Now grounded: bar West.
+
+        Step 6 of 9: Issue permit P1
+          Work area: bar West, cable Q1/T1.
+          Locked open: Q1, QA, QB.
+          Locked closed: GH, GL.
+
+        Step 7 of 9: Issue permit P2
+          Work area: bar West.
+          Locked open: Q1, QA, QB.
+          Locked closed: GH, GL.
+
+        Step 8 of 9: Cancel permit P1
+          Still locked: Q1, GH, GL, QA, QB.
+
+        Step 9 of 9: Issue permit P3
+          Work area: bar West.
+          Locked open: Q1, QA, QB.
+          Locked closed: GH, GL.
+
+        Permits still in force: P2, P3.
+
+        """,
+    }
+  })
+}
+
+test "cancelling a permit twice is a mistake in the sheet" with scenarios {
+  with_sheet(repair_farm + "open SA1\nclose GA1\npermit P1 at GA1\ncancel P1\ncancel P1\n", () => {
+    expect run_command("in") == refusal("in:21: P1 is already cancelled")
+  })
+}

@@ -125,7 +125,7 @@ fn expect_true_highlight(scene: Scene) {
     match event.outcome {
       :moved(changed) => sections = changed
       :already_there => {}
-      :issued(permit) => {
+      :issued(permit) | :cancelled(permit) => {
         sections = permit.area
         boxed = permit.locks
       }

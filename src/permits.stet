@@ -74,3 +74,11 @@ pub fn issue(board: Board, number: Size, area: [Size]) -> Permit? {
 
   Permit { number, area, locks }
 }
+
+pub fn locked_switches(in_force: [Permit]) -> Set<Size> {
+  claim every switch: Size { result.has(switch) == is_locked(in_force, switch) }
+
+  var locked = Set<Size>()
+  for permit in in_force { locked.extend(permit.locks) }
+  locked
+}

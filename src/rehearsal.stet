@@ -8,6 +8,7 @@ pub type Outcome =
   | moved(changed: List<Size>)  // with the sections whose state changed
   | already_there
   | issued(Permit)
+  | cancelled(Permit)
   | refused(Refusal)
 
 pub type Refusal =
@@ -38,6 +39,7 @@ fn perform(edit frame: Frame, step: Step, work_areas: [List<Size>]) -> Outcome {
   match step.action {
     :operate(switch, position) => operate(edit frame, switch, position)
     :issue(number) => issue(edit frame, number, work_areas[number])
+    :cancel(number) => cancel(edit frame, number)
   }
 }
 
@@ -45,6 +47,12 @@ fn issue(edit frame: Frame, number: Size, area: [Size]) -> Outcome {
   permit = permits.issue(frame.board, number, area) else return :refused(:not_grounded(area))
   frame.permits.push(permit)
   :issued(permit)
+}
+
+fn cancel(edit frame: Frame, number: Size) -> Outcome {
+  at = frame.permits.find_where(permit => permit.number == number)
+    else panic("a sheet cancels only a permit that's in force")
+  :cancelled(frame.permits.remove(at))
 }
 
 fn operate(edit frame: Frame, switch: Size, position: Position) -> Outcome {

@@ -32,7 +32,10 @@ pub type Place = bar(Size) | equipment(Size)
 
 pub data Step { action: Action, note: Text }
 
-pub type Action = operate(switch: Size, position: Position) | issue(permit: Size)
+pub type Action =
+  | operate(switch: Size, position: Position)
+  | issue(permit: Size)
+  | cancel(permit: Size)
 
 // The switch that the step asks to move, if there is one.
 pub fn Step.switch(self) -> Size? {
@@ -46,6 +49,7 @@ type Named = bar(Size) | string(Size) | equipment(Size) | permit(Size)
 type Reader {
   sheet: Sheet = Sheet {},
   names: Map<Text, Named> = Map(),  // by `as_seen`
+  cancelled: Set<Size> = Set(),     // permits
   line: Int = 0,
   has_title: Bool = false,
   is_in_run: Bool = false,  // whether a line of equipment may come next
@@ -108,7 +112,7 @@ fn Reader.read_line(edit self, line: Str) fails Mistake {
       if first == second { fail @mistake("a tie joins two different bars") }
       @start_run(:tie(first, second))
     }
-    ["open" | "close" | "permit", ..] => @read_step(line)
+    ["open" | "close" | "permit" | "cancel", ..] => @read_step(line)
     else => fail @mistake(usage(words[0]))
   }
 }
@@ -123,8 +127,9 @@ fn usage(keyword: Str) -> Text {
     "tie" => "expected `tie BAR to BAR`"
     "open" | "close" => "expected `{keyword} SWITCH` or `{keyword} SWITCH: NOTE`"
     "permit" => "expected `permit NAME at PLACE` or `permit NAME at PLACE: NOTE`"
+    "cancel" => "expected `cancel PERMIT` or `cancel PERMIT: NOTE`"
     else => "a line can't begin with `{keyword}`. Use title, bar, source, string, link, tie, "
-      + "transformer, turbine, breaker, switch, ground, open, close or permit"
+      + "transformer, turbine, breaker, switch, ground, open, close, permit or cancel"
   }
 }
 
@@ -165,6 +170,7 @@ fn Reader.read_step(edit self, line: Str) fails Mistake {
     ["open", name] => :operate(@find_switch(name), :open)
     ["close", name] => :operate(@find_switch(name), :closed)
     ["permit", name, "at", place] => :issue(@add_permit(name, @find_place(place)))
+    ["cancel", name] => :cancel(@cancel_permit(name))
     else => fail @mistake(usage(words[0]))
   }
 
@@ -175,6 +181,13 @@ fn Reader.add_permit(edit self, name: Str, place: Place) -> Size fails Mistake {
   permit = @sheet.permits.size
   @declare(name, :permit(permit))
   @sheet.permits.push(Job { name, place })
+  permit
+}
+
+fn Reader.cancel_permit(edit self, name: Str) -> Size fails Mistake {
+  :permit(permit) = @find(name) else fail @mistake("{name} isn't a permit")
+  if @cancelled.has(permit) { fail @mistake("{name} is already cancelled") }
+  @cancelled.add(permit)
   permit
 }
 

@@ -186,3 +186,13 @@ test "a permit needs a new name, and a place that can be worked at" {
     expect mistake_in(line) == "5: expected `permit NAME at PLACE` or `permit NAME at PLACE: NOTE`"
   }
 }
+
+test "only an earlier, uncancelled permit can be cancelled, and its name stays taken" {
+  expect parse("bar W\npermit P at W\npermit Ré at W\ncancel Re\u{301}: All clear.").steps.last()
+    == Step { action: :cancel(1), note: "All clear." }
+  expect mistake_in("cancel P\npermit P at Q") == "5: nothing above this line is named P"
+  expect mistake_in("cancel Q") == "5: Q isn't a permit"
+  expect mistake_in("cancel") == "5: expected `cancel PERMIT` or `cancel PERMIT: NOTE`"
+  expect mistake_in("permit P at Q\ncancel P\ncancel P") == "7: P is already cancelled"
+  expect mistake_in("permit P at Q\ncancel P\npermit P at Q") == "7: the name P is already taken"
+}

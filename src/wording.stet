@@ -18,6 +18,7 @@ pub fn account(sheet: Sheet, wiring: Wiring, frame: Frame) -> Account {
     })
     :already_there => ["{name} is already {position_after(frame, step)}, so nothing changes."]
     :issued(permit) => issue_findings(sheet, wiring, permit)
+    :cancelled(permit) => cancel_findings(sheet, frame, permit)
     :refused(refusal) => {
       sequel = if step.action is :issue(_) {
         "Permit {name} isn't issued"
@@ -46,6 +47,7 @@ fn subject(sheet: Sheet, action: Action) -> (Text, Text) {
       ("{verb} {noun}", switch.name)
     }
     :issue(permit) => ("Issue permit", sheet.permits[permit].name)
+    :cancel(permit) => ("Cancel permit", sheet.permits[permit].name)
   }
 }
 
@@ -75,6 +77,12 @@ fn issue_findings(sheet: Sheet, wiring: Wiring, permit: Permit) -> List<Text> {
   list_line("Work area", permit.area.map(section => wiring.section_names[section]))
     + list_line("Locked open", switch_names(sheet, open))
     + list_line("Locked closed", switch_names(sheet, closed))
+}
+
+fn cancel_findings(sheet: Sheet, frame: Frame, permit: Permit) -> List<Text> {
+  locked = permits.locked_switches(frame.permits)
+  list_line("Unlocked", switch_names(sheet, permit.locks.filter(at => not locked.has(at))))
+    + list_line("Still locked", switch_names(sheet, permit.locks.filter(at => locked.has(at))))
 }
 
 fn reasons(sheet: Sheet, wiring: Wiring, frame: Frame, name: Str, refusal: Refusal) -> List<Text> {
