@@ -1,8 +1,10 @@
 import ./circuit { State }
+import ./drills
 import ./farms { Farm, Plan }
 import ./model
 import ./sheet
 import ./wiring
+import ./wording
 
 fn expect_to_match_model(take farm: Farm) {
   parsed = sheet.parse(farm.text)
@@ -68,4 +70,38 @@ test "nothing is played after a refused step" {
       :moved([1]),
       :refused(:short(Short { source: 0, ground: 2, sections: [0, 1], by_way_of: [1] })),
     ]
+}
+
+// The findings that the model has a view on.
+fn permit_findings(findings: [Text]) -> List<Text> {
+  findings.filter_map(line => {
+    if line.starts_with("STOP: this would connect") { return "STOP: this would connect" }
+    if ["STOP", "Locked", "Unlocked", "Still"].any(word => line.starts_with(word)) {
+      line
+    } else {
+      none
+    }
+  })
+}
+
+test "with permits, each step's locks, stop, states and positions match the model" (seed: u64) {
+  drill = drills.drill(seed, 24)
+  parsed = sheet.parse(drill.text)
+  wired = wiring.wire(parsed)
+  last = play(Board(wired.circuit), parsed.steps, wired.work_areas, frame => {
+    if frame.number == 0 { return }
+    drills.Turn { verdict, site, .. } = drill.turns[frame.number - 1]
+    expect permit_findings(wording.account(parsed, wired, frame).findings) == verdict.lines
+    expect frame.is_stop() == verdict.is_stop
+    expect frame.permits.map(permit => parsed.permits[permit.number].name)
+      == site.works.map(work => work.name)
+
+    (devices, states) = (frame.board.circuit.devices, frame.board.states)
+    expect devices.map(device => device.position)
+      == site.farm.parts.map(part => if part.kind.is_switch { part.position } else { :closed })
+    expect model.states(site.farm)
+      == devices.map(device => (states[device.from], states[device.to]))
+  })
+
+  expect last.number == drill.turns.size
 }
