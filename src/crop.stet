@@ -2,6 +2,7 @@
 import ./circuit { Device }
 import ./diagram { Diagram, Symbol, bleed }
 import ./geometry { Rect, bounding }
+import ./permits
 import ./rehearsal { Frame }
 
 const page_margin = 32
@@ -105,6 +106,15 @@ pub spec fn shows_step(window: Rect, diagram: Diagram, frame: Frame) -> Bool {
   }
 }
 
+// A locked switch that lost its padlock to the window's edge would look free to move.
+spec fn shows_whole_locks(window: Rect, diagram: Diagram, frame: Frame) -> Bool {
+  every symbol in diagram.symbols {
+    if permits.is_locked(frame.permits, symbol.equipment) and window.touches(symbol.area()) {
+      shows_symbol(window, symbol)
+    }
+  }
+}
+
 pub fn whole_page(diagram: Diagram) -> Rect {
   claim every stroke in diagram.strokes { shows(result, stroke.shape.area()) }
   claim every symbol in diagram.symbols { shows_symbol(result, symbol) }
@@ -116,13 +126,14 @@ pub fn whole_page(diagram: Diagram) -> Rect {
 // The starting panel shows the whole farm, and a step's shows it with some of its surroundings.
 pub fn window(diagram: Diagram, frame: Frame) -> Rect {
   claim shows_step(result, diagram, frame)
+  claim shows_whole_locks(result, diagram, frame)
   claim if frame.event is none { result == whole_page(diagram) }
 
   page = whole_page(diagram)
   subject = bounding(subject_areas(diagram, frame)) else return page
   (left, right) = widened(subject.left, subject.right, least_width, page.left, page.right)
   (top, bottom) = widened(subject.top, subject.bottom, least_height, page.top, page.bottom)
-  with_whole_labels(diagram, Rect { left, top, right, bottom })
+  with_whole_locks(diagram, frame, with_whole_labels(diagram, Rect { left, top, right, bottom }))
 }
 
 fn subject_areas(diagram: Diagram, frame: Frame) -> List<Rect> {
@@ -161,4 +172,22 @@ fn with_whole_labels(diagram: Diagram, window: Rect) -> Rect {
   }
 
   wider
+}
+
+// Grows the window past each locked switch that it reaches, which may bring it to another.
+fn with_whole_locks(diagram: Diagram, frame: Frame, window: Rect) -> Rect {
+  claim result.contains(window) and shows_whole_locks(result, diagram, frame)
+
+  locked = permits.locked_switches(frame.permits)
+  var wider = window
+  loop {
+    before = wider
+    for symbol in diagram.symbols {
+      if locked.has(symbol.equipment) and before.touches(symbol.area()) {
+        wider = wider.union(symbol.area().grown(8))
+      }
+    }
+
+    if wider == before { return wider }
+  }
 }

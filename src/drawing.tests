@@ -1,5 +1,6 @@
 import math { pi }
 import ./circuit { Kind, Position }
+import ./drills
 import ./farms
 import ./geometry { Heading }
 import ./layout
@@ -257,6 +258,20 @@ test "so do those on a busy farm" (seed: u64) {
     expect_true_symbols(scene)
     expect_true_labels(scene)
   })
+}
+
+fn expect_true_drawing(scene: Scene) {
+  expect_true_conductors(scene)
+  expect_true_symbols(scene)
+  expect_true_labels(scene)
+}
+
+test "the marks of permits hide no state, label or position" {
+  each_scene(scenes.permit_showroom, each(Framing.all), expect_true_drawing)
+}
+
+test "nor do they in a drill" (seed: u64) {
+  each_scene(drills.drill(seed, 8).text, :cropped, expect_true_drawing)
 }
 
 // The boxes that hold a drawing's ink and its text.

@@ -8,6 +8,7 @@ import ./diagram { Diagram, Shape, text_width }
 import ./drawing { Face, faint_ink, ink, lettering }
 import ./geometry { Point, Rect }
 import ./locator { Locator }
+import ./markings
 import ./rehearsal { Frame, Refusal }
 import ./sheet { Sheet }
 import ./wording { Account }
@@ -47,7 +48,7 @@ pub fn render(
 
   colors = theme(frame.is_stop())
   heading = colors.heading_prefix + account.heading
-  (legend, legend_right) = key(frame, colors)
+  (legend, legend_right) = key(sheet, frame, colors)
   top = header_height + margin
   view = Rect.at(2 * margin + sidebar_width, top, window.width(), window.height())
   locator = Locator(crop.whole_page(diagram), Point { x: margin, y: top }, sidebar_width)
@@ -68,7 +69,7 @@ pub fn render(
     {header}{locator.draw(diagram, frame.board, window)}
     {words}
     <svg id="diagram" x="{view.left}" y="{view.top}" width="{view.width()}" height="{view.height()}" viewBox="{window.left} {window.top} {window.width()} {window.height()}">
-    {drawing.highlight(diagram, frame.board, crop.focus(frame), colors.highlight)}{drawing.draw(sheet, diagram, frame.board, window)}</svg>
+    {drawing.highlight(diagram, frame.board, crop.focus(frame), colors.highlight)}{drawing.draw(sheet, diagram, frame.board, window)}{markings.padlocks(diagram, frame, window)}</svg>
     {drawing.rectangle(view, "none", rule_color)}
     <g transform="translate(0 {height - key_height / 2})">{legend}</g>
     </svg>
@@ -117,11 +118,15 @@ fn wrapped(paragraph: Str) -> List<Text> {
 }
 
 // Returns the key, in a row along y = 0, and where it ends.
-fn key(frame: Frame, colors: Theme) -> (Html, Int) {
+fn key(sheet: Sheet, frame: Frame, colors: Theme) -> (Html, Int) {
   sample: Shape = :cable(Point { x: 0, y: 0 }, Point { x: 37, y: 0 })
   var entries = State.all.map(state => (drawing.conductors([sample], state), state.name))
   if frame.event is not none {
     entries.push((drawing.band([sample], colors.highlight), highlight_meaning(frame.refusal())))
+  }
+
+  if not sheet.permits.is_empty() {
+    entries.push((markings.padlock(Point { x: 32, y: 0 }), "locked"))
   }
 
   var row = List<Html>(), x = margin

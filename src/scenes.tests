@@ -71,6 +71,17 @@ pub const showroom = """
   close Q
   """
 
+// Every kind of switch is locked here, whichever way its cable runs, and the bars and both cables
+// at the hop are in a work area. The last step is refused.
+pub const permit_showroom = showroom.trim_suffix("close Q") + """
+  permit PR at GR
+  permit PD at GD
+  permit PL at GL
+  permit PW at West: Replace the bar.
+  cancel PD
+  close Q
+  """
+
 pub fn Scene.state_of(self, section: Size) -> State { @frame.board.states[section] }
 
 // Where a point of the diagram is on the page.

@@ -41,9 +41,11 @@ fn color_named(code: Str) -> Color? {
   if most == r { :red } else if most == g { :green } else { :blue }
 }
 
-// What an element inherits from those around it. `part` is the nearest id.
+// What an element inherits from those around it. `part` is the nearest id, and `class` the nearest
+// class.
 data Pen {
   part: Text = "",
+  class: Text = "",
   fill: Color? = :dark,
   stroke: Color? = none,
   width: F64 = 1.0,
@@ -59,6 +61,7 @@ data Pen {
 pub type Mark { pen: Pen, pub spots: List<Spot>, pub area: Rect }
 
 pub fn Mark.part(self) -> Str { @pen.part }
+pub fn Mark.class(self) -> Str { @pen.class }
 pub fn Mark.stroke(self) -> Color? { @pen.stroke }
 
 // A line of text. Its area is worked out without a font.
@@ -172,6 +175,7 @@ fn Pen.with_attributes(self, tag: html.Tag) -> Pen {
   for (name, value) in tag.attributes {
     match name {
       "id" => pen.part = value
+      "class" => pen.class = value
       "fill" => pen.fill = color_named(value)
       "stroke" => pen.stroke = color_named(value)
       "stroke-width" => pen.width = F64(whole(value))
@@ -185,7 +189,7 @@ fn Pen.with_attributes(self, tag: html.Tag) -> Pen {
         pen.origin = Point { x: pen.origin.x + floor(x), y: pen.origin.y + floor(y) }
       }
       "x" | "y" | "width" | "height" | "rx" | "cx" | "cy" | "r" | "d" | "viewbox" => {}
-      "xmlns" | "class" | "font-family" | "font-weight" | "stroke-linejoin" | "lengthadjust" => {}
+      "xmlns" | "font-family" | "font-weight" | "stroke-linejoin" | "lengthadjust" => {}
       else => panic("the viewer doesn't know {name}={value}")
     }
   }
