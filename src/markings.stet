@@ -2,11 +2,58 @@
 // out in the same way with permits as without.
 import markup
 import ./circuit { Kind }
-import ./diagram { Diagram, Symbol }
+import ./diagram { Diagram, Shape, Symbol }
 import ./drawing { arch, ink, line }
-import ./geometry { Point, Rect }
+import ./geometry { Heading, Point, Rect }
 import ./permits
 import ./rehearsal { Frame }
+
+const hatch_spacing = 8
+const hatch_lean = 3  // how far each end of a hatch line is along the cable from its middle
+
+// Hatches the work areas. It goes under the drawing, so that their state still shows.
+pub fn work_areas(diagram: Diagram, frame: Frame, window: Rect) -> Html {
+  if frame.permits.is_empty() { return "" }
+  sections = Set.of(frame.permits.flat_map(permit => permit.area))
+  shapes = diagram.strokes
+    .filter(stroke => sections.has(stroke.section) and window.touches(stroke.shape.area()))
+    .map(stroke => stroke.shape)
+  hops = diagram.strokes.filter_map(stroke => if stroke.shape is :hop(_) {
+    stroke.shape.area().grown(2)
+  } else {
+    none
+  })
+
+  hatching(shapes, hops)
+}
+
+// Slants lines across each bar and cable. A cable is left bare where another hops over it, since a
+// line there could seem to join the two.
+pub fn hatching(shapes: [Shape], hops: [Rect]) -> Html {
+  var path = ""
+  for shape in shapes {
+    reach = match shape {
+      :bar(_, _) => 12
+      :cable(_, _) => 10
+      :junction(_) | :hop(_) => continue
+    }
+
+    area = shape.area()
+    heading: Heading = if area.width() == 0 { :down } else { :right }
+    overhead: List<Rect> = if heading == :down { hops.filter(hop => hop.touches(area)) } else { [] }
+    length = area.width() + area.height()
+    count = max(1, (length - 4) / hatch_spacing)
+    first = (length - (count - 1) * hatch_spacing) / 2
+    for at in 0..count {
+      middle = Point { x: area.left, y: area.top }.moved(heading, first + at * hatch_spacing)
+      (from, to) =
+        (middle.moved(heading, hatch_lean, -reach), middle.moved(heading, -hatch_lean, reach))
+      if not overhead.any(hop => hop.touches(Rect.between(from, to))) { path.add(line(from, to)) }
+    }
+  }
+
+  "<path class='hatching' d='{path}' stroke='{ink}'/>\n"
+}
 
 pub fn padlocks(diagram: Diagram, frame: Frame, window: Rect) -> Html {
   locked = permits.locked_switches(frame.permits)

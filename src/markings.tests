@@ -74,8 +74,71 @@ fn sample_for(scene: Scene, name: Str) -> Point? {
   Point { x: words.area.left - 20, y: words.area.top + 6 }
 }
 
-test "the key explains the padlock, on a sheet that has permits" {
+test "the key explains both marks, on a sheet that has permits" {
   each_scene(scenes.permit_showroom, :cropped, scene => {
     expect sample_for(scene, "locked") is some(center) and looks_like_padlock(scene, center)
+    middle = sample_for(scene, "work area") else panic("the key has no work area")
+    sample = scene.picture.near(Rect.at(middle.x - 32, middle.y - 2, 36, 4)).marks
+    expect sample.count(mark => mark.class() == "hatching" and mark.stroke() == :dark) == 4
   })
+}
+
+// Each bar and cable in a work area is hatched, in ink that shows beside it, and no other is.
+fn expect_hatched(scene: Scene, work: [Size]) {
+  hatching = in_diagram(scene, "hatching")
+  for stroke in scene.diagram.strokes {
+    area = scene.on_page(stroke.shape.area())
+    across = hatching.filter(mark => mark.area.touches(area))
+    if not work.has(stroke.section) {
+      expect across.is_empty()
+    } else if stroke.shape is :bar(_, _) | :cable(_, _)
+        and scene.view.frame.contains(area.grown(12)) {
+      expect across.any(
+        mark => scene.picture.color_at(mark.spots[0].toward(mark.spots[1], 0.1)) == :dark
+      )
+    }
+  }
+
+  words = scene.picture.words.filter(words => words.part == "diagram")
+  in_line = scene.diagram.symbols.filter(
+    symbol => scene.sheet.equipment[symbol.equipment].kind.divides_cable
+  )
+  cables = scene.diagram.strokes.filter(stroke => work.has(stroke.section))
+  for mark in hatching {
+    expect cables.any(stroke => mark.area.touches(scene.on_page(stroke.shape.area())))
+    expect not words.any(each => each.area.touches(mark.area))
+    expect not in_line.any(symbol => scene.on_page(symbol.body).touches(mark.area))
+  }
+}
+
+fn expect_work_areas_hatched(text: Str, framing: Framing) {
+  each_scene(
+    text,
+    framing,
+    scene => expect_hatched(scene, scene.frame.permits.flat_map(permit => permit.area)),
+  )
+}
+
+test "the work areas in force are hatched, clear of other sections, of switches and of words" (
+  seed: u64,
+  framing: Framing,
+) {
+  expect_work_areas_hatched(drills.drill(seed, 8).text, framing)
+}
+
+test "so are bars, crossings and the shortest cables" {
+  expect_work_areas_hatched(scenes.permit_showroom, :whole)
+  expect_work_areas_hatched(
+    "bar W\nstring A from W\nground G closed\nbreaker Q1\nbreaker Q2\npermit P at Q2",
+    :whole,
+  )
+
+  // One of these links hops over the other's string.
+  strings = ["A", "B", "C", "D"]
+    .map(name => "string {name} from W\nbreaker Q{name} open\nground G{name} closed\n")
+    .join("")
+  expect_work_areas_hatched(
+    "bar W\n{strings}link A to C\nlink B to D\npermit P at {each("GA", "GB")}",
+    :whole,
+  )
 }

@@ -69,7 +69,7 @@ pub fn render(
     {header}{locator.draw(diagram, frame.board, window)}
     {words}
     <svg id="diagram" x="{view.left}" y="{view.top}" width="{view.width()}" height="{view.height()}" viewBox="{window.left} {window.top} {window.width()} {window.height()}">
-    {drawing.highlight(diagram, frame.board, crop.focus(frame), colors.highlight)}{drawing.draw(sheet, diagram, frame.board, window)}{markings.padlocks(diagram, frame, window)}</svg>
+    {drawing.highlight(diagram, frame.board, crop.focus(frame), colors.highlight)}{markings.work_areas(diagram, frame, window)}{drawing.draw(sheet, diagram, frame.board, window)}{markings.padlocks(diagram, frame, window)}</svg>
     {drawing.rectangle(view, "none", rule_color)}
     <g transform="translate(0 {height - key_height / 2})">{legend}</g>
     </svg>
@@ -126,6 +126,8 @@ fn key(sheet: Sheet, frame: Frame, colors: Theme) -> (Html, Int) {
   }
 
   if not sheet.permits.is_empty() {
+    hatched: Html = "{markings.hatching([sample], [])}{drawing.conductors([sample], :grounded)}"
+    entries.push((hatched, "work area"))
     entries.push((markings.padlock(Point { x: 32, y: 0 }), "locked"))
   }
 
