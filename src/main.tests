@@ -208,6 +208,7 @@ fn expect_scenes_saved(text: Str, framing: Framing) {
 test "what's saved and printed is each scene in turn" (seed: u64, framing: Framing) with scenarios {
   scenarios.run(main, autostart: false, () => {
     expect_scenes_saved(scenes.showroom, framing)
+    expect_scenes_saved(scenes.permit_showroom, framing)
     expect_scenes_saved(farms.busy_plan(seed).safe_farm().text, framing)
   })
 }

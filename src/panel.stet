@@ -78,10 +78,11 @@ pub fn render(
   page.xml()
 }
 
-// Returns the note and the findings, and where they end.
+// Returns the note, the findings and the permits in force, and where they end.
 fn sidebar_text(account: Account, top: Int) -> (Html, Int) {
   var paragraphs = account.findings.map(finding => (finding, Face.bold))
   if not account.note.is_empty() { paragraphs.insert(0, (account.note, :plain)) }
+  if account.in_force is some(names) { paragraphs.push((names, :plain)) }
 
   var rows = List<Html>(), y = top
   for (paragraph, face) in paragraphs {

@@ -1,6 +1,8 @@
+import ./drills
 import ./farms
 import ./scenes { Framing, Scene, each_scene, spots_along, state_along }
 import ./viewer { Color, Spot, Words }
+import ./wiring
 
 test "a note is wrapped to the sidebar, even inside a long word, and loses nothing" {
   expect wrapped("Lock it and tag it, and then tell the control room.")
@@ -94,7 +96,10 @@ fn expect_readable_words(scene: Scene) {
   }
 
   sidebar = lines.filter(words => words.color == :dark).map(words => words.text).join("")
-  expect sidebar.replace(" ", "") == (account.note + account.findings.join("")).replace(" ", "")
+  names = scene.frame.permits.map(permit => scene.sheet.permits[permit.number].name)
+  in_force = if names.is_empty() { "" } else { "Permits in force: {names.join(", ")}." }
+  expect sidebar.replace(" ", "")
+    == (account.note + account.findings.join("") + in_force).replace(" ", "")
 }
 
 test "every word is on the page and clear of the rest, and only a STOP panel is red" {
@@ -180,4 +185,57 @@ test "the way to ground is highlighted through a closed switch, and broken at th
       expect picture.color_at(scene.spot(open.at(along, -7))) == :white
     }
   })
+}
+
+test "with permits, the words name those in force, and they and the highlights are right" (
+  seed: u64,
+) {
+  each_scene(drills.drill(seed, 8).text, :cropped, scene => {
+    expect_readable_words(scene)
+    expect_true_highlight(scene)
+  })
+}
+
+test "a stop under the permit rules is red, and its key doesn't speak of a supply" {
+  text =
+    scenes.permit_showroom.trim_suffix("close Q") + each("close Q", "open GL", "permit PX at Q")
+  each_scene(text, :cropped, scene => {
+    expect_readable_words(scene)
+    expect scene.frame.is_stop() == (scene.frame.number == scene.sheet.steps.size)
+    if not scene.frame.is_stop() { return }
+    expect key_of(scene)[3..].map(name => name.text)
+      == ["the work that this stop protects", "work area", "locked"]
+  })
+}
+
+// It goes by the sheet's line and the model, and doesn't ask the frame what to show.
+fn expect_permits_in_view(scene: Scene, turn: drills.Turn) {
+  said = turn.line + " " + turn.verdict.lines.join(" ")
+  named = said.replace(",", "").replace(".", "").words().list()
+  inside = scene.view.frame.grown(-diagram.bleed)
+  for symbol in scene.diagram.symbols {
+    if named.has(scene.sheet.equipment[symbol.equipment].name) {
+      expect inside.contains(scene.on_page(symbol.area()))
+    }
+  }
+
+  for number, area in wiring.wire(scene.sheet).work_areas {
+    if not named.has(scene.sheet.permits[number].name) { continue }
+    for stroke in scene.diagram.strokes {
+      if area.has(stroke.section) {
+        expect inside.contains(scene.on_page(stroke.shape.area().grown(6)))
+      }
+    }
+  }
+}
+
+test "a panel's view holds each switch and each permit's work area that its step names" (
+  seed: u64,
+) {
+  drill = drills.drill(seed, 8)
+  each_scene(drill.text, :cropped, scene => {
+    if drill.turns.get(scene.frame.number - 1) is some(turn) { expect_permits_in_view(scene, turn) }
+  })
+
+  expect_each_change_in_view(drill.text)
 }

@@ -5,8 +5,9 @@ import ./rehearsal { Event, Frame, Refusal }
 import ./sheet { Action, Sheet, Step }
 import ./wiring { Wiring }
 
-// `findings` has a sentence for each thing that the step did.
-pub data Account { heading: Text, note: Text = "", findings: List<Text> }
+// `findings` has a sentence for each thing that the step did. `in_force` names any permits that are
+// in force after it, and is only for its panel.
+pub data Account { heading: Text, note: Text = "", findings: List<Text>, in_force: Text? = none }
 
 pub fn account(sheet: Sheet, wiring: Wiring, frame: Frame) -> Account {
   Event { step, outcome } = frame.event else return starting_account(sheet, frame)
@@ -34,6 +35,11 @@ pub fn account(sheet: Sheet, wiring: Wiring, frame: Frame) -> Account {
     heading: "Step {frame.number} of {sheet.steps.size}: {deed} {name}",
     note: step.note,
     findings,
+    in_force: if frame.permits.is_empty() {
+      none
+    } else {
+      "Permits in force: {permit_names(sheet, frame.permits)}."
+    },
   }
 }
 
