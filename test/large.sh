@@ -32,3 +32,22 @@ code=0
 "$PROGRAM" large.sheet --out kept 1< /dev/null 2> lost.err || code=$?
 test "$code" = 3
 diff -r panels kept
+
+# The same farm, with a permit on each of the 1,000 turbines that are grounded by the last step but
+# one. The first on each string is cancelled, and then a lock stops the step that was a short.
+{
+  sed '$d' large.sheet
+  awk 'BEGIN {
+    for (s = 0; s < 200; s += 2) for (t = 0; t < 10; t++) print "permit P" s "-" t " at W" s "-" t
+    for (s = 0; s < 200; s += 2) print "cancel P" s "-0"
+    print "close L198"
+  }'
+} > permits.sheet
+
+code=0
+"$PROGRAM" permits.sheet --out panels > permits.txt 2> err.txt || code=$?
+test "$code" = 1
+test "$(ls panels | wc -l)" -eq 1502
+test "$(grep -c 'Locked closed' permits.txt)" -eq 1000
+test "$(grep -c 'Still locked' permits.txt)" -eq 100
+grep -qF 'STOP: L198 is locked under P198-1, P198-2,' permits.txt

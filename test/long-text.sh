@@ -17,7 +17,8 @@ for kind, piece in pieces.items():
     text = "a" + piece * 200000
     with open(kind + ".sheet", "w", encoding="utf-8") as sheet:
         print(f"title {text}\nbar B{text}\nsource G to B{text}\nbreaker Q{text}", file=sheet)
-        print(f"open Q{text}: {text}", file=sheet)
+        print(f"string A from B{text}\nground G0\nopen Q{text}: {text}\nclose G0", file=sheet)
+        print(f"permit P{text} at B{text}: {text}", file=sheet)
 PYTHON
 
 for sheet in *.sheet; do

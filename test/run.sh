@@ -19,6 +19,18 @@ test -z "$(grep -l 'Overview only' panels/*)"
 # Each panel has to be well-formed XML, or a viewer shows nothing.
 python3 -c 'import sys, xml.dom.minidom as dom; [dom.parse(name) for name in sys.argv[1:]]' panels/*
 
+# Two permits overlap, and then the supply is restored. The key has one padlock of its own.
+"$PROGRAM" "$examples/two-permits.sheet" --out permits > permits.txt
+grep -qF 'Still locked: SA1, GA1, SA3.' permits.txt
+test "$(tail -n 1 permits.txt)" = '  Now live: A1, cable SA1/SA2, A2, A3.'
+grep -qF 'Permits in force: P1, P2.' permits/step-09.svg
+test "$(grep -c padlock permits/step-09.svg)" -eq 5
+test "$(grep -c padlock permits/step-12.svg)" -eq 1
+python3 -c 'import sys, xml.dom.minidom as dom; [dom.parse(name) for name in sys.argv[1:]]' permits/*
+
+# A sheet without permits has no trace of them.
+test -z "$(grep -lE 'padlock|hatching|in force' panels/* trap.txt)"
+
 # A reader that leaves after the title loses the rest, which is far more than a pipe holds.
 { cat "$examples/cable-repair.sheet"; yes 'close QA' | head -n 50000; } > long.sheet
 { code=0; "$PROGRAM" long.sheet 2> lost.err || code=$?; echo "$code" > lost.code; } | head -n 1
