@@ -32,9 +32,13 @@ pub spec fn is_closed_ground(device: Device) -> Bool {
   device.kind == :ground and device.position == :closed
 }
 
+spec fn conducts_supply(device: Device) -> Bool {
+  is_closed_switch(device) or device.kind == :transformer
+}
+
 spec fn supply_edges(devices: [Device]) -> [Edge] {
   devices
-    .filter(device => is_closed_switch(device) or device.kind == :transformer)
+    .filter(device => conducts_supply(device))
     .map(device => Edge { a: device.from, b: device.to })
 }
 
@@ -215,5 +219,67 @@ pub proof fn opening_is_safe(devices: [Device], switch: Size) {
       source_sections(devices),
       device.from,
     )
+  }
+}
+
+// All that's joined to a dead area has no source in it, and nothing closed leads out of it.
+pub proof fn zone_is_sealed(board: Board, area: [Size]) {
+  spec devices = board.circuit.devices
+
+  require every section in area {
+    section < board.states.size and board.states[section] != :live
+  }
+
+  claim every device in devices {
+    if conducts_supply(device) {
+      is_joined(devices, area, device.from) == is_joined(devices, area, device.to)
+    }
+  } by {
+    if conducts_supply(device) {
+      reach.ends_are_alike(supply_edges(devices), area, device.edge())
+    }
+  }
+
+  claim every device in devices {
+    if device.kind == :source { not is_joined(devices, area, device.from) }
+  }
+
+  is_dead = board.states.map(state => state != :live)
+  prove every edge in supply_edges(devices) { is_dead[edge.a] == is_dead[edge.b] } by {
+    reach.ends_are_alike(supply_edges(devices), source_sections(devices), edge)
+  }
+
+  reach.starts_have_paths(supply_edges(devices), source_sections(devices))
+  prove every device in devices {
+    if is_joined(devices, area, device.from) { is_dead[device.from] }
+  } by {
+    if is_joined(devices, area, device.from) {
+      reach.paths_stay_inside(supply_edges(devices), area, is_dead, device.from)
+    }
+  }
+}
+
+// No supply reaches an area for as long as that stays true of what was joined to it.
+pub proof fn supply_stays_outside(board: Board, area: [Size], later: [Device]) {
+  spec (devices, count) = (board.circuit.devices, board.circuit.section_count)
+
+  require every section in area { section < count }
+  require every device in later {
+    device.from < count
+      and device.to < count
+      and (if conducts_supply(device) {
+        is_joined(devices, area, device.from) == is_joined(devices, area, device.to)
+      })
+      and (if device.kind == :source { not is_joined(devices, area, device.from) })
+  }
+
+  claim every section in area { not is_supplied(later, section) }
+
+  is_outside = range_list(0, count).map(section => not is_joined(devices, area, section))
+  reach.starts_have_paths(supply_edges(devices), area)
+  prove every section in area { not is_supplied(later, section) } by {
+    if is_supplied(later, section) {
+      reach.paths_stay_inside(supply_edges(later), source_sections(later), is_outside, section)
+    }
   }
 }

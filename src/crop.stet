@@ -29,13 +29,13 @@ pub fn focus(frame: Frame) -> Focus {
     :already_there => Focus { equipment: operated }
     :issued(permit) | :cancelled(permit) => Focus {
       sections: Set.of(permit.area),
-      equipment: permit.locks,
+      equipment: operated + permit.locks,
     }
     :refused(:locked(under) | :loses_ground(under)) => Focus {
       sections: Set.of(under.flat_map(permit => permit.area)),
       equipment: operated,
     }
-    :refused(:not_grounded(area)) => Focus { sections: Set.of(area) }
+    :refused(:not_grounded(area)) => Focus { sections: Set.of(area), equipment: operated }
     :refused(:short(short)) => Focus {
       sections: Set.of(short.sections),
       equipment: operated + [short.source, short.ground],
@@ -179,15 +179,14 @@ fn with_whole_locks(diagram: Diagram, frame: Frame, window: Rect) -> Rect {
   claim result.contains(window) and shows_whole_locks(result, diagram, frame)
 
   locked = permits.locked_switches(frame.permits)
+  areas =
+    diagram.symbols.filter(symbol => locked.has(symbol.equipment)).map(symbol => symbol.area())
   var wider = window
   loop {
-    before = wider
-    for symbol in diagram.symbols {
-      if locked.has(symbol.equipment) and before.touches(symbol.area()) {
-        wider = wider.union(symbol.area().grown(8))
-      }
-    }
+    invariant wider.contains(window)
 
-    if wider == before { return wider }
+    cut = areas.first_where(area => wider.touches(area) and not wider.contains(area.grown(bleed)))
+      else return wider
+    wider = wider.union(cut.grown(8))
   }
 }

@@ -1,5 +1,5 @@
 // Permits to work: when one can be issued, and what it locks.
-import ./circuit { Board, Device, is_closed_ground, is_joined }
+import ./circuit { Board, Device, is_closed_ground, is_joined, is_supplied, is_tied_to_ground }
 
 // `number` is the permit's place among the sheet's. The work area is a list of sections, and the
 // locks are switches, in the order that they were declared.
@@ -37,6 +37,12 @@ pub spec fn is_honored(board: Board, permit: Permit) -> Bool {
   }
 }
 
+pub spec fn lacks_ground(devices: [Device], permit: Permit) -> Bool {
+  any section in permit.area {
+    is_supplied(devices, section) or not is_tied_to_ground(devices, section)
+  }
+}
+
 pub spec fn is_locked(in_force: [Permit], switch: Int) -> Bool {
   any permit in in_force {
     any lock in permit.locks { lock == switch }
@@ -62,9 +68,14 @@ pub fn issue(board: Board, number: Size, area: [Size]) -> Permit? {
   is_in_zone = board.circuit.joined_to(area)
   var locks = List<Size>()
   for at, device in board.circuit.devices {
+    invariant every lock in locks { lock < at }
+    invariant every done in 0..at {
+      locks.has(done) == needs_lock(board.circuit.devices, area, board.circuit.devices[done])
+    }
+
     is_locked = match device.kind {
-      // A closed one can't be on the edge, since the zone goes on through it.
-      :breaker | :switch => is_in_zone[device.from] != is_in_zone[device.to]
+      :breaker | :switch =>
+        device.position == :open and is_in_zone[device.from] != is_in_zone[device.to]
       :ground => device.position == :closed and is_in_zone[device.from]
       :source | :turbine | :transformer => false
     }
@@ -81,4 +92,22 @@ pub fn locked_switches(in_force: [Permit]) -> Set<Size> {
   var locked = Set<Size>()
   for permit in in_force { locked.extend(permit.locks) }
   locked
+}
+
+// The harm to rule out is that a supply reaches the crew. A permit's locks are enough for that,
+// whatever is done later with all the other switches.
+pub proof fn locks_keep_supply_out(board: Board, permit: Permit, later: [Device]) {
+  spec devices = board.circuit.devices
+
+  require is_all_grounded(board, permit.area), has_true_locks(devices, permit)
+  require later.size == devices.size
+  require every at, device in later {
+    device == Device { ..devices[at], position: device.position }
+      and if permit.locks.has(at) { device.position == devices[at].position }
+  }
+
+  claim every section in permit.area { not is_supplied(later, section) }
+
+  circuit.zone_is_sealed(board, permit.area)
+  circuit.supply_stays_outside(board, permit.area, later)
 }

@@ -136,7 +136,7 @@ spec fn is_sealed(edges: [Edge], starts: [Size], is_marked: [Bool]) -> Bool {
 }
 
 // A path begins on a marked node, and no step can take it off them.
-proof fn paths_stay_inside(edges: [Edge], starts: [Size], is_marked: [Bool], goal: Int) {
+pub proof fn paths_stay_inside(edges: [Edge], starts: [Size], is_marked: [Bool], goal: Int) {
   require is_sealed(edges, starts, is_marked), has_path(edges, starts, goal)
   claim 0 <= goal < is_marked.size and is_marked[goal]
 }

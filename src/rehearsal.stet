@@ -2,7 +2,7 @@
 // the permit rules.
 import ./circuit { Board, Position, Short, has_short, with_position }
 import ./permits { Permit }
-import ./sheet { Step }
+import ./sheet { Action, Step }
 
 pub type Outcome =
   | moved(changed: List<Size>)  // with the sections whose state changed
@@ -35,7 +35,65 @@ pub fn Frame.refusal(self) -> Refusal? {
 
 pub fn Frame.is_stop(self) -> Bool { @event is some(event) and event.outcome is :refused(_) }
 
+// A step is refused for grounding a supply, for the three reasons that permits give, and no other.
+spec fn must_stop(frame: Frame, action: Action, work_areas: [List<Size>]) -> Bool {
+  devices = frame.board.circuit.devices
+  match action {
+    :operate(switch, position) => {
+      moved = with_position(devices, switch, position)
+      has_short(moved)
+        or (devices.get(switch)?.position != position and permits.is_locked(frame.permits, switch))
+        or any permit in frame.permits { permits.lacks_ground(moved, permit) }
+    }
+    :issue(number) =>
+      work_areas.get(number) is some(area) and not permits.is_all_grounded(frame.board, area)
+    :cancel(_) => false
+  }
+}
+
 fn perform(edit frame: Frame, step: Step, work_areas: [List<Size>]) -> Outcome {
+  spec was = old frame
+  claim (result is :refused(_)) == must_stop(was, step.action, work_areas)
+  claim if result is :refused(_) {
+    frame == was
+  } else {
+    match step.action {
+      :operate(switch, position) => frame.permits == was.permits
+        and frame.board.circuit.devices
+          == with_position(was.board.circuit.devices, switch, position)
+        and (result is :already_there) == (was.board.circuit.devices[switch].position == position)
+      :issue(number) => frame.board == was.board
+        and result is :issued(permit)
+        and permit.number == number
+        and permit.area == work_areas[number]
+        and permits.has_true_locks(was.board.circuit.devices, permit)
+        and frame.permits == was.permits + [permit]
+      :cancel(number) => frame.board == was.board
+        and result is :cancelled(permit)
+        and permit.number == number
+        and was.permits.has(permit)
+        and frame.permits.size == was.permits.size - 1
+    }
+  }
+
+  claim frame.board.states.size == was.board.states.size
+  claim every section in 0..frame.board.states.size {
+    (frame.board.states[section] != was.board.states[section])
+      == (result is :moved(changed) and changed.has(section))
+  }
+
+  // A permit stays in force, just as it was issued, until the step that cancels it, and nothing
+  // that it locked moves.
+  claim every permit in was.permits {
+    frame.permits.has(permit) or step.action == :cancel(permit.number)
+  }
+
+  claim every permit in was.permits {
+    every lock in permit.locks {
+      frame.board.circuit.devices.get(lock) == was.board.circuit.devices.get(lock)
+    }
+  }
+
   match step.action {
     :operate(switch, position) => operate(edit frame, switch, position)
     :issue(number) => issue(edit frame, number, work_areas[number])
@@ -63,21 +121,18 @@ fn operate(edit frame: Frame, switch: Size, position: Position) -> Outcome {
     == (was.board.circuit.devices[switch].position != position
       and permits.is_locked(was.permits, switch))
   claim (result is :refused(:short(_))) == (has_short(moved) and result is not :refused(:locked(_)))
-  claim if result is :refused(_) {
-    frame.board == was.board
-  } else {
-    frame.board.circuit.devices == moved
+  claim if result is :refused(:locked(under)) {
+    under == was.permits.filter(permit => permit.locks.has(switch))
+  }
+
+  claim if result is :refused(:loses_ground(under)) {
+    every permit: Permit {
+      under.has(permit) == (was.permits.has(permit) and permits.lacks_ground(moved, permit))
+    }
   }
 
   claim if result is :refused(:short(_)) {
     position == :closed and frame.board.circuit.devices[switch].position == :open
-  }
-
-  claim (result is :already_there) == (was.board.circuit.devices[switch].position == position)
-  claim frame.board.states.size == was.board.states.size
-  claim every section in 0..frame.board.states.size {
-    (frame.board.states[section] != was.board.states[section])
-      == (result is :moved(changed) and changed.has(section))
   }
 
   if frame.board.circuit.devices[switch].position == position { return :already_there }
