@@ -65,6 +65,9 @@ fn Printer.print(edit self, text: Str) {
 }
 
 fn rehearse(options: Options, parsed: Sheet, wired: Wiring, take board: Board) -> Ending {
+  claim if succeeds and io.write_stdout failed { result.print_failure is not none }
+  claim if io.make_folders failed or io.remove failed or io.save failed { fails io.Error }
+
   diagram = layout.lay_out(parsed, wired)
   out_folder = options.out?.path()
   if out_folder is some(out) { folder.prepare(out, options.sheet.path()) }
