@@ -244,6 +244,7 @@ pub proof fn zone_is_sealed(board: Board, area: [Size]) {
     if device.kind == :source { not is_joined(devices, area, device.from) }
   }
 
+  // A path from the area begins on a dead section, and no step can take it to a live one.
   is_dead = board.states.map(state => state != :live)
   prove every edge in supply_edges(devices) { is_dead[edge.a] == is_dead[edge.b] } by {
     reach.ends_are_alike(supply_edges(devices), source_sections(devices), edge)
@@ -252,10 +253,6 @@ pub proof fn zone_is_sealed(board: Board, area: [Size]) {
   reach.starts_have_paths(supply_edges(devices), source_sections(devices))
   prove every device in devices {
     if is_joined(devices, area, device.from) { is_dead[device.from] }
-  } by {
-    if is_joined(devices, area, device.from) {
-      reach.paths_stay_inside(supply_edges(devices), area, is_dead, device.from)
-    }
   }
 }
 

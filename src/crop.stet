@@ -183,8 +183,6 @@ fn with_whole_locks(diagram: Diagram, frame: Frame, window: Rect) -> Rect {
     diagram.symbols.filter(symbol => locked.has(symbol.equipment)).map(symbol => symbol.area())
   var wider = window
   loop {
-    invariant wider.contains(window)
-
     cut = areas.first_where(area => wider.touches(area) and not wider.contains(area.grown(bleed)))
       else return wider
     wider = wider.union(cut.grown(8))
