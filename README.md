@@ -2,11 +2,13 @@
 
 Lays out a wind farm's single-line diagram once, and draws an SVG training panel for each switching
 step, showing which sections are live, isolated and grounded. It stops at a step that would connect
-a supply to ground. It's for rehearsal on paper, and knows nothing of load, phase or interlocks.
+a supply to ground, or break a permit to work. It's for rehearsal on paper, and knows nothing of
+load, phase or interlocks.
 
     stet build
     tmp/main examples/cable-repair.sheet --out tmp/repair
     tmp/main examples/backfeed-trap.sheet --out tmp/trap --whole
+    tmp/main examples/two-permits.sheet --out tmp/permits
 
 It prints what each step does. With `--out`, it also saves `step-00.svg` for the starting state,
 and then a panel for each step. It first removes any `step-NN.svg` files from that folder. Panels
@@ -67,10 +69,31 @@ ends there.
 | `breaker NAME`, `switch NAME` | A switch in that cable. It starts closed, unless `open` follows. |
 | `ground NAME` | A switch from that cable to ground. It starts open, unless `closed` follows. |
 | `open NAME`, `close NAME` | A step. A colon and a note for the trainee may follow. |
+| `permit NAME at PLACE` | A step that issues a permit to work, under a new name. It may have a note. |
+| `cancel NAME` | A step that cancels an earlier permit that's still in force. It may have a note. |
 
 A name is one word with no colon, is used for one thing, and is declared before it's mentioned.
 A switch needs a name even if no step uses it, so `switch open` is refused.
 Indentation is optional, and a line that begins with `#` is a comment.
+
+## Permits to work
+
+A permit's work area is the section that holds the bar, turbine or ground switch that it names, or
+both sides of a transformer, breaker or switch. Its zone is that area, and all that's joined to it
+through closed breakers, closed switches and transformers. It locks each open breaker or switch with
+just one side in the zone, and each closed ground switch in the zone. Permits may overlap, and a
+switch stays locked until the last one that holds it is cancelled.
+
+The sequence stops, with a red panel and exit code 1, at:
+- a permit whose work area isn't all grounded
+- a step that would move a locked switch, even if the far side is dead or another ground stays on
+- any other step that would leave part of a work area ungrounded.
+
+A run that isn't stopped ends by naming any permits that are still in force, and exits with 0.
+
+A panel names the permits in force after its step. In its diagram, their work areas are hatched, and
+each locked switch has a padlock: after the label of an open one, and beside the blade of a ground
+switch. The third example goes from isolation, through two overlapping permits, to restored supply.
 
 ## What's proved, and what's tested
 
@@ -78,25 +101,33 @@ Proved, for any circuit of sections and switches:
 - A section's state is live exactly when a path of closed switches and transformers reaches a
   source. Otherwise it's grounded exactly when closed switches alone reach a closed ground switch,
   and isolated if they don't.
-- A step is refused exactly when it would leave a closed ground switch on a live section, so opening
-  a switch never is. A refused step changes nothing, and no step is carried out after it. Any other
-  sets just its own switch, and counts as "already there" exactly when the switch was. Steps are
-  taken in the sheet's order.
+- A step is refused exactly when it would leave a closed ground switch on a live section, which
+  opening a switch never does, or for one of the three permit reasons above. A lock is reported in
+  place of any other reason. A stop for a lock or a lost ground is for just the permits concerned.
+- A refused step changes nothing, and no step is carried out after it. Any other `open` or `close`
+  sets just its own switch, and counts as "already there" exactly when the switch was. Issuing or
+  cancelling a permit moves no switch. Steps are taken in the sheet's order.
+- A permit locks exactly the switches that are described above, and no step but its own cancellation
+  changes or removes it. Until then, its whole work area is grounded, and nothing that it locked
+  moves. Those locks alone keep every supply off the work area, however the other switches are set.
 - The window that a step's panel is given, cropped or `--whole`, holds its switch, the cables of
   every section that changed, and the equipment on them with its labels. At a STOP, it holds the
-  source, the ground switch and the sections of the route that was found. This is about the
-  rectangles that the layout gives those things, with 6 pixels to spare on each side.
+  source, the ground switch and the sections of the route that was found, or else the work areas of
+  the permits concerned. At an issue or a cancellation, it holds the permit's work area and locks.
+  A crop that reaches any locked switch holds all of it. This is about the rectangles that the
+  layout gives those things, with 6 pixels to spare on each side.
 
 Also proved, for any run that doesn't panic: if a print to standard output, a save, a removal or the
 making of the folder fails, the exit code is 3. After a failed print, no other is tried.
 
-The proofs about a farm start from the circuit, and stop at the states and the window. Nothing is
-proved about the sheet's text or the SVG, or that the program never panics. Indexes and sums that
-the compiler can't prove safe are checked as it runs.
+The proofs about a farm start from the circuit and the work areas, and stop at the states and the
+window. Nothing is proved about the sheet's text or the SVG, or that the program never panics.
+Indexes and sums that the compiler can't prove safe are checked as it runs.
 
 Only tested, on hand-written and generated farms, some of which start with closed ground switches:
-- Reading a sheet, dividing it into sections, and handing each step's result to its panel and to the
-  next step. Sheets are played against a slow model.
+- Reading a sheet, dividing it into sections, finding each permit's work area, and handing each
+  step's result to its panel and to the next step. Sheets are played against a slow model, with
+  permits and without.
 - That a small change gets a small window, with some surroundings. The whole farm would satisfy the
   proof.
 - The layout: the cables of a section touch, those of different sections meet only at a hop, a
@@ -110,6 +141,8 @@ Only tested, on hand-written and generated farms, some of which start with close
   - The thumbnail shows each state and the window. It has a clear gap at each open breaker and
     switch, or else the line that says it's only an overview.
   - The highlight marks just what the step did.
+  - Just the locked switches have padlocks, and just the work areas in force are hatched. Both marks
+    are in dark ink and in the key, and hide no state, label or position.
   - The command saves exactly the panels that were read back.
 - That a STOP names a closed path through the fewest devices, the printed words, the removal of old
   panels, and that a failed write is reported.
