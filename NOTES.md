@@ -1,9 +1,10 @@
 # Notes
 
 ## Open questions
-- Should every crop grow to hold every permit in force? The ticket on permits says that each panel
-  shows each padlock and work area, but gives only some steps a crop that holds them. For now, a
-  panel marks those that are in its crop, and names every permit in force. `--whole` shows them all.
+- What should a `restore` do when a permit in force is in its way? The ticket says that a restore
+  leaves every switch in its starting position, but rule 13 forbids moving a locked one, or taking
+  the ground off the work. For now, rule 13 wins: the sequence stops at that step, as it would at a
+  written one, and the steps before it stay done. A restore never cancels a permit.
 
 ## Rules that must always hold
 1. A section is shown live exactly when a closed path reaches a source, by any route, including a
@@ -34,6 +35,10 @@
 14. A lock is reported in place of any other reason for a stop, even a supply to ground.
 15. Padlocks and the marks on work areas work without color, and hide no state, label or switch
     position. A sheet without permits has no trace of them in its words or its panels.
+16. A restore leaves every breaker, switch and ground switch in its starting position, unless a
+    permit stops it on the way.
+17. A restore goes back only through arrangements that the sheet has already been in, so it never
+    grounds a supply.
 
 ## Other rules
 - A step that asks for the position that a switch already has is allowed, and its panel says so.
@@ -63,7 +68,12 @@
   failure, even if printing had failed before it.
 - A permit's name stays taken after it's cancelled.
 - A stop for taking a ground off names just the permits whose work areas would lose it.
+- A crop needn't hold every permit in force. A panel marks those that are in its crop, and names
+  them all.
 - A crop that reaches a locked switch grows to hold all of it, so it never shows without its padlock.
 - Every panel of a sheet with permits has both of their marks in its key. The thumbnail has neither.
 - A permit that isn't issued has its work area highlighted, but not hatched.
+- A permit that isn't in a restore's way stays in force for the steps after it.
+- A `restore` with nothing to reverse is a mistake even if the sequence would stop before it.
+- The help names every kind of stop.
 - The help counts as output under rule 8. A message that standard error can't take doesn't.
