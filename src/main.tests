@@ -1029,3 +1029,293 @@ test "cancelling a permit twice is a mistake in the sheet" with scenarios {
     expect run_command("in") == refusal("in:21: P1 is already cancelled")
   })
 }
+
+const restore_farm = repair_farm.replace("Grid to West\n", "Grid to West\n  breaker Q1\n")
+const restore_start = repair_start.replace("5 live", "6 live")
+
+test "a restore reverses each step, last first, and its note goes on the first of them"
+    with scenarios {
+  steps = """
+    open QA
+    open SA1
+    open SA2
+    close GA1: Prove it dead first.
+    close GA2
+    close QA
+    close LAB
+    restore: The crew is clear.
+    """
+
+  with_sheet(restore_farm + steps, () => {
+    expect run_command("in --out panels") == CommandResult {
+      stdout: restore_start + """
+
+        Step 1 of 14: Open breaker QA
+          Now isolated: A1, cable SA1/SA2, A2.
+
+        Step 2 of 14: Open switch SA1
+          No section changes state.
+
+        Step 3 of 14: Open switch SA2
+          No section changes state.
+
+        Step 4 of 14: Close ground switch GA1
+          Prove it dead first.
+          Now grounded: cable SA1/SA2.
+
+        Step 5 of 14: Close ground switch GA2
+          No section changes state.
+
+        Step 6 of 14: Close breaker QA
+          Now live: A1.
+
+        Step 7 of 14: Close switch LAB
+          Now live: A2.
+
+        Step 8 of 14: Open switch LAB
+          Undoes step 7. The crew is clear.
+          Now isolated: A2.
+
+        Step 9 of 14: Open breaker QA
+          Undoes step 6.
+          Now isolated: A1.
+
+        Step 10 of 14: Open ground switch GA2
+          Undoes step 5.
+          No section changes state.
+
+        Step 11 of 14: Open ground switch GA1
+          Undoes step 4.
+          Now isolated: cable SA1/SA2.
+
+        Step 12 of 14: Close switch SA2
+          Undoes step 3.
+          No section changes state.
+
+        Step 13 of 14: Close switch SA1
+          Undoes step 2.
+          No section changes state.
+
+        Step 14 of 14: Close breaker QA
+          Undoes step 1.
+          Now live: A1, cable SA1/SA2, A2.
+
+        """,
+    }
+  })
+}
+
+test "a step that found its switch in position isn't reversed" with scenarios {
+  steps = """
+    close QA
+    open QA
+    open QA
+    open LAB
+    open SA1
+    restore
+    """
+
+  with_sheet(restore_farm + steps, () => {
+    expect run_command("in") == CommandResult {
+      stdout: restore_start + """
+
+        Step 1 of 7: Close breaker QA
+          QA is already closed, so nothing changes.
+
+        Step 2 of 7: Open breaker QA
+          Now isolated: A1, cable SA1/SA2, A2.
+
+        Step 3 of 7: Open breaker QA
+          QA is already open, so nothing changes.
+
+        Step 4 of 7: Open switch LAB
+          LAB is already open, so nothing changes.
+
+        Step 5 of 7: Open switch SA1
+          No section changes state.
+
+        Step 6 of 7: Close switch SA1
+          Undoes step 5.
+          No section changes state.
+
+        Step 7 of 7: Close breaker QA
+          Undoes step 2.
+          Now live: A1, cable SA1/SA2, A2.
+
+        """,
+    }
+  })
+}
+
+test "a restore goes back to the one before it, and more steps may follow" with scenarios {
+  steps = """
+    open QA
+    restore
+    close LAB
+    open SA2
+    restore:  Back to  normal: done.
+    open QB
+    """
+
+  with_sheet(restore_farm + steps, () => {
+    expect run_command("in") == CommandResult {
+      stdout: restore_start + """
+
+        Step 1 of 7: Open breaker QA
+          Now isolated: A1, cable SA1/SA2, A2.
+
+        Step 2 of 7: Close breaker QA
+          Undoes step 1.
+          Now live: A1, cable SA1/SA2, A2.
+
+        Step 3 of 7: Close switch LAB
+          No section changes state.
+
+        Step 4 of 7: Open switch SA2
+          No section changes state.
+
+        Step 5 of 7: Close switch SA2
+          Undoes step 4. Back to normal: done.
+          No section changes state.
+
+        Step 6 of 7: Open switch LAB
+          Undoes step 3.
+          No section changes state.
+
+        Step 7 of 7: Open breaker QB
+          Now isolated: B1.
+
+        """,
+    }
+  })
+}
+
+test "a restore can close a ground switch, and equipment may be named for it" with scenarios {
+  text = """
+    title Spare string
+    bar West
+    source Grid to West
+    string A from West
+      breaker QA open
+      ground GA closed
+      turbine A1
+      switch restore
+      turbine A2
+    open GA
+    close QA
+    open restore
+    restore
+    """
+
+  with_sheet(text, () => {
+    expect run_command("in") == CommandResult {
+      stdout: """
+        Spare string
+
+        Starting state
+          Sections: 1 live, 0 isolated, 2 grounded.
+          Open points: QA.
+          Closed ground switches: GA.
+
+        Step 1 of 6: Open ground switch GA
+          Now isolated: A1, A2.
+
+        Step 2 of 6: Close breaker QA
+          Now live: A1, A2.
+
+        Step 3 of 6: Open switch restore
+          Now isolated: A2.
+
+        Step 4 of 6: Close switch restore
+          Undoes step 3.
+          Now live: A2.
+
+        Step 5 of 6: Open breaker QA
+          Undoes step 2.
+          Now isolated: A1, A2.
+
+        Step 6 of 6: Close ground switch GA
+          Undoes step 1.
+          Now grounded: A1, A2.
+
+        """,
+    }
+  })
+}
+
+test "a permit's issue and its cancellation aren't reversed" with scenarios {
+  steps = """
+    open QA
+    close GA1
+    permit P1 at GA1
+    cancel P1
+    restore
+    """
+
+  with_sheet(restore_farm + steps, () => {
+    expect run_command("in") == CommandResult {
+      stdout: restore_start + """
+
+        Step 1 of 6: Open breaker QA
+          Now isolated: A1, cable SA1/SA2, A2.
+
+        Step 2 of 6: Close ground switch GA1
+          Now grounded: A1, cable SA1/SA2, A2.
+
+        Step 3 of 6: Issue permit P1
+          Work area: cable SA1/SA2.
+          Locked open: QA, LAB.
+          Locked closed: GA1.
+
+        Step 4 of 6: Cancel permit P1
+          Unlocked: QA, GA1, LAB.
+
+        Step 5 of 6: Open ground switch GA1
+          Undoes step 2.
+          Now isolated: A1, cable SA1/SA2, A2.
+
+        Step 6 of 6: Close breaker QA
+          Undoes step 1.
+          Now live: A1, cable SA1/SA2, A2.
+
+        """,
+    }
+  })
+}
+
+test "a restore's steps are counted even if the sequence stops before them" with scenarios {
+  steps = """
+    open SA1
+    close LAB
+    close GA1
+    restore
+    """
+
+  with_sheet(restore_farm + steps, () => {
+    expect run_command("in") == CommandResult {
+      exit_code: 1,
+      stderr: stopped,
+      stdout: restore_start + """
+
+        Step 1 of 6: Open switch SA1
+          Now isolated: cable SA1/SA2, A2.
+
+        Step 2 of 6: Close switch LAB
+          Now live: cable SA1/SA2, A2.
+
+        Step 3 of 6: Close ground switch GA1
+          STOP: this would connect source Grid to ground through GA1, by way of Q1, QB, LAB, SA2.
+          GA1 stays open, and the sequence ends here.
+
+        """,
+    }
+  })
+}
+
+test "a restore with nothing to reverse, or with more than a note, is a mistake" with scenarios {
+  with_sheet(restore_farm + "open QA\nrestore\nclose QA\nrestore\n", () => {
+    expect run_command("in") == refusal("in:21: there's nothing to restore")
+    write_file("in", restore_farm + "open QA\nrestore QA\n")
+    expect run_command("in") == refusal("in:19: expected `restore` or `restore: NOTE`")
+  })
+}

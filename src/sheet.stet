@@ -2,6 +2,7 @@
 // describes the format.
 import unicode
 import ./circuit { Kind, Position }
+import ./restoring
 
 // Bars, runs, equipment and permits refer to each other by their places in these lists.
 pub data Sheet {
@@ -50,6 +51,7 @@ type Reader {
   sheet: Sheet = Sheet {},
   names: Map<Text, Named> = Map(),  // by `as_seen`
   cancelled: Set<Size> = Set(),     // permits
+  restored: Size = 0,               // how many steps there were when the last `restore` ended
   line: Int = 0,
   has_title: Bool = false,
   is_in_run: Bool = false,  // whether a line of equipment may come next
@@ -113,6 +115,7 @@ fn Reader.read_line(edit self, line: Str) fails Mistake {
       @start_run(:tie(first, second))
     }
     ["open" | "close" | "permit" | "cancel", ..] => @read_step(line)
+    [word, ..] if word.cut(':').0 == "restore" => @read_restore(line)
     else => fail @mistake(usage(words[0]))
   }
 }
@@ -128,8 +131,9 @@ fn usage(keyword: Str) -> Text {
     "open" | "close" => "expected `{keyword} SWITCH` or `{keyword} SWITCH: NOTE`"
     "permit" => "expected `permit NAME at PLACE` or `permit NAME at PLACE: NOTE`"
     "cancel" => "expected `cancel PERMIT` or `cancel PERMIT: NOTE`"
+    "restore" => "expected `restore` or `restore: NOTE`"
     else => "a line can't begin with `{keyword}`. Use title, bar, source, string, link, tie, "
-      + "transformer, turbine, breaker, switch, ground, open, close, permit or cancel"
+      + "transformer, turbine, breaker, switch, ground, open, close, permit, cancel or restore"
   }
 }
 
@@ -163,9 +167,13 @@ fn Reader.add_equipment(edit self, take equipment: Equipment) fails Mistake {
   @sheet.equipment.push(equipment)
 }
 
-fn Reader.read_step(edit self, line: Str) fails Mistake {
+fn words_and_note(line: Str) -> (List<Str>, Text) {
   (order, note) = line.cut(':')
-  words = unicode.words(order)
+  (unicode.words(order), (note else "").words().list().join(" "))
+}
+
+fn Reader.read_step(edit self, line: Str) fails Mistake {
+  (words, note) = words_and_note(line)
   action: Action = match words {
     ["open", name] => :operate(@find_switch(name), :open)
     ["close", name] => :operate(@find_switch(name), :closed)
@@ -174,7 +182,16 @@ fn Reader.read_step(edit self, line: Str) fails Mistake {
     else => fail @mistake(usage(words[0]))
   }
 
-  @sheet.steps.push(Step { action, note: (note else "").words().list().join(" ") })
+  @sheet.steps.push(Step { action, note })
+}
+
+fn Reader.read_restore(edit self, line: Str) fails Mistake {
+  (words, note) = words_and_note(line)
+  if words.size > 1 { fail @mistake(usage("restore")) }
+  written = @sheet.steps.size
+  restoring.add_way_back(edit @sheet.steps, @restored, @sheet.equipment, note)
+  if @sheet.steps.size == written { fail @mistake("there's nothing to restore") }
+  @restored = @sheet.steps.size
 }
 
 fn Reader.add_permit(edit self, name: Str, place: Place) -> Size fails Mistake {

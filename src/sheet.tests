@@ -196,3 +196,51 @@ test "only an earlier, uncancelled permit can be cancelled, and its name stays t
   expect mistake_in("permit P at Q\ncancel P\ncancel P") == "7: P is already cancelled"
   expect mistake_in("permit P at Q\ncancel P\npermit P at Q") == "7: the name P is already taken"
 }
+
+test "a restore's note may follow its colon with any spacing, or be empty" {
+  (line, note) = each(
+    ("restore", "Undoes step 1."),
+    ("restore:", "Undoes step 1."),
+    ("restore :  ", "Undoes step 1."),
+    ("restore:At 9:00.", "Undoes step 1. At 9:00."),
+    ("\u{3000}restore\u{a0}: 33\u{a0}kV", "Undoes step 1. 33\u{a0}kV"),
+  )
+
+  expect parse("bar W\nstring A from W\nswitch S\nopen S: Lock it.\n{line}").steps[1..]
+    == [Step { action: :operate(0, :closed), note }]
+}
+
+test "a restore needs a step that moved a switch, and takes nothing but a note" {
+  expect mistake_in("restore") == "5: there's nothing to restore"
+  expect mistake_in("close Q\npermit P at Q\ncancel P\nrestore") == "8: there's nothing to restore"
+  expect mistake_in("open Q\nrestore\nrestore: Again.\nbar") == "7: there's nothing to restore"
+  expect mistake_in("open Q\nclose Q\nrestore") == "none"
+  for line in ["restore Q", "restore Q: Now.", "restore restore", "restore # Now."] {
+    expect mistake_in("open Q\n{line}") == "6: expected `restore` or `restore: NOTE`"
+  }
+
+  expect mistake_in("open Q\nrestored: Now.").starts_with("6: a line can't begin with `restored:`")
+  expect mistake_in("Restore").ends_with("permit, cancel or restore")
+  expect mistake_in("open Q\nrestore\nswitch S")
+    == "7: a switch belongs under a source, string, link or tie"
+}
+
+test "a switch that's declared between steps is restored to its own starting position" {
+  text = """
+    bar W
+    string A from W
+      switch S
+    open S
+    restore
+    open S
+    string B from W
+      switch T open
+    close T
+    restore
+    """
+
+  expect parse(text).steps[4..] == [
+    Step { action: :operate(1, :open), note: "Undoes step 4." },
+    Step { action: :operate(0, :closed), note: "Undoes step 3." },
+  ]
+}
