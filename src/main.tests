@@ -1319,3 +1319,54 @@ test "a restore with nothing to reverse, or with more than a note, is a mistake"
     expect run_command("in") == refusal("in:19: expected `restore` or `restore: NOTE`")
   })
 }
+
+test "a restore prints and saves just what its steps would if they were written out" {
+  steps = "open SA1\nclose GA1\npermit P1 at A2\n" + each("cancel P1", "open QB") + "\n"
+  by_hand = if steps.contains("QB") {
+    "close QB: Undoes step 4. All clear.\nopen GA1: Undoes step 2.\nclose SA1: Undoes step 1."
+  } else {
+    "open GA1: Undoes step 2. All clear.\nclose SA1: Undoes step 1."
+  }
+
+  arguments = each("in -o out", "in -o out --whole")
+  ran = run_with(repair_farm + steps + "restore: All clear.", arguments, working())
+  expect ran.files.has("out/step-06.svg") and not ran.files.has("out/step-07.svg")
+
+  var written = run_with(repair_farm + steps + by_hand, arguments, working())
+  written.files["in"] = ran.files["in"]
+  expect ran == written
+}
+
+test "a restore stops at a locked switch, and cancels no permit" {
+  expect stop_after("open SA1\nclose GA1\npermit P1 at A2\nopen QB\nrestore") == """
+    Step 6 of 7: Open ground switch GA1
+      Undoes step 2.
+      STOP: GA1 is locked under P1.
+      GA1 stays closed, and the sequence ends here.
+
+    """
+}
+
+const spare_string =
+  "string C from West\nbreaker QC open\nground GC closed\n" + "switch SC open\nturbine C1\n"
+
+test "a restore stops before it takes the ground off the work" {
+  expect stop_after(spare_string + "close SC\npermit P1 at C1\nrestore") == """
+    Step 3 of 3: Open switch SC
+      Undoes step 1.
+      STOP: this would take the ground off the work under P1.
+      SC stays closed, and the sequence ends here.
+
+    """
+}
+
+test "a permit that isn't in a restore's way stays in force" {
+  ran = run_with(repair_farm + spare_string + "permit P1 at GC\nopen QB\nrestore", "in", working())
+  expect ran.exit_code == 0
+  expect ran.printed.ends_with("Undoes step 2.\n  Now live: B1.\n\nPermits still in force: P1.\n")
+}
+
+test "a restore with nothing to reverse is a mistake even after a step that would stop" {
+  ran = run_with(farm + "close GA\nrestore\nrestore", "in", working())
+  expect ran.exit_code == 2 and ran.errors == ["switching: in:16: there's nothing to restore"]
+}

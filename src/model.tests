@@ -122,3 +122,19 @@ pub fn Site.operate(edit self, switch: Str, position: Position) -> Verdict {
   @farm = next
   Verdict {}
 }
+
+// A step's number, and the switch and position that reverse it.
+pub data Reversal { number: Size, switch: Text, position: Position }
+
+// `history` has the farm at the start and after each step. A restore goes back to step `first`.
+pub fn reversals(history: [Farm], first: Size) -> List<Reversal> {
+  var found = List<Reversal>()
+  for number in first..history.size {
+    for part in history[number - 1].parts {
+      if history[number].parts.has(part) { continue }
+      found.insert(0, Reversal { number, switch: part.name, position: part.position })
+    }
+  }
+
+  found
+}

@@ -84,8 +84,8 @@ fn permit_findings(findings: [Text]) -> List<Text> {
   })
 }
 
-test "with permits, each step's locks, stop, states and positions match the model" (seed: u64) {
-  drill = drills.drill(seed, 24)
+// Returns the number of the last step that's played.
+fn expect_drill_to_match_model(drill: drills.Drill) -> Size {
   parsed = sheet.parse(drill.text)
   wired = wiring.wire(parsed)
   last = play(Board(wired.circuit), parsed.steps, wired.work_areas, frame => {
@@ -103,5 +103,35 @@ test "with permits, each step's locks, stop, states and positions match the mode
       == devices.map(device => (states[device.from], states[device.to]))
   })
 
-  expect last.number == drill.turns.size
+  last.number
+}
+
+test "with permits, each step's locks, stop, states and positions match the model" (seed: u64) {
+  drill = drills.drill(seed, 24)
+  expect expect_drill_to_match_model(drill) == drill.turns.size
+}
+
+test "a restore is the steps that the model writes by hand, and plays as it says" (seed: u64) {
+  drills.Exercises { drill, by_hand, .. } = drills.exercises(seed)
+  expect sheet.parse(drill.text) == sheet.parse(by_hand)
+
+  first_stop = drill.turns.find_where(turn => turn.verdict.is_stop)
+  expect expect_drill_to_match_model(drill) == (first_stop.map(at => at + 1) else drill.turns.size)
+}
+
+test "a restore retraces its way to the start, and only a permit stops it" (seed: u64) {
+  drills.Exercises { drill, ends, .. } = drills.exercises(seed)
+  parsed = sheet.parse(drill.text)
+  wired = wiring.wire(parsed)
+  var seen = List<List<Position>>()
+  _ = play(Board(wired.circuit), parsed.steps, wired.work_areas, frame => {
+    positions = frame.board.circuit.devices.map(device => device.position)
+    if frame.event is some(event) and event.step.note.starts_with("Undoes") {
+      expect seen.has(positions)
+      expect event.outcome is :moved(_) | :refused(:locked(_) | :loses_ground(_))
+    }
+
+    if ends.has(frame.number) and not frame.is_stop() { expect positions == seen[0] }
+    seen.push(positions)
+  })
 }
