@@ -12,7 +12,9 @@ import ./sheet { Sheet }
 import ./wiring { Wiring }
 import ./wording
 
-// Rehearses a wind farm's switching sheet, and stops at a step that would ground a supply.
+// Rehearses a wind farm's switching sheet. It stops at a step that would ground a supply, move a
+// locked switch, take the ground off a permit's work area, or issue a permit for a work area that
+// isn't all grounded.
 data Options {
   sheet: cli.File,
   out: cli.File?,  // save an SVG panel for each step in this folder

@@ -1370,3 +1370,15 @@ test "a restore with nothing to reverse is a mistake even after a step that woul
   ran = run_with(farm + "close GA\nrestore\nrestore", "in", working())
   expect ran.exit_code == 2 and ran.errors == ["switching: in:16: there's nothing to restore"]
 }
+
+test "the help mentions every kind of stop" {
+  help = run_with("", "--help", working()).printed.words().list().join(" ")
+  expect help.contains(
+    each(
+      "ground a supply",
+      "move a locked switch",
+      "take the ground off a permit's work area",
+      "issue a permit for a work area that isn't all grounded",
+    )
+  )
+}
