@@ -51,3 +51,19 @@ test "$(ls panels | wc -l)" -eq 1502
 test "$(grep -c 'Locked closed' permits.txt)" -eq 1000
 test "$(grep -c 'Still locked' permits.txt)" -eq 100
 grep -qF 'STOP: L198 is locked under P198-1, P198-2,' permits.txt
+
+# The same farm, with a restore in place of the step that was refused.
+{ sed '$d' large.sheet; echo restore; } > restore.sheet
+"$PROGRAM" restore.sheet --out panels > restore.txt
+test "$(ls panels | wc -l)" -eq 801
+test "$(grep -c 'Undoes step' restore.txt)" -eq 400
+test "$(grep -c 'Now live' restore.txt)" -eq 100
+grep -qF 'Step 800 of 800: Open switch L0' panels/step-800.svg
+
+# A restore doesn't go over the exercises before its own, so very many of them are still quick.
+awk 'BEGIN {
+  print "bar B\nsource Grid to B\nbreaker Q"
+  for (n = 0; n < 100000; n++) print "open Q\nrestore"
+}' > many.sheet
+timeout 30 "$PROGRAM" many.sheet > many.txt
+test "$(tail -n 2 many.txt | head -n 1)" = '  Undoes step 199999.'

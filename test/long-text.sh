@@ -19,6 +19,7 @@ for kind, piece in pieces.items():
         print(f"title {text}\nbar B{text}\nsource G to B{text}\nbreaker Q{text}", file=sheet)
         print(f"string A from B{text}\nground G0\nopen Q{text}: {text}\nclose G0", file=sheet)
         print(f"permit P{text} at B{text}: {text}", file=sheet)
+        print(f"cancel P{text}\nrestore: {text}", file=sheet)
 PYTHON
 
 for sheet in *.sheet; do

@@ -28,6 +28,14 @@ test "$(grep -c padlock permits/step-09.svg)" -eq 5
 test "$(grep -c padlock permits/step-12.svg)" -eq 1
 python3 -c 'import sys, xml.dom.minidom as dom; [dom.parse(name) for name in sys.argv[1:]]' permits/*
 
+# Two restores stand for eight of this sheet's steps, and each of those has a panel.
+"$PROGRAM" "$examples/restore-supply.sheet" --out restored > restored.txt
+test "$(grep -o 'Undoes step [0-9]*' restored.txt | cut -d ' ' -f 3 | paste -s -d ' ' -)" \
+  = '6 5 4 3 2 1 17 16'
+test "$(ls restored | wc -l)" -eq 20
+grep -qF 'Step 9 of 19: Open switch LAB' restored/step-09.svg
+grep -qF 'Undoes step 6. The crew is clear.' restored/step-09.svg
+
 # A sheet without permits has no trace of them.
 test -z "$(grep -lE 'padlock|hatching|in force' panels/* trap.txt)"
 
