@@ -56,6 +56,9 @@ type Reader {
   has_title: Bool = false,
   is_in_run: Bool = false,  // whether a line of equipment may come next
 }
+  claim @restored <= @sheet.steps.size
+  // Each exercise begins from the starting positions.
+  claim restoring.end_alike(@sheet.equipment, @sheet.steps[..@restored], [])
 
 pub fn parse(text: Str) -> Sheet fails Mistake {
   var reader = Reader {}
@@ -186,6 +189,8 @@ fn Reader.read_step(edit self, line: Str) fails Mistake {
 }
 
 fn Reader.read_restore(edit self, line: Str) fails Mistake {
+  claim if succeeds { @restored == @sheet.steps.size }
+
   (words, note) = words_and_note(line)
   if words.size > 1 { fail @mistake(usage("restore")) }
   written = @sheet.steps.size
