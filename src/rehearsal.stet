@@ -1,7 +1,8 @@
 // Plays a sheet's steps in order, and stops at one that would connect a supply to ground or break
 // the permit rules.
-import ./circuit { Board, Position, Short, has_short, with_position }
+import ./circuit { Board, Device, Position, Short, has_short, with_position }
 import ./permits { Permit }
+import ./restoring { arranged }
 import ./sheet { Action, Step }
 
 pub type Outcome =
@@ -169,9 +170,28 @@ pub fn play<E>(
 
   claim if succeeds and not result.is_stop() { perform.calls.size == steps.size }
 
+  // The switches follow the steps, and going back to an earlier arrangement never grounds a supply.
+  spec devices = (old start).circuit.devices
+  claim before perform(frame, _, _) {
+    frame.board.circuit.devices == arranged(devices, steps[..perform.calls.size])
+  }
+
+  claim if succeeds and not result.is_stop() {
+    result.board.circuit.devices == arranged(devices, steps)
+  }
+
+  claim if succeeds and result.refusal() is some(:short(_)) {
+    result.number <= steps.size and every earlier in 0..result.number {
+      arranged(devices, steps[..result.number]) != arranged(devices, steps[..earlier])
+    }
+  }
+
   var frame = Frame { number: 0, board: start, permits: [], event: none }
   show(frame)
-  for step in steps {
+  for at, step in steps {
+    invariant frame.number == at and frame.board.circuit.devices == arranged(devices, steps[..at])
+    invariant every earlier in 0..at { not has_short(arranged(devices, steps[..earlier])) }
+
     outcome = perform(edit frame, step, work_areas)
     frame.number += 1
     frame.event = Event { step, outcome }

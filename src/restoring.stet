@@ -1,6 +1,6 @@
 // The way back: the steps that a `restore` line stands for. They're worked out as the sheet is
 // read, as if every step were carried out, and are then played like written ones.
-import ./circuit { Position }
+import ./circuit { Device, Position, with_position }
 import ./sheet { Equipment, Step }
 
 // Where the last of the steps that names the switch puts it, if any does.
@@ -108,4 +108,33 @@ pub fn add_way_back(edit steps: List<Step>, first: Size, equipment: [Equipment],
     prove steps[..undone] == written[..undone]
     prove end_alike(equipment, steps[..added + 1], steps[..undone])
   }
+}
+
+// The circuit's devices once the steps are all carried out.
+pub spec fn arranged(devices: [Device], steps: [Step]) -> [Device] {
+  claim result.size == devices.size
+  claim every at, device in devices {
+    result[at] == Device { ..device, position: last_asked(steps, at) else device.position }
+  }
+
+  last = steps.last() else return devices
+  before = arranged(devices, steps[..steps.size - 1])
+  if last.action is :operate(switch, position) {
+    with_position(before, switch, position)
+  } else {
+    before
+  }
+}
+
+// What's proved above of the sheet's equipment holds for the circuit that's played.
+pub proof fn alike_on_the_circuit(
+  equipment: [Equipment],
+  devices: [Device],
+  some_steps: [Step],
+  others: [Step],
+) {
+  require devices.size == equipment.size
+  require every at, device in devices { device.position == equipment[at].position }
+  require end_alike(equipment, some_steps, others)
+  claim arranged(devices, some_steps) == arranged(devices, others)
 }
