@@ -1,6 +1,6 @@
 // Plays a sheet's steps in order, and stops at one that would connect a supply to ground or break
 // the permit rules.
-import ./circuit { Board, Device, Position, Short, has_short, with_position }
+import ./circuit { Board, Position, Short, has_short, with_position }
 import ./permits { Permit }
 import ./restoring { arranged }
 import ./sheet { Action, Step }

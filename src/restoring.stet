@@ -104,9 +104,7 @@ pub fn add_way_back(edit steps: List<Step>, first: Size, equipment: [Equipment],
     }
   } by {
     spec undone = moves[steps.size - 1 - added].step
-    prove first <= undone < written.size
     prove steps[..undone] == written[..undone]
-    prove end_alike(equipment, steps[..added + 1], steps[..undone])
   }
 }
 
