@@ -9,6 +9,7 @@ load, phase or interlocks.
     tmp/main examples/cable-repair.sheet --out tmp/repair
     tmp/main examples/backfeed-trap.sheet --out tmp/trap --whole
     tmp/main examples/two-permits.sheet --out tmp/permits
+    tmp/main examples/restore-supply.sheet --out tmp/restore
 
 It prints what each step does. With `--out`, it also saves `step-00.svg` for the starting state,
 and then a panel for each step. It first removes any `step-NN.svg` files from that folder. Panels
@@ -71,6 +72,7 @@ ends there.
 | `open NAME`, `close NAME` | A step. A colon and a note for the trainee may follow. |
 | `permit NAME at PLACE` | A step that issues a permit to work, under a new name. It may have a note. |
 | `cancel NAME` | A step that cancels an earlier permit that's still in force. It may have a note. |
+| `restore` | The steps that lead back to the starting positions. It may have a note. |
 
 A name is one word with no colon, is used for one thing, and is declared before it's mentioned.
 A switch needs a name even if no step uses it, so `switch open` is refused.
@@ -95,6 +97,34 @@ A panel names the permits in force after its step. In its diagram, their work ar
 each locked switch has a padlock: after the label of an open one, and beside the blade of a ground
 switch. The third example goes from isolation, through two overlapping permits, to restored supply.
 
+## Restoring the supply
+
+A `restore` line writes the way back. It stands for the reverse of each earlier `open` or `close`
+that moved a switch, last first, back to the start of the sheet or to the previous `restore`. A
+switch that moved twice is moved back twice. A step that found its switch already in position isn't
+reversed. A `restore` with nothing to reverse is a mistake in the sheet.
+
+    open QA
+    close GA
+    restore: The crew is clear.
+
+Its steps are numbered, counted, printed and drawn like written ones. Each names the step that it
+reverses, and the first also has the line's note:
+
+    Step 3 of 4: Open ground switch GA
+      Undoes step 2. The crew is clear.
+      Now isolated: A1.
+
+    Step 4 of 4: Close breaker QA
+      Undoes step 1.
+      Now live: A1.
+
+More steps may follow, so a sheet can hold several exercises, as the fourth example does.
+
+A restore neither issues nor cancels a permit, so cancel yours first. Otherwise the sequence stops,
+short of the starting positions, at any step that would move a locked switch or take the ground off
+the work.
+
 ## What's proved, and what's tested
 
 Proved, for any circuit of sections and switches:
@@ -110,6 +140,9 @@ Proved, for any circuit of sections and switches:
 - A permit locks exactly the switches that are described above, and no step but its own cancellation
   changes or removes it. Until then, its whole work area is grounded, and nothing that it locked
   moves. Those locks alone keep every supply off the work area, however the other switches are set.
+- Once a restore's steps are all carried out, every switch is in its starting position. Each of them
+  leads to an arrangement that the sheet was in before that restore, and a step that does so is
+  never stopped for grounding a supply.
 - The window that a step's panel is given, cropped or `--whole`, holds its switch, the cables of
   every section that changed, and the equipment on them with its labels. At a STOP, it holds the
   source, the ground switch and the sections of the route that was found, or else the work areas of
@@ -120,14 +153,17 @@ Proved, for any circuit of sections and switches:
 Also proved, for any run that doesn't panic: if a print to standard output, a save, a removal or the
 making of the folder fails, the exit code is 3. After a failed print, no other is tried.
 
-The proofs about a farm start from the circuit and the work areas, and stop at the states and the
-window. Nothing is proved about the sheet's text or the SVG, or that the program never panics.
-Indexes and sums that the compiler can't prove safe are checked as it runs.
+The proofs about a farm start from the circuit, the work areas and the steps that were read, and stop
+at the states and the window. Nothing is proved about the sheet's text or the SVG, or that the
+program never panics. Indexes and sums that the compiler can't prove safe are checked as it runs.
 
 Only tested, on hand-written and generated farms, some of which start with closed ground switches:
 - Reading a sheet, dividing it into sections, finding each permit's work area, and handing each
   step's result to its panel and to the next step. Sheets are played against a slow model, with
   permits and without.
+- That a restore has just one step for each move, last first, with the right note, and when there's
+  nothing to restore. The slow model writes those steps out by hand. That the circuit starts in the
+  sheet's positions, which the proof about a restore relies on, is only tested too.
 - That a small change gets a small window, with some surroundings. The whole farm would satisfy the
   proof.
 - The layout: the cables of a section touch, those of different sections meet only at a hop, a
