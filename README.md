@@ -127,61 +127,68 @@ the work.
 
 ## What's proved, and what's tested
 
-Proved, for any circuit of sections and switches:
-- A section's state is live exactly when a path of closed switches and transformers reaches a
-  source. Otherwise it's grounded exactly when closed switches alone reach a closed ground switch,
-  and isolated if they don't.
-- A step is refused exactly when it would leave a closed ground switch on a live section, which
-  opening a switch never does, or for one of the three permit reasons above. A lock is reported in
-  place of any other reason. A stop for a lock or a lost ground is for just the permits concerned.
-- A refused step changes nothing, and no step is carried out after it. Any other `open` or `close`
-  sets just its own switch, and counts as "already there" exactly when the switch was. Issuing or
-  cancelling a permit moves no switch. Steps are taken in the sheet's order.
-- A permit locks exactly the switches that are described above, and no step but its own cancellation
-  changes or removes it. Until then, its whole work area is grounded, and nothing that it locked
-  moves. Those locks alone keep every supply off the work area, however the other switches are set.
-- Once a restore's steps are all carried out, every switch is in its starting position. Each of them
-  leads to an arrangement that the sheet was in before that restore, and a step that does so is
-  never stopped for grounding a supply.
-- The window that a step's panel is given, cropped or `--whole`, holds its switch, the cables of
-  every section that changed, and the equipment on them with its labels. At a STOP, it holds the
-  source, the ground switch and the sections of the route that was found, or else the work areas of
-  the permits concerned. At an issue or a cancellation, it holds the permit's work area and locks.
-  A crop that reaches any locked switch holds all of it. This is about the rectangles that the
-  layout gives those things, with 6 pixels to spare on each side.
+A section is a piece of cable or bar with no breaker, switch or transformer in it. Below, "switch"
+includes breakers, and a supply is a declared `source`. A turbine never counts as one, so nothing
+here protects against a turbine that feeds back.
 
-Also proved, for any run that doesn't panic: if a print to standard output, a save, a removal or the
-making of the folder fails, the exit code is 3. After a failed print, no other is tried.
+Proved, for any farm:
+- **States.** A section is live exactly when a path of closed switches and transformers reaches a
+  source. Otherwise it's grounded if closed switches alone reach a closed ground switch, and
+  isolated if they don't.
+- **Stops.** A step is refused exactly when it would connect a supply to ground, or for one of the
+  three permit reasons above. Opening a switch never connects a supply to ground. A lock is given
+  as the reason ahead of any other. That stop is for just the permits that hold the lock, and a stop
+  for a lost ground is for just those that would lose it.
+- **Steps.** They're taken in the sheet's order. A refused step changes nothing, and is the last.
+  Any other `open` or `close` sets just its own switch, and knows whether it was already in that
+  position. Issuing or cancelling a permit moves no switch.
+- **Permits.** A permit locks exactly the switches that are described above, and stays as it was
+  issued until it's cancelled. Until then, its whole work area is grounded, and nothing that it
+  locked moves. Its locks alone keep every supply off the work area, however the other switches
+  are set.
+- **Restores.** A restore that runs to its end leaves every switch in its starting position. On the
+  way, it only returns the farm to how it was at some earlier point, so it's never stopped for
+  grounding a supply. A permit in force can still stop it short.
+- **Crops.** A panel's crop, or its `--whole` view, has room for all of these:
+  - the step's switch, and every section that changed, with its equipment and labels
+  - when a permit is issued or cancelled, its work area and its locks
+  - at a STOP for grounding a supply, the source, the ground switch and the route that was found
+  - at any other STOP, the work areas concerned
+  - the whole of any locked switch that the crop reaches.
 
-The proofs about a farm start from the circuit, the work areas and the steps that were read, and stop
-at the states and the window. Nothing is proved about the sheet's text or the SVG, or that the
-program never panics. Indexes and sums that the compiler can't prove safe are checked as it runs.
+Also proved: if a print to standard output, a save, a removal or the making of the folder fails, the
+exit code is 3. After a failed print, no other is tried.
+
+The proofs about a farm begin after the sheet has been read, and end before anything is worded or
+drawn. So they don't show that the farm is the one that you wrote, or that the words and panels
+report it truly. Nor is it proved that the program never crashes, and the rules above are for runs
+that don't.
 
 Only tested, on hand-written and generated farms, some of which start with closed ground switches:
-- Reading a sheet, dividing it into sections, finding each permit's work area, and handing each
-  step's result to its panel and to the next step. Sheets are played against a slow model, with
-  permits and without.
-- That a restore has just one step for each move, last first, with the right note, and when there's
-  nothing to restore. The slow model writes those steps out by hand. That the circuit starts in the
-  sheet's positions, which the proof about a restore relies on, is only tested too.
-- That a small change gets a small window, with some surroundings. The whole farm would satisfy the
-  proof.
+- Reading a sheet, dividing it into sections, setting the starting positions, finding each permit's
+  work area, and handing each step's result to its panel and to the next step. Sheets are compared
+  with a separate, simpler model, with permits and without.
+- That a restore has just one step for each move, last first, with the right note, and that one with
+  nothing to reverse is refused.
+- That a small change gets a small crop, with some surroundings. Showing the whole farm would
+  satisfy the proof.
 - The layout: the cables of a section touch, those of different sections meet only at a hop, a
   branch has a dot, bars and strings have their own names, and no labels or symbols overlap.
 - The ink. A small SVG viewer, src/viewer.tests, reads panels back and finds the color at a point.
   - Bars, cables, hops, turbines and windings look as the table above says for their states. The
     states look different even without color, and the key gives each its right name.
   - Each breaker, blade and label shows its switch's position, and a hop is an arch.
-  - Ink stays within 6 pixels of its rectangle, and touches nothing that it isn't wired to.
-  - A panel shows the window that it was given, at one scale, and equipment keeps its coordinates.
-  - The thumbnail shows each state and the window. It has a clear gap at each open breaker and
-    switch, or else the line that says it's only an overview.
+  - Each thing is drawn within the room that a crop leaves for it, and touches nothing that it isn't
+    wired to.
+  - A panel shows the crop that it was given, at one scale, and equipment keeps its coordinates.
+  - The thumbnail shows each state and where the crop is. It has a clear gap at each open breaker
+    and switch, or else the line that says it's only an overview.
   - The highlight marks just what the step did.
   - Just the locked switches have padlocks, and just the work areas in force are hatched. Both marks
     are in dark ink and in the key, and hide no state, label or position.
   - The command saves exactly the panels that were read back.
-- That a STOP names a closed path through the fewest devices, the printed words, the removal of old
-  panels, and that a failed write is reported.
+- That a STOP names a closed path through the fewest devices, the printed words, exit codes 0, 1 and
+  2, the removal of old panels, and the message about a failed write.
 - That the same panels are saved whichever print fails, and what standard error then says.
 
 The viewer has no fonts. It takes ASCII text to be monospaced, at about 0.6 of its size for each
