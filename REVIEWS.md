@@ -50,3 +50,75 @@ these lines:
    Cyrillic A are both accepted, and the trainee reads "Open points: LAB, LAB."
 6. **`--out` removes any file named like a panel, without saying so.** A `step-2026.svg` that no run
    had made was removed, as another sheet's panels would be.
+
+## 2027-01-08, at 84da374: no bug found
+
+I looked where the review above didn't, on the built program:
+- The ink. For 3,000 random farms, I rebuilt the circuit from the SVG's lines alone, and it matched
+  the sheet. In their 38,000 panels, each cable and dot had its state's color, and each crop held
+  the cables that changed. These had restores, but no permits or stops.
+- Real fonts. In 301 panels in Chromium, no text left the page, or overlapped other text, a symbol
+  or a padlock. I also printed panels to PDF.
+- Every Unicode character in a title and a note, and each space, control and format character of
+  the basic plane in 11 places on a line. Each was refused or gave well-formed panels.
+- The examples cut short at every byte, and with lines lost, swapped, doubled or garbled. None of
+  the 11,475 runs crashed.
+- About 30 ways to give the options and paths, a limit on file size, a non-blocking pipe, two runs
+  at once, and runs that were killed. None left half a panel, though SIGKILL can leave a hidden
+  `.saving~` file, which later runs don't remove.
+- Other shapes of large farm: 10,000 turbines on one string, bars in a chain, sources, or locks on
+  one permit, and 400 crossing links in a work area. Each took under a second.
+
+### For the owner to decide
+SPEC.md, README.md and NOTES.md don't rule these out, but they could hurt a user. The worst is
+first. Inputs 2 and 3 follow these lines:
+
+    bar W
+    source Grid to W
+    string A from W
+    breaker QA
+    ground GA
+    turbine A1
+    switch SA
+    ground GB
+    turbine A2
+    open QA
+
+1. **A wide panel loses its right side on paper.** Panels have no paper size. Chromium, with its
+   default settings, printed just the left 1,112 pixels, on one page. One bar with 12 strings of 7
+   turbines makes a starting panel 2,546 wide. Its STOP panel, for closing a link onto a grounded
+   string, was 2,529 wide, and printed without the source. Should panels fit a page, or README.md
+   say how to print them?
+2. **A right-to-left note with Latin names in it reads backward.** Add `close GA: הפעל את QA לפני GA`,
+   which means "operate QA before GA". The panel sets its phrases from left to right, so a Hebrew
+   reader sees "GA before QA operate". A right-to-left mark, U+200F, is refused as a control
+   character. Should such notes be supported?
+3. **The switch that a crew is working on can be operated.** Add `close GA`, `close GB`,
+   `permit P at SA`, `open SA` and `close SA`. All are carried out, and it exits with 0. The permit
+   locks QA, GA and GB, as README.md says, but not SA. Should it lock the switch that it names?
+4. **Two runs at once into one folder mix their panels, and both exit with 0.** Sheets of 802 and
+   602 steps left 603 panels of the second, followed by 200 of the first.
+5. **A thumbnail's frame can cover an isolated cable.** In step 3 of the sheet below, the link's
+   isolated half lies under the frame, so it looks dark and solid, though the thumbnail isn't an
+   overview. The open switch's gap still shows. About 1% of such thumbnails had this, on random
+   farms with switches in their strings.
+
+       bar W
+       source Grid to W
+       string A from W
+       breaker QA
+       turbine A1
+       string B from W
+       breaker QB
+       turbine B1
+       switch SB1
+       turbine B2
+       switch SB2
+       string C from W
+       breaker QC
+       turbine C1
+       link C to A
+       switch LCA0 open
+       open QA
+       open SB2
+       open QB
