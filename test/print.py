@@ -51,6 +51,18 @@ def expect_whole_on_one_page(name, sheet):
         f"{name}: {shown[0]:.0f} by {shown[1]:.0f} of {width} by {height} pixels"
     )
 
+    # It's never enlarged, and it's only shrunk until it fits between two margins of the paper.
+    unit = numbers(rb"(.*) cm", pages[0])[0]  # in points, of which a pixel is 0.75
+    scale = across * unit / 0.75
+    fills = width * across * unit > 500 or height * down * unit > 700
+    assert scale < 1.001 and (scale > 0.999 or fills), f"{name}: printed at {scale:.2f}"
+
+    # Every letter is there, and it's shrunk with the rest, not set again in a rounded size.
+    ours = pages[0].split(b"/Artifact")[0]  # Chromium's own header and footer come last.
+    letters = sum(len("".join(text.itertext())) for text in svg.findall(".//{*}text"))
+    assert len(b"".join(re.findall(rb"<(\w+)> Tj", ours))) == 4 * letters, f"{name}: letters lost"
+    assert set(re.findall(rb"(\S+) Tf", ours)) == {b"13", b"21"}, f"{name}: letters set again"
+
 
 def farm(strings, turbines):
     lines = ["bar W", "source Grid to W"]
@@ -62,6 +74,23 @@ def farm(strings, turbines):
     return "\n".join(lines) + "\n"
 
 
-expect_whole_on_one_page(
-    "twelve strings", "title Twelve strings\n" + farm(12, 7) + "open Q12\nclose G12\nclose L6\n"
-)
+examples = pathlib.Path(__file__).parent.parent / "examples"
+sheets = {
+    "twelve strings": "title Twelve strings\n" + farm(12, 7) + "open Q12\nclose G12\nclose L6\n",
+    "the backfeed example": (examples / "backfeed-trap.sheet").read_text(),
+    "a long title": f"title {'Long ' * 99}title\nbar W\n",
+    "a long note": farm(1, 1) + f"open Q1: {'Lock it. ' * 400}\n",
+}
+
+# These fit as they are, or are too wide, too tall or both, by a little or by a lot.
+for strings, turbines in [(1, 1), (2, 1), (4, 9), (1, 11), (1, 300), (6, 40), (30, 30), (600, 1)]:
+    sheets[f"{strings} strings of {turbines}"] = farm(strings, turbines)
+
+failures = []
+for name, sheet in sheets.items():
+    try:
+        expect_whole_on_one_page(name, sheet)
+    except AssertionError as failure:
+        failures.append(str(failure))
+
+sys.exit("\n".join(failures) or None)
