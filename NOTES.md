@@ -28,8 +28,8 @@
     of its own. Supply does, in both directions, so a ground on one side and a source on the other
     stops the sequence.
 11. A turbine is never a source. It takes the state of its cable.
-12. A crop is a window onto one drawing, at one scale. The window moves, and the equipment doesn't,
-    so panels differ in size. With `--whole`, equipment keeps its place on the page as well.
+12. A crop is a window onto one drawing, at one scale on screen. The window moves, and the equipment
+    doesn't, so panels differ in size. With `--whole`, equipment keeps its place on the page as well.
 13. From a permit's issue to its cancellation, its whole work area is grounded, and nothing that it
     locked moves. Its locks are fixed when it's issued.
 14. A lock is reported in place of any other reason for a stop, even a supply to ground.
@@ -39,6 +39,7 @@
     permit stops it on the way.
 17. A restore goes back only through arrangements that the sheet has already been in, so it never
     grounds a supply.
+18. A printed panel has all that it shows on screen, on one page.
 
 ## Other rules
 - A step that asks for the position that a switch already has is allowed, and its panel says so.

@@ -20,6 +20,10 @@ below it, and can't be trusted for the wiring. That's when the whole drawing, as
 shows it, is more than 1,152 pixels wide or 880 tall. Any other thumbnail has a gap of at least 4
 pixels at every open breaker and switch.
 
+On screen, every panel is at one scale. Printed from a browser with its default settings, a panel
+comes out whole on one page, shrunk in proportion if it's too large. So a large farm's panels print
+small, and want larger paper.
+
 | State | Drawn as | Meaning |
 |-|-|-|
 | live | solid red | A closed path reaches a source. |
@@ -190,6 +194,8 @@ Only tested, on hand-written and generated farms, some of which start with close
 - That a STOP names a closed path through the fewest devices, the printed words, exit codes 0, 1 and
   2, the removal of old panels, and the message about a failed write.
 - That the same panels are saved whichever print fails, and what standard error then says.
+- That panels of a dozen shapes print whole on one page, with every letter. test/print.py prints
+  them from Chromium, and is skipped if there's none. No other browser has been tried.
 
 The viewer has no fonts. It takes ASCII text to be monospaced, at about 0.6 of its size for each
 column. Any other line has to be fitted to its room by SVG's `textLength`, so it could still overrun

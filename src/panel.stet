@@ -20,6 +20,12 @@ const row_height = 19
 const key_height = 44
 const rule_color = "#c9d0d8"
 
+// On paper, a panel shrinks to fit one page. Its letters shrink with it, where a browser would
+// otherwise set them again in a rounded size.
+const print_style: Html = """
+  <style>@media print \{ svg:root \{ max-width: 100vw; max-height: 100vh; text-rendering: geometricPrecision } }</style>
+  """
+
 // A panel that stops the sequence has to be unmistakable.
 data Theme { header: Str, highlight: Str, heading_prefix: Str }
 
@@ -62,8 +68,9 @@ pub fn render(
   width = max(max(view.right, legend_right), margin + header_width) + margin
   height = max(view.bottom, words_bottom) + key_height
   page: Html = """
-    <svg xmlns="http://www.w3.org/2000/svg" width="{width}" height="{height}" viewBox="0 0 {width} {height}" fill="none" font-family="'DejaVu Sans Mono', Menlo, Consolas, monospace" font-size="13">
+    <svg xmlns="http://www.w3.org/2000/svg" width="{width}" height="{height}" viewBox="0 0 {width} {height}" preserveAspectRatio="xMinYMin" fill="none" font-family="'DejaVu Sans Mono', Menlo, Consolas, monospace" font-size="13">
     <title>{heading}</title>
+    {print_style}
     <rect width="{width}" height="{height}" fill="#fff"/>
     <rect width="{width}" height="{header_height}" fill="{colors.header}"/>
     {header}{locator.draw(diagram, frame.board, window)}

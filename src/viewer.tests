@@ -1,6 +1,7 @@
 // A small SVG viewer, so that tests can ask what a trainee would see at a place on the page. It
 // shares no code with the drawing. It panics at any element, attribute or path command that it
-// doesn't know, since that could hide or move the ink. It draws rounded corners square.
+// doesn't know, since that could hide or move the ink. It draws rounded corners square. It shows
+// the screen, and test/print.py looks at the paper.
 import html
 import math { pi }
 import ./geometry { Point, Rect }
@@ -136,18 +137,23 @@ fn Mark.surrounds(self, at: Spot) -> Bool {
 
 pub fn view(svg: Str) -> Picture {
   var picture = Picture { page: Rect.at(0, 0, 0, 0), marks: [], words: [], view: none }
-  var pens: List<Pen> = [Pen {}], is_in_text = false
+  var pens: List<Pen> = [Pen {}], is_in_text = false, is_in_style = false
   for token in html.tokens(svg) {
     match token {
       :start(tag) => {
         var pen = pens[pens.size - 1].with_attributes(tag)
         picture.add(tag, edit pen, pens.size == 1)
         if tag.name == "text" { is_in_text = true }
+        is_in_style = tag.name == "style"
         if not tag.is_self_closing { pens.push(pen) }
       }
       :end(name) => {
         _ = pens.pop()
+        is_in_style = false
         if name == "text" { is_in_text = false }
+      }
+      :text(text) if is_in_style => if not is_only_for_paper(text) {
+        panic("the viewer doesn't know the style {text}")
       }
       :text(text) => if is_in_text {
         edit words = picture.words[picture.words.size - 1]
@@ -160,6 +166,11 @@ pub fn view(svg: Str) -> Picture {
 
   if pens.size != 1 { panic("an element isn't closed") }
   picture
+}
+
+// Whether it's one rule, inside a block that a screen ignores.
+fn is_only_for_paper(style: Str) -> Bool {
+  style.starts_with("@media print \{") and style.count("\{") == 2 and style.ends_with("} }")
 }
 
 // Only ASCII is sure to be in a monospaced font. Anything else may come from a much wider fallback,
@@ -189,6 +200,7 @@ fn Pen.with_attributes(self, tag: html.Tag) -> Pen {
         pen.origin = Point { x: pen.origin.x + floor(x), y: pen.origin.y + floor(y) }
       }
       "x" | "y" | "width" | "height" | "rx" | "cx" | "cy" | "r" | "d" | "viewbox" => {}
+      "preserveaspectratio" => {}  // It has no effect, since nothing may be scaled.
       "xmlns" | "font-family" | "font-weight" | "stroke-linejoin" | "lengthadjust" => {}
       else => panic("the viewer doesn't know {name}={value}")
     }
@@ -229,7 +241,7 @@ fn Picture.add(edit self, tag: html.Tag, edit pen: Pen, is_root: Bool) {
       line = Rect.at(pen.origin.x + x, pen.origin.y + y - size * 4 / 5, 0, size)
       @words.push(Words { part: pen.part, text: "", color: pen.fill, area: line })
     }
-    "g" | "title" | "tspan" => {}
+    "g" | "title" | "style" | "tspan" => {}
     else => panic("the viewer doesn't know <{tag.name}>")
   }
 }
