@@ -888,9 +888,10 @@ test "a lock is reported with its permits in order, in place of a supply to grou
         Step 6 of 8: Issue permit P3
           Work area: cable SA1/SA2, A2.
           Locked open: SA1, LAB.
-          Locked closed: GA1, GA2.
+          Locked closed: GA1, GA2, SA2.
 
         Step 7 of 8: Cancel permit P3
+          Unlocked: SA2.
           Still locked: SA1, GA1, GA2, LAB.
 
         Step 8 of 8: Close switch LAB
@@ -1018,6 +1019,132 @@ test "permits on a transformer and a bar overlap, and those left in force are na
           Locked closed: GH, GL.
 
         Permits still in force: P2, P3.
+
+        """,
+    }
+  })
+}
+
+test "the switch that a crew is working on can't be operated" with scenarios {
+  text = """
+    bar W
+    source Grid to W
+    string A from W
+    breaker QA
+    ground GA
+    turbine A1
+    switch SA
+    ground GB
+    turbine A2
+    open QA
+    close GA
+    close GB
+    permit P at SA
+    open SA
+    close SA
+    """
+
+  with_sheet(text, () => {
+    expect run_command("in --out panels") == CommandResult {
+      exit_code: 1,
+      stderr: permit_stop,
+      stdout: """
+        Switching sheet
+
+        Starting state
+          Sections: 3 live, 0 isolated, 0 grounded.
+          Open points: none.
+          Closed ground switches: none.
+
+        Step 1 of 6: Open breaker QA
+          Now isolated: A1, A2.
+
+        Step 2 of 6: Close ground switch GA
+          Now grounded: A1, A2.
+
+        Step 3 of 6: Close ground switch GB
+          No section changes state.
+
+        Step 4 of 6: Issue permit P
+          Work area: A1, A2.
+          Locked open: QA.
+          Locked closed: GA, SA, GB.
+
+        Step 5 of 6: Open switch SA
+          STOP: SA is locked under P.
+          SA stays closed, and the sequence ends here.
+
+        """,
+    }
+  })
+}
+
+test "an open breaker that's worked on is locked until the last permit that holds it ends"
+    with scenarios {
+  text = """
+    bar W
+    source Grid to W
+    breaker QW
+    string A from W
+    ground GW
+    breaker QA
+    ground GA
+    turbine A1
+    open QW
+    open QA
+    close GW
+    close GA
+    permit P1 at QA
+    permit P2 at A1
+    open QA
+    cancel P2
+    cancel P1
+    close QA
+    """
+
+  with_sheet(text, () => {
+    expect run_command("in --out panels") == CommandResult {
+      stdout: """
+        Switching sheet
+
+        Starting state
+          Sections: 3 live, 0 isolated, 0 grounded.
+          Open points: none.
+          Closed ground switches: none.
+
+        Step 1 of 10: Open breaker QW
+          Now isolated: bar W, A1.
+
+        Step 2 of 10: Open breaker QA
+          No section changes state.
+
+        Step 3 of 10: Close ground switch GW
+          Now grounded: bar W.
+
+        Step 4 of 10: Close ground switch GA
+          Now grounded: A1.
+
+        Step 5 of 10: Issue permit P1
+          Work area: bar W, A1.
+          Locked open: QW, QA.
+          Locked closed: GW, GA.
+
+        Step 6 of 10: Issue permit P2
+          Work area: A1.
+          Locked open: QA.
+          Locked closed: GA.
+
+        Step 7 of 10: Open breaker QA
+          QA is already open, so nothing changes.
+
+        Step 8 of 10: Cancel permit P2
+          Still locked: QA, GA.
+
+        Step 9 of 10: Cancel permit P1
+          Unlocked: QW, GW, QA, GA.
+
+        Step 10 of 10: Close breaker QA
+          No section changes state.
 
         """,
     }
