@@ -77,7 +77,9 @@ pub fn Site.issue(edit self, name: Str, place: Str) -> Verdict {
   var open = List<Text>(), closed = List<Text>()
   for each in @farm.parts {
     sides = [each.before, each.after].count(point => zone.has(point))
-    if each.kind is :breaker | :switch and each.position == :open and sides == 1 {
+    if each.kind is :breaker | :switch and each.name == place {
+      if each.position == :open { open.push(place) } else { closed.push(place) }
+    } else if each.kind is :breaker | :switch and each.position == :open and sides == 1 {
       open.push(each.name)
     }
 

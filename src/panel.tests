@@ -222,7 +222,7 @@ fn expect_permits_in_view(scene: Scene, turn: drills.Turn) {
   for number, area in wiring.wire(scene.sheet).work_areas {
     if not named.has(scene.sheet.permits[number].name) { continue }
     for stroke in scene.diagram.strokes {
-      if area.has(stroke.section) {
+      if area.sections.has(stroke.section) {
         expect inside.contains(scene.on_page(stroke.shape.area().grown(6)))
       }
     }

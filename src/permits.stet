@@ -1,9 +1,29 @@
 // Permits to work: when one can be issued, and what it locks.
-import ./circuit { Board, Device, is_closed_ground, is_joined, is_supplied, is_tied_to_ground }
+import ./circuit {
+  Board, Device, Position, is_closed_ground, is_joined, is_supplied, is_tied_to_ground,
+}
+
+// Where a permit is asked for: its sections, and the equipment that it names, unless that's a bar.
+pub data WorkArea { sections: List<Size>, equipment: Size? }
 
 // `number` is the permit's place among the sheet's. The work area is a list of sections, and the
 // locks are switches, in the order that they were declared.
-pub data Permit { number: Size, area: List<Size>, locks: List<Size> }
+pub data Permit { number: Size, area: List<Size>, locks: List<Size>, worked_on: WorkedOn? }
+
+// The breaker or switch that a permit names, and its position when the permit was issued.
+pub data WorkedOn { switch: Size, position: Position }
+
+// Whether the permit is for this work area, with the devices as they are at its issue.
+pub spec fn is_for(permit: Permit, work: WorkArea, devices: [Device]) -> Bool {
+  permit.area == work.sections
+    and if work.equipment is some(at)
+        and devices.get(at) is some(device)
+        and (device.kind == :breaker or device.kind == :switch) {
+          permit.worked_on == WorkedOn { switch: at, position: device.position }
+        } else {
+          permit.worked_on is none
+        }
+}
 
 pub spec fn is_all_grounded(board: Board, area: [Size]) -> Bool {
   every section in area {
@@ -37,6 +57,15 @@ pub spec fn is_honored(board: Board, permit: Permit) -> Bool {
   }
 }
 
+// One harm to rule out is that a switch moves with the crew's hands in it.
+pub spec fn is_undisturbed(board: Board, permit: Permit) -> Bool {
+  if permit.worked_on is some(held) {
+    board.circuit.devices.get(held.switch)?.position == held.position
+  } else {
+    true
+  }
+}
+
 pub spec fn lacks_ground(devices: [Device], permit: Permit) -> Bool {
   any section in permit.area {
     is_supplied(devices, section) or not is_tied_to_ground(devices, section)
@@ -56,15 +85,17 @@ pub fn is_grounded(board: Board, area: [Size]) -> Bool {
 }
 
 // Returns none if any of the work area isn't grounded.
-pub fn issue(board: Board, number: Size, area: [Size]) -> Permit? {
-  claim (result is not none) == is_all_grounded(board, area)
+pub fn issue(board: Board, number: Size, work: WorkArea) -> Permit? {
+  claim (result is not none) == is_all_grounded(board, work.sections)
   claim if result is some(permit) {
     permit.number == number
-      and permit.area == area
+      and is_for(permit, work, board.circuit.devices)
       and has_true_locks(board.circuit.devices, permit)
   }
 
+  area = work.sections
   if not is_grounded(board, area) { return none }
+  worked_on = switch_at(board, work)
   is_in_zone = board.circuit.joined_to(area)
   var locks = List<Size>()
   for at, device in board.circuit.devices {
@@ -83,7 +114,13 @@ pub fn issue(board: Board, number: Size, area: [Size]) -> Permit? {
     if is_locked { locks.push(at) }
   }
 
-  Permit { number, area, locks }
+  Permit { number, area, locks, worked_on }
+}
+
+fn switch_at(board: Board, work: WorkArea) -> WorkedOn? {
+  switch = try work.equipment
+  Device { kind, position, .. } = board.circuit.devices[switch]
+  if kind is :breaker | :switch { WorkedOn { switch, position } } else { none }
 }
 
 pub fn locked_switches(in_force: [Permit]) -> Set<Size> {
@@ -94,8 +131,8 @@ pub fn locked_switches(in_force: [Permit]) -> Set<Size> {
   locked
 }
 
-// The harm to rule out is that a supply reaches the crew. A permit's locks are enough for that,
-// whatever is done later with all the other switches.
+// The other harm to rule out is that a supply reaches the crew. A permit's locks are enough for
+// that, whatever is done later with all the other switches.
 pub proof fn locks_keep_supply_out(board: Board, permit: Permit, later: [Device]) {
   spec devices = board.circuit.devices
 

@@ -6,7 +6,8 @@ fn locks_on(runs: Str) -> Text? {
   parsed = sheet.parse("bar W\nsource Grid to W\n{runs}")
   board = Board(wiring.wire(parsed).circuit)
   work = parsed.equipment.find_where(item => item.name == "Work") else panic("there's no Work")
-  permit = try issue(board, 0, [board.circuit.devices[work].from])
+  permit =
+    try issue(board, 0, WorkArea { sections: [board.circuit.devices[work].from], equipment: work })
   permit.locks.map(at => parsed.equipment[at].name).join(" ")
 }
 

@@ -1,7 +1,7 @@
 // Plays a sheet's steps in order, and stops at one that would connect a supply to ground or break
 // the permit rules.
 import ./circuit { Board, Position, Short, has_short, with_position }
-import ./permits { Permit }
+import ./permits { Permit, WorkArea }
 import ./restoring { arranged }
 import ./sheet { Action, Step }
 
@@ -27,6 +27,7 @@ pub type Frame {
   pub readonly event: Event?,
 }
   claim every permit in @permits { permits.is_honored(@board, permit) }
+  claim every permit in @permits { permits.is_undisturbed(@board, permit) }
 
 pub data Event { step: Step, outcome: Outcome }
 
@@ -37,7 +38,7 @@ pub fn Frame.refusal(self) -> Refusal? {
 pub fn Frame.is_stop(self) -> Bool { @event is some(event) and event.outcome is :refused(_) }
 
 // A step is refused for grounding a supply, for the three reasons that permits give, and no other.
-spec fn must_stop(frame: Frame, action: Action, work_areas: [List<Size>]) -> Bool {
+spec fn must_stop(frame: Frame, action: Action, work_areas: [WorkArea]) -> Bool {
   devices = frame.board.circuit.devices
   match action {
     :operate(switch, position) => {
@@ -46,13 +47,13 @@ spec fn must_stop(frame: Frame, action: Action, work_areas: [List<Size>]) -> Boo
         or (devices.get(switch)?.position != position and permits.is_locked(frame.permits, switch))
         or any permit in frame.permits { permits.lacks_ground(moved, permit) }
     }
-    :issue(number) =>
-      work_areas.get(number) is some(area) and not permits.is_all_grounded(frame.board, area)
+    :issue(number) => work_areas.get(number) is some(work)
+      and not permits.is_all_grounded(frame.board, work.sections)
     :cancel(_) => false
   }
 }
 
-fn perform(edit frame: Frame, step: Step, work_areas: [List<Size>]) -> Outcome {
+fn perform(edit frame: Frame, step: Step, work_areas: [WorkArea]) -> Outcome {
   spec was = old frame
   claim (result is :refused(_)) == must_stop(was, step.action, work_areas)
   claim if result is :refused(_) {
@@ -66,7 +67,7 @@ fn perform(edit frame: Frame, step: Step, work_areas: [List<Size>]) -> Outcome {
       :issue(number) => frame.board == was.board
         and result is :issued(permit)
         and permit.number == number
-        and permit.area == work_areas[number]
+        and permits.is_for(permit, work_areas[number], was.board.circuit.devices)
         and permits.has_true_locks(was.board.circuit.devices, permit)
         and frame.permits == was.permits + [permit]
       :cancel(number) => frame.board == was.board
@@ -102,8 +103,9 @@ fn perform(edit frame: Frame, step: Step, work_areas: [List<Size>]) -> Outcome {
   }
 }
 
-fn issue(edit frame: Frame, number: Size, area: [Size]) -> Outcome {
-  permit = permits.issue(frame.board, number, area) else return :refused(:not_grounded(area))
+fn issue(edit frame: Frame, number: Size, work: WorkArea) -> Outcome {
+  permit =
+    permits.issue(frame.board, number, work) else return :refused(:not_grounded(work.sections))
   frame.permits.push(permit)
   :issued(permit)
 }
@@ -159,7 +161,7 @@ fn operate(edit frame: Frame, switch: Size, position: Position) -> Outcome {
 pub fn play<E>(
   take start: Board,
   steps: [Step],
-  work_areas: [List<Size>],
+  work_areas: [WorkArea],
   show: fn(Frame) fails E,
 ) -> Frame fails E {
   claim before perform(_, step, _) { steps.get(perform.calls.size) == step }

@@ -1,6 +1,7 @@
 // Divides a sheet's cables into sections, which makes the circuit that the sheet describes.
 import graph
 import ./circuit { Circuit, Device }
+import ./permits { WorkArea }
 import ./sheet { Place, Sheet }
 
 // The circuit has a device for each of the sheet's equipment, in the same order.
@@ -9,7 +10,7 @@ pub data Wiring {
   bar_sections: List<Size>,
   run_ends: List<Ends>,
   section_names: List<Text>,
-  work_areas: List<List<Size>>,  // the sections of each permit, in order
+  work_areas: List<WorkArea>,  // one for each permit, in order
 }
 
 // The sections at the start and the end of a run.
@@ -76,12 +77,13 @@ pub fn wire(sheet: Sheet) -> Wiring {
 }
 
 // Equipment that divides a cable has two sides, which a ring can make one section.
-fn work_area(place: Place, circuit: Circuit, bar_sections: [Size]) -> List<Size> {
+fn work_area(place: Place, circuit: Circuit, bar_sections: [Size]) -> WorkArea {
   match place {
-    :bar(bar) => [bar_sections[bar]]
+    :bar(bar) => WorkArea { sections: [bar_sections[bar]], equipment: none }
     :equipment(at) => {
       Device { from, to, .. } = circuit.devices[at]
-      if from == to { [from] } else { [min(from, to), max(from, to)] }
+      sections: List<Size> = if from == to { [from] } else { [min(from, to), max(from, to)] }
+      WorkArea { sections, equipment: at }
     }
   }
 }

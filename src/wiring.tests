@@ -67,6 +67,6 @@ test "a work area is the section that holds a place, or both of its sides, each 
     """))
 
   expect wiring.work_areas.map(
-    area => area.map(section => wiring.section_names[section]).join(" + ")
+    area => area.sections.map(section => wiring.section_names[section]).join(" + ")
   ) == ["bar E", "A1", "A1", "bar W + A1", "bar E + cable Grid/T", "bar W"]
 }
