@@ -31,7 +31,8 @@
 12. A crop is a window onto one drawing, at one scale on screen. The window moves, and the equipment
     doesn't, so panels differ in size. With `--whole`, equipment keeps its place on the page as well.
 13. From a permit's issue to its cancellation, its whole work area is grounded, and nothing that it
-    locked moves. Its locks are fixed when it's issued.
+    locked moves. Its locks are fixed when it's issued, and include the breaker or switch that it
+    names, so that one doesn't move either.
 14. A lock is reported in place of any other reason for a stop, even a supply to ground.
 15. Padlocks and the marks on work areas work without color, and hide no state, label or switch
     position. A sheet without permits has no trace of them in its words or its panels.

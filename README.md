@@ -87,8 +87,9 @@ Indentation is optional, and a line that begins with `#` is a comment.
 A permit's work area is the section that holds the bar, turbine or ground switch that it names, or
 both sides of a transformer, breaker or switch. Its zone is that area, and all that's joined to it
 through closed breakers, closed switches and transformers. It locks each open breaker or switch with
-just one side in the zone, and each closed ground switch in the zone. Permits may overlap, and a
-switch stays locked until the last one that holds it is cancelled.
+just one side in the zone, and each closed ground switch in the zone. If it names a breaker or
+switch, it also locks that one, in the position that it has. Permits may overlap, and a switch stays
+locked until the last one that holds it is cancelled.
 
 The sequence stops, with a red panel and exit code 1, at:
 - a permit whose work area isn't all grounded
@@ -98,8 +99,9 @@ The sequence stops, with a red panel and exit code 1, at:
 A run that isn't stopped ends by naming any permits that are still in force, and exits with 0.
 
 A panel names the permits in force after its step. In its diagram, their work areas are hatched, and
-each locked switch has a padlock: after the label of an open one, and beside the blade of a ground
-switch. The third example goes from isolation, through two overlapping permits, to restored supply.
+each locked switch has a padlock: after the label of an open one, beside the blade of a ground
+switch, and on the side away from the label for any other that's closed. The third example goes from
+isolation, through two overlapping permits, to restored supply.
 
 ## Restoring the supply
 
@@ -148,8 +150,8 @@ Proved, for any farm:
   position. Issuing or cancelling a permit moves no switch.
 - **Permits.** A permit locks exactly the switches that are described above, and stays as it was
   issued until it's cancelled. Until then, its whole work area is grounded, and nothing that it
-  locked moves. Its locks alone keep every supply off the work area, however the other switches
-  are set.
+  locked moves, including a breaker or switch that it names. Its locks alone keep every supply off
+  the work area, however the other switches are set.
 - **Restores.** A restore that runs to its end leaves every switch in its starting position. On the
   way, it only returns the farm to how it was at some earlier point, so it's never stopped for
   grounding a supply. A permit in force can still stop it short.
@@ -158,7 +160,7 @@ Proved, for any farm:
   - when a permit is issued or cancelled, its work area and its locks
   - at a STOP for grounding a supply, the source, the ground switch and the route that was found
   - at any other STOP, the work areas concerned
-  - the whole of any locked switch that the crop reaches.
+  - the whole of any locked switch that the crop reaches, and the place for its padlock.
 
 Also proved: if a print to standard output, a save, a removal or the making of the folder fails, the
 exit code is 3. After a failed print, no other is tried.
@@ -170,8 +172,8 @@ that don't.
 
 Only tested, on hand-written and generated farms, some of which start with closed ground switches:
 - Reading a sheet, dividing it into sections, setting the starting positions, finding each permit's
-  work area, and handing each step's result to its panel and to the next step. Sheets are compared
-  with a separate, simpler model, with permits and without.
+  work area and the equipment that it names, and handing each step's result to its panel and to the
+  next step. Sheets are compared with a separate, simpler model, with permits and without.
 - That a restore has just one step for each move, last first, with the right note, and that one with
   nothing to reverse is refused.
 - That a small change gets a small crop, with some surroundings. Showing the whole farm would

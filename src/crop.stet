@@ -109,8 +109,10 @@ pub spec fn shows_step(window: Rect, diagram: Diagram, frame: Frame) -> Bool {
 // A locked switch that lost its padlock to the window's edge would look free to move.
 spec fn shows_whole_locks(window: Rect, diagram: Diagram, frame: Frame) -> Bool {
   every symbol in diagram.symbols {
-    if permits.is_locked(frame.permits, symbol.equipment) and window.touches(symbol.area()) {
-      shows_symbol(window, symbol)
+    if permits.is_locked(frame.permits, symbol.equipment)
+        and window.touches(symbol.area())
+        and frame.board.circuit.devices.get(symbol.equipment) is some(device) {
+      shows_symbol(window, symbol) and shows(window, symbol.locked_area(device))
     }
   }
 }
@@ -118,6 +120,10 @@ spec fn shows_whole_locks(window: Rect, diagram: Diagram, frame: Frame) -> Bool 
 pub fn whole_page(diagram: Diagram) -> Rect {
   claim every stroke in diagram.strokes { shows(result, stroke.shape.area()) }
   claim every symbol in diagram.symbols { shows_symbol(result, symbol) }
+  claim every symbol in diagram.symbols {
+    every device: Device { shows(result, symbol.locked_area(device)) }
+  }
+
   claim every caption in diagram.captions { shows(result, caption.area) }
 
   diagram.area().grown(page_margin)
@@ -179,8 +185,9 @@ fn with_whole_locks(diagram: Diagram, frame: Frame, window: Rect) -> Rect {
   claim result.contains(window) and shows_whole_locks(result, diagram, frame)
 
   locked = permits.locked_switches(frame.permits)
-  areas =
-    diagram.symbols.filter(symbol => locked.has(symbol.equipment)).map(symbol => symbol.area())
+  areas = diagram.symbols
+    .filter(symbol => locked.has(symbol.equipment))
+    .map(symbol => symbol.locked_area(frame.board.circuit.devices[symbol.equipment]))
   var wider = window
   loop {
     cut = areas.first_where(area => wider.touches(area) and not wider.contains(area.grown(bleed)))

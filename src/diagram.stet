@@ -1,6 +1,6 @@
 // A farm's single-line diagram: where everything is, and nothing about its state.
 import unicode
-import ./circuit { Kind }
+import ./circuit { Device, Kind }
 import ./geometry { Heading, Point, Rect, bounding }
 import ./sheet { Equipment }
 
@@ -25,6 +25,7 @@ pub const hop_radius = 9
 pub const bleed = 6
 
 pub data Symbol { equipment: Size, center: Point, heading: Heading, body: Rect, label: Rect }
+  where body.left <= center.x <= body.right and body.top <= center.y <= body.bottom
 
 // The name of a bar or a string.
 pub data Caption { text: Text, area: Rect }
@@ -67,6 +68,22 @@ pub fn Symbol.new(equipment: Size, item: Equipment, center: Point, heading: Head
 pub fn Symbol.at(self, along: Int, across: Int) -> Point { @center.moved(@heading, along, across) }
 
 pub fn Symbol.area(self) -> Rect { @body.union(@label) }
+
+// Where a locked switch's padlock goes. A ground switch is locked closed, so there's room beside
+// its blade. An open breaker or switch has room at the end of its label, which is long enough for
+// "closed". A closed one has none of its own, so it goes on the side away from the label.
+pub fn Symbol.padlock(self, device: Device) -> Point {
+  if device.kind == :ground { return @at(11, 26) }
+  if device.position == :open { return Point { x: @label.right - 6, y: @label.top + 8 } }
+  if @heading == :down { @at(0, -17) } else { @at(0, 19) }
+}
+
+// A locked switch's area, which grows to take in a padlock that it had no room for.
+pub fn Symbol.locked_area(self, device: Device) -> Rect {
+  if device.kind == :ground or device.position == :open { return @area() }
+  Point { x, y } = @padlock(device)
+  @area().union(Rect.at(x - 5, y - 7, 10, 14))
+}
 
 pub fn Shape.area(self) -> Rect {
   match self {

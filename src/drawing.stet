@@ -45,8 +45,15 @@ pub fn draw(sheet: Sheet, diagram: Diagram, board: Board, window: Rect) -> Html 
   Html.join(parts)
 }
 
-// Marks the focus as a highlighter would. It goes under the drawing.
-pub fn highlight(diagram: Diagram, board: Board, focus: Focus, color: Str) -> Html {
+// Marks the focus as a highlighter would. It goes under the drawing. The box around a `locked`
+// switch takes in its padlock.
+pub fn highlight(
+  diagram: Diagram,
+  board: Board,
+  focus: Focus,
+  locked: Set<Size>,
+  color: Str,
+) -> Html {
   var shapes =
     diagram.strokes.filter(stroke => focus.sections.has(stroke.section)).map(stroke => stroke.shape)
 
@@ -71,7 +78,9 @@ pub fn highlight(diagram: Diagram, board: Board, focus: Focus, color: Str) -> Ht
   ]
   for symbol in diagram.symbols {
     if not focus.equipment.has(symbol.equipment) { continue }
-    area = symbol.area().grown(6)
+    device = board.circuit.devices[symbol.equipment]
+    room = if locked.has(symbol.equipment) { symbol.locked_area(device) } else { symbol.area() }
+    area = room.grown(6)
     marks.push("""
       <rect x="{area.left}" y="{area.top}" width="{area.width()}" height="{area.height()}" rx="7" fill="{color}" stroke="{ink}"/>
 

@@ -64,7 +64,8 @@ test "a highlight is broken at an open switch, and not at a closed one" (
   parsed = sheet.parse("bar W\nstring A from W\nbreaker Q {position.name}")
   wired = wiring.wire(parsed)
   focus = Focus { sections: Set.of([0, 1]) }
-  svg = highlight(layout.lay_out(parsed, wired), Board(wired.circuit), focus, "#fc0").into_text()
+  svg = highlight(layout.lay_out(parsed, wired), Board(wired.circuit), focus, Set(), "#fc0")
+    .into_text()
   expect svg.contains("d='' stroke='#fff'") == (position == :closed)
 }
 
@@ -267,7 +268,8 @@ fn expect_true_drawing(scene: Scene) {
 }
 
 test "the marks of permits hide no state, label or position" {
-  each_scene(scenes.permit_showroom, each(Framing.all), expect_true_drawing)
+  text = each(scenes.permit_showroom, scenes.worked_on_showroom)
+  each_scene(text, each(Framing.all), expect_true_drawing)
 }
 
 test "nor do they in a drill" (seed: u64) {

@@ -730,7 +730,7 @@ test "a lock holds even if the far side is dead" {
 }
 
 test "a ground that came after the permits can't be opened once it's all that they have" {
-  steps = "open SA1\nclose GA1\npermit P3 at A2\npermit P2 at GA1\npermit P1 at SA2\n"
+  steps = "open SA1\nclose GA1\npermit P3 at A2\npermit P2 at GA1\npermit P1 at A2\n"
     + "string C from West\nlink A to C\nground GX\nswitch SX open\n"
     + "close GX\nopen SA2\nopen GX"
   expect stop_after(steps)
@@ -1485,6 +1485,12 @@ test "a restore stops before it takes the ground off the work" {
       SC stays closed, and the sequence ends here.
 
     """
+}
+
+test "a restore stops at the switch that a crew is working on" {
+  steps = spare_string + "ground GD closed\nclose SC\npermit P1 at SC\nrestore"
+  expect stop_after(steps)
+    .contains("Undoes step 1.\n  STOP: SC is locked under P1.\n  SC stays closed,")
 }
 
 test "a permit that isn't in a restore's way stays in force" {

@@ -1,3 +1,5 @@
+import ./circuit { Kind, Position }
+import ./diagram { Symbol }
 import ./drills
 import ./geometry { Heading }
 import ./scenes { Framing, Scene, each_scene }
@@ -24,6 +26,15 @@ fn looks_like_padlock(scene: Scene, center: Point) -> Bool {
     })
 }
 
+// A padlock is within its symbol's area, or else right beside a closed breaker or switch.
+fn is_at(scene: Scene, padlock: Rect, symbol: Symbol) -> Bool {
+  device = scene.frame.board.circuit.devices[symbol.equipment]
+  scene.on_page(symbol.area().grown(diagram.bleed)).contains(padlock)
+    or device.kind is :breaker | :switch
+      and device.position == :closed
+      and scene.on_page(symbol.body.grown(4)).touches(padlock)
+}
+
 // Returns the switch that each padlock is at. Each is whole, at just one, and touches nothing.
 fn padlocked(scene: Scene) -> List<Symbol> {
   others = other_ink(scene, "padlock")
@@ -36,9 +47,8 @@ fn padlocked(scene: Scene) -> List<Symbol> {
     )
     expect others.all(mark => mark.area.overlap(area) is none)
 
-    [symbol] = scene.diagram.symbols.filter(
-      symbol => scene.on_page(symbol.area().grown(diagram.bleed)).contains(area)
-    ) else panic("a padlock is at one symbol")
+    [symbol] = scene.diagram.symbols.filter(symbol => is_at(scene, area, symbol))
+      else panic("a padlock is at one symbol")
     symbol
   })
 }
@@ -66,6 +76,24 @@ test "a padlock fits each kind of switch, whichever way its cable runs and in an
   })
 
   expect seen.size == 3 * 3
+}
+
+test "a padlock fits a closed breaker or switch too, and the step's box doesn't run through it" {
+  var seen = Set<(Kind, Heading)>()
+  text = scenes.worked_on_showroom.replace("Q", each("Q", "QⅧ", "Q風車"))
+  each_scene(text, each(Framing.all), scene => {
+    for symbol in padlocked(scene) {
+      device = scene.frame.board.circuit.devices[symbol.equipment]
+      if device.kind == :ground or device.position == :open { continue }
+      seen.add((device.kind, symbol.heading))
+      center = symbol.padlock(device)
+      padlock = scene.on_page(Rect.between(center, center).grown(8))
+      boxes = in_diagram(scene, "").filter(mark => mark.stroke() == :dark)
+      expect boxes.all(box => box.area.contains(padlock) or not box.area.touches(padlock))
+    }
+  })
+
+  expect seen.size == 2 * 3
 }
 
 // The middle of the sample that's just left of a name in the key.

@@ -9,6 +9,7 @@ import ./drawing { Face, faint_ink, ink, lettering }
 import ./geometry { Point, Rect }
 import ./locator { Locator }
 import ./markings
+import ./permits
 import ./rehearsal { Frame, Refusal }
 import ./sheet { Sheet }
 import ./wording { Account }
@@ -64,6 +65,7 @@ pub fn render(
     lettering(Point { x: margin, y: 55 }, heading, :headline, "#fff"),
   ]
 
+  locked = permits.locked_switches(frame.permits)
   header_width = max(Face.plain.width(sheet.title), Face.headline.width(heading))
   width = max(max(view.right, legend_right), margin + header_width) + margin
   height = max(view.bottom, words_bottom) + key_height
@@ -76,7 +78,7 @@ pub fn render(
     {header}{locator.draw(diagram, frame.board, window)}
     {words}
     <svg id="diagram" x="{view.left}" y="{view.top}" width="{view.width()}" height="{view.height()}" viewBox="{window.left} {window.top} {window.width()} {window.height()}">
-    {drawing.highlight(diagram, frame.board, crop.focus(frame), colors.highlight)}{markings.work_areas(diagram, frame, window)}{drawing.draw(sheet, diagram, frame.board, window)}{markings.padlocks(diagram, frame, window)}</svg>
+    {drawing.highlight(diagram, frame.board, crop.focus(frame), locked, colors.highlight)}{markings.work_areas(diagram, frame, window)}{drawing.draw(sheet, diagram, frame.board, window)}{markings.padlocks(diagram, frame, window)}</svg>
     {drawing.rectangle(view, "none", rule_color)}
     <g transform="translate(0 {height - key_height / 2})">{legend}</g>
     </svg>

@@ -31,8 +31,8 @@ pub spec fn is_all_grounded(board: Board, area: [Size]) -> Bool {
   }
 }
 
-// A permit's zone is all that's joined to its work area. It locks the open breakers and switches on
-// the zone's edge, and the closed ground switches inside it.
+// A permit's zone is all that's joined to its work area. It needs a lock on the open breakers and
+// switches on the zone's edge, and the closed ground switches inside it.
 spec fn needs_lock(devices: [Device], area: [Size], device: Device) -> Bool {
   if device.kind == :breaker or device.kind == :switch {
     device.position == :open
@@ -42,19 +42,30 @@ spec fn needs_lock(devices: [Device], area: [Size], device: Device) -> Bool {
   }
 }
 
+// It locks those, and the breaker or switch that it names.
 pub spec fn has_true_locks(devices: [Device], permit: Permit) -> Bool {
   (every lock in permit.locks { lock < devices.size }) and every at, device in devices {
-    permit.locks.has(at) == needs_lock(devices, permit.area, device)
+    permit.locks.has(at)
+      == (permit.worked_on?.switch == at or needs_lock(devices, permit.area, device))
   }
 }
 
-// The work area is all grounded, and each lock is as it was locked: closed for a ground switch, and
-// open for any other.
+// The switch that's worked on is locked as it was found, a ground switch closed, and any other
+// open.
+spec fn locked_position(permit: Permit, lock: Size, device: Device) -> Position {
+  if permit.worked_on is some(held) and held.switch == lock { return held.position }
+  if device.kind == :ground { :closed } else { :open }
+}
+
+// The work area is all grounded, the switch that's worked on is locked, and each lock is as it was
+// locked.
 pub spec fn is_honored(board: Board, permit: Permit) -> Bool {
-  is_all_grounded(board, permit.area) and every lock in permit.locks {
-    board.circuit.devices.get(lock) is some(device)
-      and (device.position == :closed) == (device.kind == :ground)
-  }
+  is_all_grounded(board, permit.area)
+    and (if permit.worked_on is some(held) { permit.locks.has(held.switch) })
+    and every lock in permit.locks {
+      board.circuit.devices.get(lock) is some(device)
+        and device.position == locked_position(permit, lock, device)
+    }
 }
 
 // One harm to rule out is that a switch moves with the crew's hands in it.
@@ -101,7 +112,9 @@ pub fn issue(board: Board, number: Size, work: WorkArea) -> Permit? {
   for at, device in board.circuit.devices {
     invariant every lock in locks { lock < at }
     invariant every done in 0..at {
-      locks.has(done) == needs_lock(board.circuit.devices, area, board.circuit.devices[done])
+      locks.has(done)
+        == (worked_on?.switch == done
+          or needs_lock(board.circuit.devices, area, board.circuit.devices[done]))
     }
 
     is_locked = match device.kind {
@@ -111,7 +124,7 @@ pub fn issue(board: Board, number: Size, work: WorkArea) -> Permit? {
       :source | :turbine | :transformer => false
     }
 
-    if is_locked { locks.push(at) }
+    if is_locked or worked_on?.switch == at { locks.push(at) }
   }
 
   Permit { number, area, locks, worked_on }

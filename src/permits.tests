@@ -1,13 +1,11 @@
 import ./sheet
 import ./wiring
 
-// The names of the switches that a permit at the turbine Work locks, or none if it isn't issued.
+// The names of the switches that a permit at Work locks, or none if it isn't issued.
 fn locks_on(runs: Str) -> Text? {
-  parsed = sheet.parse("bar W\nsource Grid to W\n{runs}")
-  board = Board(wiring.wire(parsed).circuit)
-  work = parsed.equipment.find_where(item => item.name == "Work") else panic("there's no Work")
-  permit =
-    try issue(board, 0, WorkArea { sections: [board.circuit.devices[work].from], equipment: work })
+  parsed = sheet.parse("bar W\nsource Grid to W\n{runs}\npermit P at Work")
+  wired = wiring.wire(parsed)
+  permit = try issue(Board(wired.circuit), 0, wired.work_areas[0])
   permit.locks.map(at => parsed.equipment[at].name).join(" ")
 }
 
@@ -24,6 +22,14 @@ test "the zone goes on through closed switches and transformers, and stops at an
   beyond = "ground G1 closed\nswitch S1\nground G2\ntransformer T\nground G3 closed\n"
     + "switch S2 open\nground G4 closed\nswitch S3 open"
   expect locks_on(cut_off + beyond) == "Q G1 G3 S2"
+}
+
+test "a permit locks the breaker or switch that it names, in either position, and nothing else new" {
+  ring = "string A from W\nbreaker Q open\nground G closed\nstring B from W\nbreaker QB open\n"
+    + "link A to B\nswitch L\nlink A to B\n"
+  expect locks_on(ring + "{each("breaker", "switch")} Work {each("open", "closed")}")
+    == "Q G QB Work"
+  expect locks_on(ring + each("ground Work open", "transformer Work")) == "Q G QB"
 }
 
 test "an open switch with both sides in the zone isn't locked" {

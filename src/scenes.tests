@@ -82,6 +82,12 @@ pub const permit_showroom = showroom.trim_suffix("close Q") + """
   close Q
   """
 
+// Here a breaker and a switch on each of those cables is worked on, and so locked while it's
+// closed.
+pub const worked_on_showroom = showroom.cut_text("open QR").0
+  + ["R", "D", "L"].map(at => "permit P{at}1 at Q{at}\npermit P{at}2 at S{at}\n").join("")
+  + "cancel PD1\nopen SD"
+
 pub fn Scene.state_of(self, section: Size) -> State { @frame.board.states[section] }
 
 // Where a point of the diagram is on the page.

@@ -18,7 +18,7 @@ pub fn account(sheet: Sheet, wiring: Wiring, frame: Frame) -> Account {
       list_line("Now {state.name}", sections_in(state, changed, wiring, frame))
     })
     :already_there => ["{name} is already {position_after(frame, step)}, so nothing changes."]
-    :issued(permit) => issue_findings(sheet, wiring, permit)
+    :issued(permit) => issue_findings(sheet, wiring, frame, permit)
     :cancelled(permit) => cancel_findings(sheet, frame, permit)
     :refused(refusal) => {
       sequel = if step.action is :issue(_) {
@@ -77,9 +77,10 @@ fn permit_names(sheet: Sheet, named: [Permit]) -> Text {
   named.map(permit => sheet.permits[permit.number].name).join(", ")
 }
 
-fn issue_findings(sheet: Sheet, wiring: Wiring, permit: Permit) -> List<Text> {
-  open = permit.locks.filter(at => sheet.equipment[at].kind != :ground)
-  closed = permit.locks.filter(at => sheet.equipment[at].kind == :ground)
+fn issue_findings(sheet: Sheet, wiring: Wiring, frame: Frame, permit: Permit) -> List<Text> {
+  devices = frame.board.circuit.devices
+  open = permit.locks.filter(at => devices[at].position == :open)
+  closed = permit.locks.filter(at => devices[at].position == :closed)
   list_line("Work area", permit.area.map(section => wiring.section_names[section]))
     + list_line("Locked open", switch_names(sheet, open))
     + list_line("Locked closed", switch_names(sheet, closed))
