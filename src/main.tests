@@ -1515,3 +1515,49 @@ test "the help mentions every kind of stop" {
     )
   )
 }
+
+test "a link switch whose name was left out is refused, even with capitals" with scenarios {
+  text = """
+    bar W
+    source Grid to W
+    string A from W
+    breaker QA
+    ground GA
+    turbine A1
+    switch SA
+    turbine A2
+    string B from W
+    breaker QB
+    turbine B1
+    link A to B
+
+    """
+
+  with_sheet(text + "switch Open\nopen QA\n", () => {
+    expect run_command("in") == refusal("in:13: expected a name before `Open`")
+    write_file("in", text + "switch LAB open\nground CLOSED\nopen QA\n")
+    expect run_command("in") == refusal("in:14: expected a name before `CLOSED`")
+  })
+}
+
+test "a turbine, or a switch whose position follows, may still have such a name" with scenarios {
+  with_sheet(
+    "bar W\nsource Grid to W\nstring A from W\nswitch Open open\nturbine Closed\nclose Open\n",
+    () => {
+      expect run_command("in") == CommandResult {
+        stdout: """
+          Switching sheet
+
+          Starting state
+            Sections: 1 live, 1 isolated, 0 grounded.
+            Open points: Open.
+            Closed ground switches: none.
+
+          Step 1 of 1: Close switch Open
+            Now live: Closed.
+
+          """,
+      }
+    },
+  )
+}
