@@ -123,6 +123,33 @@ test "however a line is put together, a switch starts in the position that the l
   expect sheet.equipment.map(item => item.position) == [position]
 }
 
+test "in any mix of capitals, a switch starts in the position that its line ends with, or is refused" (
+  capitals: [Bool; 6],
+) {
+  position = each(Position.all)
+  var word = ""
+  for at, letter in position.name.char_list() {
+    word.push_char(if capitals[at] { unicode.upper_char(letter) } else { letter })
+  }
+
+  for kind in Kind.all.filter(kind => kind.is_switch) {
+    for typed in [word, "{word}\u{200b}"] {
+      expect mistake_in("{kind.name} {typed}") == "5: expected a name before `{typed}`"
+    }
+
+    for name in ["L", word] {
+      sheet = parse("bar W\nstring A from W\n{kind.name} {name} {word}") catch _ {
+        expect word != position.name
+        continue
+      }
+
+      expect sheet.equipment.map(item => item.position) == [position]
+    }
+  }
+
+  expect mistake_in("turbine {word}") == "none" and mistake_in("switch {word}1") == "none"
+}
+
 test "two names that look the same are one name" {
   expect mistake_in("switch Q\u{200b}") == "5: the name Q\u{200b} is already taken"
   expect mistake_in("switch \u{c5}1\nswitch A\u{30a}1") == "6: the name A\u{30a}1 is already taken"
