@@ -79,7 +79,7 @@ ends there.
 | `restore` | The steps that lead back to the starting positions. It may have a note. |
 
 A name is one word with no colon, is used for one thing, and is declared before it's mentioned.
-A switch needs a name even if no step uses it, so `switch open` is refused.
+A switch needs a name even if no step uses it, so `switch open` is refused, as is `switch Open`.
 Indentation is optional, and a line that begins with `#` is a comment.
 
 ## Permits to work

@@ -151,7 +151,7 @@ fn Reader.read_equipment(edit self, kind: Kind, words: [Str]) fails Mistake {
   }
 
   position: Position = match words {
-    [word] if kind.is_switch and Position.from_name(as_seen(word)) is not none =>
+    [word] if kind.is_switch and Position.from_name(as_seen(word).lower_ascii()) is not none =>
       fail @mistake("expected a name before `{word}`")
     [_] => if kind == :ground { :open } else { :closed }
     [_, "open"] if kind.is_switch => :open
