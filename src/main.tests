@@ -5,6 +5,7 @@ import server/scenarios {
 import system { FakeDisk, FakeEnv, FakeLog, FsError }
 import ./farms
 import ./scenes { Framing }
+import ./viewer
 
 const farm = """
   title Ring
@@ -1560,4 +1561,61 @@ test "a turbine, or a switch whose position follows, may still have such a name"
       }
     },
   )
+}
+
+// The lines of a panel that have one of these words, and whether each reads from right to left.
+fn lines_with(words: [Str], name: Str) -> List<(Text, Bool)> {
+  viewer.view(saved(name)).words
+    .filter(line => words.any(word => line.text.contains(word)))
+    .map(line => (line.text, line.is_right_to_left))
+}
+
+test "a Hebrew note reads from right to left, and is printed as it was written" with scenarios {
+  text = """
+    bar W
+    source Grid to W
+    string A from W
+    breaker QA
+    ground GA
+    turbine A1
+    switch SA
+    ground GB
+    turbine A2
+    open QA
+    close GA: הפעל את QA לפני GA
+    restore: הפעל את GA לפני QA
+    """
+
+  with_sheet(text, () => {
+    expect run_command("in --out out") == CommandResult {
+      stdout: """
+        Switching sheet
+
+        Starting state
+          Sections: 3 live, 0 isolated, 0 grounded.
+          Open points: none.
+          Closed ground switches: none.
+
+        Step 1 of 4: Open breaker QA
+          Now isolated: A1, A2.
+
+        Step 2 of 4: Close ground switch GA
+          הפעל את QA לפני GA
+          Now grounded: A1, A2.
+
+        Step 3 of 4: Open ground switch GA
+          Undoes step 2. הפעל את GA לפני QA
+          Now isolated: A1, A2.
+
+        Step 4 of 4: Close breaker QA
+          Undoes step 1.
+          Now live: A1, A2.
+
+        """,
+    }
+
+    expect lines_with(["את"], "step-02.svg") == [("הפעל את QA לפני GA", true)]
+    expect lines_with(["את", "Undoes"], "step-03.svg")
+      == [("Undoes step 2.", false), ("הפעל את GA לפני QA", true)]
+  })
 }

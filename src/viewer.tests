@@ -54,6 +54,7 @@ data Pen {
   is_round: Bool = false,
   font_size: Int = 16,
   text_length: Int? = none,
+  is_right_to_left: Bool = false,
   origin: Point = Point { x: 0, y: 0 },
   clip: Rect? = none,
 }
@@ -65,8 +66,9 @@ pub fn Mark.part(self) -> Str { @pen.part }
 pub fn Mark.class(self) -> Str { @pen.class }
 pub fn Mark.stroke(self) -> Color? { @pen.stroke }
 
-// A line of text. Its area is worked out without a font.
-pub data Words { part: Text, text: Text, color: Color?, area: Rect }
+// A line of text. Its area is worked out without a font. Its phrases follow each other from left to
+// right, whatever their script, unless the SVG says otherwise.
+pub data Words { part: Text, text: Text, color: Color?, area: Rect, is_right_to_left: Bool = false }
 
 // An inner <svg>, which shows the `window` of its own coordinates in a `frame` on the page.
 pub data View { frame: Rect, window: Rect }
@@ -158,7 +160,12 @@ pub fn view(svg: Str) -> Picture {
       :text(text) => if is_in_text {
         edit words = picture.words[picture.words.size - 1]
         words.text.add(text)
-        words.area.right = words.area.left + pens[pens.size - 1].width_of(words.text)
+        width = pens[pens.size - 1].width_of(words.text)
+        if words.is_right_to_left {
+          words.area.left = words.area.right - width
+        } else {
+          words.area.right = words.area.left + width
+        }
       }
       :comment(_) => {}
     }
@@ -193,6 +200,7 @@ fn Pen.with_attributes(self, tag: html.Tag) -> Pen {
       "stroke-linecap" if value == "round" => pen.is_round = true
       "stroke-dasharray" => pen.dashes = if value == "none" { none } else { pair(value) }
       "font-size" => pen.font_size = whole(value)
+      "direction" if value == "rtl" => pen.is_right_to_left = true
       "textlength" if tag.get("lengthadjust") == "spacingAndGlyphs" =>
         pen.text_length = whole(value)
       "transform" if value.starts_with("translate(") => {
@@ -239,7 +247,13 @@ fn Picture.add(edit self, tag: html.Tag, edit pen: Pen, is_root: Bool) {
     "text" => {
       size = pen.font_size
       line = Rect.at(pen.origin.x + x, pen.origin.y + y - size * 4 / 5, 0, size)
-      @words.push(Words { part: pen.part, text: "", color: pen.fill, area: line })
+      @words.push(Words {
+        part: pen.part,
+        text: "",
+        color: pen.fill,
+        area: line,
+        is_right_to_left: pen.is_right_to_left,
+      })
     }
     "g" | "title" | "style" | "tspan" => {}
     else => panic("the viewer doesn't know <{tag.name}>")
