@@ -1,3 +1,4 @@
+import random
 import ./drills
 import ./farms
 import ./scenes { Framing, Scene, each_scene, spots_along, state_along }
@@ -119,6 +120,45 @@ test "the words stay clear in any alphabet" {
   long = each("Ⅷ", "ü", "風", "מ", "⑩⚡").repeat(90)
   text = each("title {long}\nbar B", "bar B\nstring A from B\nswitch {long}\nopen {long}: {long}")
   each_scene(text, :cropped, expect_readable_words)
+}
+
+// Hebrew, Arabic, Persian, Syriac, Thaana, N'Ko and Adlam, and Arabic's presentation forms.
+const right_to_left_words: List<Text> = ["הפעל", "افتح", "پیش", "ܦܬܚ", "ހުޅުވާ", "ߒߞߏ", "𞤀𞤣𞤤𞤢𞤥", "ﻻ"]
+const left_to_right_words: List<Text> = ["QA", "Undoes step 9.", "Süd", "Откройте", "風車", "ℵ"]
+
+// Arabic's digits and its question mark aren't letters, any more than ours are.
+const other_words: List<Text> = ["1.", "(33)", "٣", "؟", "⚡", "-".repeat(40)]
+
+// The text has to read in one direction on every row, and all else on the panel from left to right.
+fn expect_direction(scene: Scene, text: Str, is_right_to_left: Bool) {
+  expect_readable_words(scene)
+  copies = if scene.frame.number == 0 { 1 } else { 2 }  // the title, and a step's note
+  rows = scene.picture.words.filter(words => words.is_right_to_left)
+  expect rows.map(row => row.text).join("").replace(" ", "")
+    == if is_right_to_left { text.replace(" ", "").repeat(copies) } else { "" }
+
+  // A note's rows all begin at the sidebar's right edge.
+  for row in rows.filter(row => row.color == :dark) {
+    expect margin <= row.area.left and row.area.right == margin + sidebar_width
+  }
+}
+
+test "a title, or any step's note, reads in the direction of its first letter on every row" (
+  seed: u64,
+  is_right_to_left: Bool,
+) {
+  var rng = random.new(seed)
+  openers = if is_right_to_left { right_to_left_words } else { left_to_right_words }
+  any_word = right_to_left_words + left_to_right_words + other_words + ["QA, ".repeat(20) + "GA"]
+  before = List.filled_by(rng.below(3), _ => other_words[rng.below(other_words.size)])
+  after = List.filled_by(rng.below(20), _ => any_word[rng.below(any_word.size)])
+  text = (before + [openers[rng.below(openers.size)]] + after).join(" ")
+  steps = ["close G", "permit P at W", "cancel P", "restore"].map(step => "{step}: {text}\n")
+  each_scene(
+    "title {text}\nbar W\nstring A from W\nground G\n{steps.join("")}",
+    :cropped,
+    scene => { expect_direction(scene, text, is_right_to_left) },
+  )
 }
 
 // A step's highlight is on the sections that it changed, and a STOP's on the way to ground. A box
