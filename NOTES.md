@@ -58,6 +58,8 @@
   switch's gap, unless the thumbnail is only an overview.
 - The starting panel shows the whole farm. A name that a crop's edge would cut is left out.
 - A line of text with anything but ASCII in it is squeezed or stretched to the room that it's given.
+- A right-to-left note's rows begin at the sidebar's right edge. A title stays at the panel's left.
+  Digits and signs before the first letter don't affect the direction.
 - Names are case-sensitive. Invisible characters and the way that an accent was typed don't tell two
   names apart. Letters of different alphabets do, even a Latin and a Cyrillic A.
 - A line with a control character is refused, even if it's a comment. Tabs are allowed, and a line

@@ -82,6 +82,12 @@ A name is one word with no colon, is used for one thing, and is declared before 
 A switch needs a name even if no step uses it, so `switch open` is refused, as is `switch Open`.
 Indentation is optional, and a line that begins with `#` is a comment.
 
+On a panel, a title or a note whose first letter is from a right-to-left script, such as Hebrew or
+Arabic, reads from right to left on every row. In a restore, it goes below "Undoes step 2." Only the
+first letter counts, so a Hebrew note that begins with a Latin name, such as QA, is set from left to
+right, and its phrases come out in the wrong order. Begin it with a Hebrew word. Headings, findings
+and labels are always set from left to right.
+
 ## Permits to work
 
 A permit's work area is the section that holds the bar, turbine or ground switch that it names, or
@@ -192,6 +198,8 @@ Only tested, on hand-written and generated farms, some of which start with close
   - The highlight marks just what the step did.
   - Just the locked switches have padlocks, and just the work areas in force are hatched. Both marks
     are in dark ink and in the key, and hide no state, label or position.
+  - A title or a note is marked to read in the direction of its first letter, on every row. Putting
+    the letters in that order is left to the program that shows the panel.
   - The command saves exactly the panels that were read back.
 - That a STOP names a closed path through the fewest devices, the printed words, exit codes 0, 1 and
   2, the removal of old panels, and the message about a failed write.

@@ -3,6 +3,7 @@ import markup
 import ./circuit { Board, Device, State }
 import ./crop { Focus }
 import ./diagram { Caption, Diagram, Shape, Symbol, footprint, hop_radius, text_width }
+import ./direction { Direction }
 import ./geometry { Point, Rect }
 import ./sheet { Sheet }
 
@@ -228,13 +229,22 @@ pub table Face | size: Int | weight: Str | width_percent: Int {
 // The room that a line of text is given.
 pub fn Face.width(self, text: Str) -> Int { text_width(text) * @width_percent / 100 }
 
-// Sets a line of text from the start of its baseline, followed by a fainter `aside`. A letter
-// outside ASCII may come from a fallback font of any width, so such a line is fitted to its room.
-pub fn lettering(start: Point, text: Str, face: Face, color: Str, aside: Str = "") -> Html {
+// Sets a line of text from the start of its baseline, followed by a fainter `aside`. The start is
+// the right end if it reads from right to left. A letter outside ASCII may come from a fallback
+// font of any width, so such a line is fitted to its room.
+pub fn lettering(
+  start: Point,
+  text: Str,
+  face: Face,
+  color: Str,
+  aside: Str = "",
+  direction: Direction = :left_to_right,
+) -> Html {
+  reversed: Text? = if direction == :right_to_left { "rtl" } else { none }
   length: Int? = if text.is_ascii() { none } else { face.width(text + aside) }
   faint: Html = if aside.is_empty() { "" } else { "<tspan fill='{faint_ink}'>{aside}</tspan>" }
   """
-    <text x="{start.x}" y="{start.y}" fill="{color}" font-size="{face.size}" font-weight="{face.weight}" textLength="{length}" lengthAdjust="spacingAndGlyphs">{text}{faint}</text>
+    <text x="{start.x}" y="{start.y}" fill="{color}" font-size="{face.size}" font-weight="{face.weight}" direction="{reversed}" textLength="{length}" lengthAdjust="spacingAndGlyphs">{text}{faint}</text>
 
     """
 }

@@ -5,6 +5,7 @@ import unicode/wrapping
 import ./circuit { State }
 import ./crop
 import ./diagram { Diagram, Shape, text_width }
+import ./direction { Direction }
 import ./drawing { Face, faint_ink, ink, lettering }
 import ./geometry { Point, Rect }
 import ./locator { Locator }
@@ -61,7 +62,7 @@ pub fn render(
   locator = Locator(crop.whole_page(diagram), Point { x: margin, y: top }, sidebar_width)
   (words, words_bottom) = sidebar_text(account, locator.bottom() + margin)
   header = [
-    lettering(Point { x: margin, y: 26 }, sheet.title, :plain, "#fff"),
+    title_text(sheet.title),
     lettering(Point { x: margin, y: 55 }, heading, :headline, "#fff"),
   ]
 
@@ -87,17 +88,50 @@ pub fn render(
   page.xml()
 }
 
+// Where a line begins, in a room of this width at the panel's left margin.
+fn line_start(direction: Direction, room: Int, y: Int) -> Point {
+  Point { x: if direction == :left_to_right { margin } else { margin + room }, y }
+}
+
+fn title_text(title: Str) -> Html {
+  direction = Direction.of(title)
+  lettering(
+    line_start(direction, Face.plain.width(title), 26),
+    title,
+    :plain,
+    "#fff",
+    direction: direction,
+  )
+}
+
+data Paragraph { text: Text, face: Face = :plain, direction: Direction = :left_to_right }
+
+// A row reads just one way, so a right-to-left note can't share one with a restore's English.
+fn note_paragraphs(account: Account) -> List<Paragraph> {
+  direction = Direction.of(account.note)
+  paragraphs: List<Paragraph> = match direction {
+    :left_to_right => [Paragraph { text: account.full_note() }]
+    :right_to_left => [
+      Paragraph { text: account.undoes },
+      Paragraph { text: account.note, direction },
+    ]
+  }
+
+  paragraphs.filter(paragraph => not paragraph.text.is_empty())
+}
+
 // Returns the note, the findings and the permits in force, and where they end.
 fn sidebar_text(account: Account, top: Int) -> (Html, Int) {
-  var paragraphs = account.findings.map(finding => (finding, Face.bold))
-  if not account.note.is_empty() { paragraphs.insert(0, (account.note, :plain)) }
-  if account.in_force is some(names) { paragraphs.push((names, :plain)) }
+  var paragraphs =
+    note_paragraphs(account) + account.findings.map(text => Paragraph { text, face: :bold })
+  if account.in_force is some(text) { paragraphs.push(Paragraph { text }) }
 
   var rows = List<Html>(), y = top
-  for (paragraph, face) in paragraphs {
-    for row in wrapped(paragraph) {
+  for Paragraph { text, face, direction } in paragraphs {
+    for row in wrapped(text) {
       y += row_height
-      rows.push(lettering(Point { x: margin, y: y - 6 }, row, face, ink))
+      start = line_start(direction, sidebar_width, y - 6)
+      rows.push(lettering(start, row, face, ink, direction: direction))
     }
 
     y += row_height / 2

@@ -100,7 +100,7 @@ fn expect_readable_words(scene: Scene) {
   names = scene.frame.permits.map(permit => scene.sheet.permits[permit.number].name)
   in_force = if names.is_empty() { "" } else { "Permits in force: {names.join(", ")}." }
   expect sidebar.replace(" ", "")
-    == (account.note + account.findings.join("") + in_force).replace(" ", "")
+    == (account.undoes + account.note + account.findings.join("") + in_force).replace(" ", "")
 }
 
 test "every word is on the page and clear of the rest, and only a STOP panel is red" {

@@ -111,9 +111,15 @@ test "with permits, each step's locks, stop, states and positions match the mode
   expect expect_drill_to_match_model(drill) == drill.turns.size
 }
 
+fn written_out(step: Step) -> Step {
+  number = step.undoes else return step
+  Step { action: step.action, note: "Undoes step {number}. {step.note}".trim() }
+}
+
 test "a restore is the steps that the model writes by hand, and plays as it says" (seed: u64) {
   drills.Exercises { drill, by_hand, .. } = drills.exercises(seed)
-  expect sheet.parse(drill.text) == sheet.parse(by_hand)
+  parsed = sheet.parse(drill.text)
+  expect sheet.Sheet { ..parsed, steps: parsed.steps.map(written_out) } == sheet.parse(by_hand)
 
   first_stop = drill.turns.find_where(turn => turn.verdict.is_stop)
   expect expect_drill_to_match_model(drill) == (first_stop.map(at => at + 1) else drill.turns.size)
@@ -126,7 +132,7 @@ test "a restore retraces its way to the start, and only a permit stops it" (seed
   var seen = List<List<Position>>()
   _ = play(Board(wired.circuit), parsed.steps, wired.work_areas, frame => {
     positions = frame.board.circuit.devices.map(device => device.position)
-    if frame.event is some(event) and event.step.note.starts_with("Undoes") {
+    if frame.event is some(event) and event.step.undoes is not none {
       expect seen.has(positions)
       expect event.outcome is :moved(_) | :refused(:locked(_) | :loses_ground(_))
     }

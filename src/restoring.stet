@@ -92,9 +92,11 @@ pub fn add_way_back(edit steps: List<Step>, first: Size, equipment: [Equipment],
       end_alike(equipment, steps[..added + 1], written[..undone])
     }
 
-    var words = "Undoes step {move.step + 1}."
-    if at == moves.size - 1 and not note.is_empty() { words.add(" {note}") }
-    steps.push(Step { action: :operate(move.switch, move.from), note: words })
+    steps.push(Step {
+      action: :operate(move.switch, move.from),
+      note: if at == moves.size - 1 { note } else { "" },
+      undoes: move.step + 1,
+    })
   }
 
   // Each added step returns to the arrangement just before the step that it undoes.

@@ -31,7 +31,8 @@ pub data Job { name: Text, place: Place }
 
 pub type Place = bar(Size) | equipment(Size)
 
-pub data Step { action: Action, note: Text }
+// The note is the instructor's. A restore's step also has the number of the step that it undoes.
+pub data Step { action: Action, note: Text, undoes: Size? = none }
 
 pub type Action =
   | operate(switch: Size, position: Position)

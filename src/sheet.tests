@@ -226,15 +226,15 @@ test "only an earlier, uncancelled permit can be cancelled, and its name stays t
 
 test "a restore's note may follow its colon with any spacing, or be empty" {
   (line, note) = each(
-    ("restore", "Undoes step 1."),
-    ("restore:", "Undoes step 1."),
-    ("restore :  ", "Undoes step 1."),
-    ("restore:At 9:00.", "Undoes step 1. At 9:00."),
-    ("\u{3000}restore\u{a0}: 33\u{a0}kV", "Undoes step 1. 33\u{a0}kV"),
+    ("restore", ""),
+    ("restore:", ""),
+    ("restore :  ", ""),
+    ("restore:At 9:00.", "At 9:00."),
+    ("\u{3000}restore\u{a0}: 33\u{a0}kV", "33\u{a0}kV"),
   )
 
   expect parse("bar W\nstring A from W\nswitch S\nopen S: Lock it.\n{line}").steps[1..]
-    == [Step { action: :operate(0, :closed), note }]
+    == [Step { action: :operate(0, :closed), note, undoes: 1 }]
 }
 
 test "a restore needs a step that moved a switch, and takes nothing but a note" {
@@ -267,7 +267,7 @@ test "a switch that's declared between steps is restored to its own starting pos
     """
 
   expect parse(text).steps[4..] == [
-    Step { action: :operate(1, :open), note: "Undoes step 4." },
-    Step { action: :operate(0, :closed), note: "Undoes step 3." },
+    Step { action: :operate(1, :open), note: "", undoes: 4 },
+    Step { action: :operate(0, :closed), note: "", undoes: 3 },
   ]
 }

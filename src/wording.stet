@@ -5,9 +5,16 @@ import ./rehearsal { Event, Frame, Refusal }
 import ./sheet { Action, Sheet, Step }
 import ./wiring { Wiring }
 
-// `findings` has a sentence for each thing that the step did. `in_force` names any permits that are
-// in force after it, and is only for its panel.
-pub data Account { heading: Text, note: Text = "", findings: List<Text>, in_force: Text? = none }
+// `undoes` is the sentence that a restore puts before the instructor's `note`. `findings` has one
+// for each thing that the step did. `in_force` names any permits that are in force after it, and is
+// only for its panel.
+pub data Account {
+  heading: Text,
+  undoes: Text = "",
+  note: Text = "",
+  findings: List<Text>,
+  in_force: Text? = none,
+}
 
 pub fn account(sheet: Sheet, wiring: Wiring, frame: Frame) -> Account {
   Event { step, outcome } = frame.event else return starting_account(sheet, frame)
@@ -33,6 +40,7 @@ pub fn account(sheet: Sheet, wiring: Wiring, frame: Frame) -> Account {
 
   Account {
     heading: "Step {frame.number} of {sheet.steps.size}: {deed} {name}",
+    undoes: if step.undoes is some(number) { "Undoes step {number}." } else { "" },
     note: step.note,
     findings,
     in_force: if frame.permits.is_empty() {
@@ -147,10 +155,15 @@ pub fn short_route(sheet: Sheet, short: Short) -> Text {
   if between.is_empty() { ends } else { "{ends}, by way of {listed(between)}" }
 }
 
+pub fn Account.full_note(self) -> Text {
+  if @undoes.is_empty() or @note.is_empty() { @undoes + @note } else { "{@undoes} {@note}" }
+}
+
 // The account as an entry in the printed sheet.
 pub fn Account.entry(self) -> Text {
   var entry = "\n{@heading}\n"
-  if not @note.is_empty() { entry.add("  {@note}\n") }
+  note = @full_note()
+  if not note.is_empty() { entry.add("  {note}\n") }
   for finding in @findings { entry.add("  {finding}\n") }
   entry
 }
