@@ -303,6 +303,40 @@ test "the window's frame doesn't bridge an open link that it runs along" {
   })
 }
 
+test "the window's frame doesn't hide an isolated link that it runs along" {
+  text = """
+    bar W
+    source Grid to W
+    string A from W
+    breaker QA
+    turbine A1
+    string B from W
+    breaker QB
+    turbine B1
+    switch SB1
+    turbine B2
+    switch SB2
+    string C from W
+    breaker QC
+    turbine C1
+    link C to A
+    switch LCA0 open
+    open QA
+    open SB2
+    open QB
+    """
+
+  each_scene(text, :cropped, scene => {
+    if scene.frame.number != 3 { return }
+    :cable(from, to) = scene.diagram.strokes[scene.diagram.strokes.size - 1].shape
+      else panic("the link's half on string A is laid out last")
+    small = thumbnail(scene)
+    spots = spots_along(small.spot(from), small.spot(to))
+    expect not has_warning(scene) and state_along(scene.picture, spots) == :isolated
+    expect not spots.any(at => scene.picture.color_at(at) == :dark)
+  })
+}
+
 // Gaps run both ways here, in cables of all three states.
 const gapped_farm = """
   bar W
