@@ -217,6 +217,46 @@ fn expect_visible_gaps(scene: Scene) {
   }
 }
 
+fn is_cable(mark: Mark) -> Bool { mark.stroke() is some(:red | :blue | :green | :yellow) }
+
+fn box_around(from: Spot, to: Spot) -> Rect {
+  [a, b] = [from, to].map(at => Point { x: pixel(at.x), y: pixel(at.y) }) else panic("two spots")
+  Rect.between(a, b)
+}
+
+fn pixel(place: F64) -> Int { place.round().to_int() else panic("not a coordinate") }
+
+// All that belongs to the wiring: each line's ink, with some clear paper beside a thin one, and the
+// same at each gap.
+fn wiring_areas(scene: Scene) -> List<Rect> {
+  small = thumbnail(scene)
+  lines = expected_lines(scene).map(((from, to, _)) => (from, to))
+  gaps = open_switches(scene).map(((symbol, kind)) => {
+    half = footprint(kind).half
+    (symbol.at(-half, 0), symbol.at(half, 0))
+  })
+
+  small.marks.filter(is_cable).map(mark => mark.area)
+    + (lines + gaps).map(((from, to)) => box_around(small.spot(from), small.spot(to)).grown(3))
+}
+
+// Past the gray ground and the clear patch, nothing is painted on or beside a cable or a gap.
+fn expect_uncovered_wiring(scene: Scene) {
+  wiring = wiring_areas(scene)
+  for mark in thumbnail(scene).marks[2..].filter(mark => not is_cable(mark)) {
+    inked: List<Rect> = if mark.stroke() is none {
+      [mark.area]
+    } else {
+      List.filled_by(
+        mark.spots.size - 1,
+        i => box_around(mark.spots[i], mark.spots[i + 1]).grown(1),
+      )
+    }
+
+    for area in inked { expect wiring.filter_map(each => each.overlap(area)) == [] }
+  }
+}
+
 // It's just below the thumbnail's ink, and above the note and the findings.
 fn expect_warning_in_place(scene: Scene) {
   [line] = scene.picture.words.filter(words => words.text == warning) else panic("it's there once")
@@ -240,7 +280,13 @@ fn expect_gaps_or_warning(text: Str) -> Bool {
   var warnings = List<Bool>()
   for framing in Framing.all {
     each_scene(text, framing, scene => {
-      if has_warning(scene) { expect_warning_in_place(scene) } else { expect_visible_gaps(scene) }
+      if has_warning(scene) {
+        expect_warning_in_place(scene)
+      } else {
+        expect_visible_gaps(scene)
+        expect_uncovered_wiring(scene)
+      }
+
       warnings.push_unique(has_warning(scene))
     })
   }
@@ -256,7 +302,9 @@ fn trimmed_farm(seed: u64) -> Text {
   plan.safe_farm().text
 }
 
-test "a thumbnail shows the gap at every open breaker and switch, or warns" (seed: u64) {
+test "a thumbnail shows every cable, and the gap at every open breaker and switch, or warns" (
+  seed: u64,
+) {
   _ = expect_gaps_or_warning(trimmed_farm(seed))
 }
 
@@ -351,11 +399,34 @@ const gapped_farm = """
   switch SL open
   """
 
+// Here there are turbines, a tie and a hop as well, and the cables are as close as they can be
+// without a warning.
+const tight_farm = """
+  bar W
+  bar E
+  source Grid to W
+  tie W to E
+  breaker QT open
+  string A from W
+  breaker QA open
+  {List.filled_by(7, at => "turbine A{at}").join("\n")}
+  string B from W
+  breaker QB open
+  ground GB closed
+  {List.filled_by(6, at => "turbine B{at}").join("\n")}
+  string C from E
+  string D from E
+  breaker QD open
+  link A to C
+  link B to D
+  """
+
 // A starting panel may be given any window, so this slides each of its sides over the whole farm.
-test "wherever the window is, its frame keeps out of the gaps, and takes nothing from a cable" {
-  each_scene(gapped_farm, :whole, whole => {
+fn slide_window(text: Str, stride: Int, check: fn(Scene)) {
+  each_scene(text, :whole, whole => {
+    expect not has_warning(whole)
     Scene { sheet, diagram, frame, account, window: page, .. } = whole
-    for inset in 1..max(page.width(), page.height()) by 2 {
+    for inset in 1..max(page.width(), page.height()) by stride {
       (x, y) = (min(inset, page.width() - 1), min(inset, page.height() - 1))
       for window in [
         Rect { ..page, left: page.left + x },
@@ -367,20 +438,31 @@ test "wherever the window is, its frame keeps out of the gaps, and takes nothing
         scene = Scene { ..whole, window, picture, view: picture.view else panic("it has a view") }
         expect_true_thumbnail(scene)
         expect_visible_gaps(scene)
-        expect_unbroken_cables(scene)
+        expect_uncovered_wiring(scene)
+        check(scene)
       }
     }
   })
 }
 
-// The frame may cover a cable, but it never leaves a false gap. An isolated one has its dashes.
+test "wherever the window is, its frame keeps off the gaps and the cables" {
+  slide_window(gapped_farm, 2, expect_unbroken_cables)
+}
+
+// A pixel of this thumbnail is nearly 4 of the farm's.
+test "it does where there's least room for it" {
+  set_time_limit(120s)
+  slide_window(tight_farm, 3, _ => {})
+}
+
+// Where nothing hops over it, a cable has its own colors all along. An isolated one has its dashes.
 fn expect_unbroken_cables(scene: Scene) {
   small = thumbnail(scene)
   picture = small.picture()
   for (from, to, color) in expected_lines(scene) {
     if color == :blue { continue }
     for at in spots_along(small.spot(from), small.spot(to)) {
-      expect picture.color_at(at) is some(:red | :green | :yellow | :dark)
+      expect picture.color_at(at) is some(:red | :green | :yellow)
     }
   }
 }
