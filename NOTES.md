@@ -41,6 +41,7 @@
 17. A restore goes back only through arrangements that the sheet has already been in, so it never
     grounds a supply.
 18. A printed panel has all that it shows on screen, on one page.
+19. Outside an overview, the thumbnail's frame never hides a cable's state.
 
 ## Other rules
 - A step that asks for the position that a switch already has is allowed, and its panel says so.
@@ -54,8 +55,9 @@
   first, and the route to it through the fewest devices. Whole sections are highlighted.
 - Where a large farm's lines overlap in the thumbnail, live is drawn over isolated, and both over
   grounded.
-- The frame that marks the window in a thumbnail is broken where it meets an open breaker's or
-  switch's gap, unless the thumbnail is only an overview.
+- To keep clear of cables and gaps, each side of a thumbnail's frame may move up to 4 pixels, and is
+  broken where it would still meet one. The white patch is always the crop itself. In an overview,
+  the frame is whole, and is drawn over the cables.
 - The starting panel shows the whole farm. A name that a crop's edge would cut is left out.
 - A line of text with anything but ASCII in it is squeezed or stretched to the room that it's given.
 - A right-to-left note's rows begin at the sidebar's right edge. A title stays at the panel's left.

@@ -18,7 +18,8 @@ are cropped around the change, beside a thumbnail of the whole farm, unless you 
 A thumbnail that's under a quarter of full size has the line "Overview only: gaps may not show."
 below it, and can't be trusted for the wiring. That's when the whole drawing, as the starting panel
 shows it, is more than 1,152 pixels wide or 880 tall. Any other thumbnail has a gap of at least 4
-pixels at every open breaker and switch.
+pixels at every open breaker and switch, and the frame that marks the crop keeps clear of every
+cable and gap.
 
 On screen, every panel is at one scale. Printed from a browser with its default settings, a panel
 comes out whole on one page, shrunk in proportion if it's too large. So a large farm's panels print
@@ -194,7 +195,7 @@ Only tested, on hand-written and generated farms, some of which start with close
     wired to.
   - A panel shows the crop that it was given, at one scale, and equipment keeps its coordinates.
   - The thumbnail shows each state and where the crop is. It has a clear gap at each open breaker
-    and switch, or else the line that says it's only an overview.
+    and switch, and a frame that touches no cable, or else the line that says it's only an overview.
   - The highlight marks just what the step did.
   - Just the locked switches have padlocks, and just the work areas in force are hatched. Both marks
     are in dark ink and in the key, and hide no state, label or position.

@@ -137,7 +137,7 @@ pub fn styled(path: Str, state: State, width: Int) -> Html {
     """
 }
 
-fn inked(path: Str, width: Int) -> Html {
+pub fn inked(path: Str, width: Int) -> Html {
   "<path d='{path}' stroke='{ink}' stroke-width='{width}' stroke-linecap='round'/>"
 }
 

@@ -46,18 +46,6 @@ pub fn Rect.union(self, other: Rect) -> Rect {
   }
 }
 
-// The area that they share, or none if they at most touch.
-pub fn Rect.overlap(self, other: Rect) -> Rect? {
-  common = Rect {
-    left: max(@left, other.left),
-    top: max(@top, other.top),
-    right: min(@right, other.right),
-    bottom: min(@bottom, other.bottom),
-  }
-
-  if common.left < common.right and common.top < common.bottom { common } else { none }
-}
-
 pub fn Rect.sides(self) -> List<Rect> {
   [
     Rect { ..self, right: @left },

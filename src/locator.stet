@@ -8,7 +8,10 @@ import ./geometry { Point, Rect }
 
 const max_height = 220
 const backdrop = "#f1f3f6"
-const gap_clearance = 4  // on each side of a gap, which is more than the thickest cable needs
+const clearance = 4  // from the frame to a cable or a gap, which is more than the thickest needs
+
+// How far outside the window a side of its frame may be, the best first.
+const frame_outsets = [2, 1, 3, 0, 4, -1, 5, -2, 6]
 const overview_warning = "Overview only: gaps may not show."
 const warning_lead = 6  // from the thumbnail down to the warning, past the window's frame
 
@@ -39,6 +42,13 @@ fn Locator.place(self, point: Point) -> Point {
   }
 }
 
+fn Locator.place_area(self, area: Rect) -> Rect {
+  Rect.between(
+    @place(Point { x: area.left, y: area.top }),
+    @place(Point { x: area.right, y: area.bottom }),
+  )
+}
+
 fn Locator.segment(self, from: Point, to: Point) -> Text { line(@place(from), @place(to)) }
 
 // It's a straight line only on a farm so large that the arch would be under two pixels wide.
@@ -48,40 +58,80 @@ fn Locator.hop(self, at: Point) -> Text {
 }
 
 pub fn Locator.draw(self, diagram: Diagram, board: Board, window: Rect) -> Html {
-  shown = Rect.between(
-    @place(Point { x: window.left, y: window.top }),
-    @place(Point { x: window.right, y: window.bottom }),
-  )
-
-  frame = shown.grown(2)
+  shown = @place_area(window)
 
   // A large farm's lines overlap here, so the more dangerous state goes on top.
   layers = [State.grounded, :isolated, :live].map(state => @conductors(diagram, board, state))
   """
     <g id="locator">{drawing.rectangle(@area, backdrop, "none")}{drawing.rectangle(shown, "#fff", "none")}
     {layers}
-    {drawing.rectangle(frame, "none", ink)}{@frame_breaks(diagram, board, frame)}{@warning()}</g>
+    {@frame(diagram, board, shown)}{@warning()}</g>
     """
 }
 
-// Rubs the window's frame out of each open breaker's or switch's gap, which it would seem to close.
-// An overview is too crowded for that, since a neighboring cable could be rubbed out too.
-fn Locator.frame_breaks(self, diagram: Diagram, board: Board, frame: Rect) -> Html {
-  if @is_overview() { return "" }
-  var breaks = List<Rect>()
-  for symbol in diagram.symbols {
-    device = board.circuit.devices[symbol.equipment]
-    if device.kind is not :breaker | :switch or device.position == :closed { continue }
-    half = footprint(device.kind).half
-    gap = Rect.between(
-      @place(symbol.at(-half, 0)).moved(symbol.heading, 0, -gap_clearance),
-      @place(symbol.at(half, 0)).moved(symbol.heading, 0, gap_clearance),
-    )
-
-    breaks.append(frame.sides().filter_map(side => side.grown(1).overlap(gap)))
+// The frame keeps clear of the wiring, since it would hide a cable's state or seem to close a gap.
+// Each side goes where it meets the least, and is broken there. An overview is too crowded for
+// that.
+fn Locator.frame(self, diagram: Diagram, board: Board, shown: Rect) -> Html {
+  wiring: List<Rect> = if @is_overview() { [] } else { @wiring_areas(diagram, board) }
+  frame = Rect {
+    left: best_side(shown, 0, wiring).left,
+    right: best_side(shown, 1, wiring).right,
+    top: best_side(shown, 2, wiring).top,
+    bottom: best_side(shown, 3, wiring).bottom,
   }
 
-  Html.join(breaks.map(area => drawing.rectangle(area, backdrop, "none")))
+  parts = frame.sides().flat_map(side => clear_parts(side, wiring))
+  if parts == frame.sides() { return drawing.rectangle(frame, "none", ink) }
+  path = parts.map(
+    part => line(Point { x: part.left, y: part.top }, Point { x: part.right, y: part.bottom })
+  )
+  drawing.inked(path.join(""), 1)
+}
+
+// The room that the frame leaves around each cable, turbine, and gap or closed switch.
+fn Locator.wiring_areas(self, diagram: Diagram, board: Board) -> List<Rect> {
+  symbols = diagram.symbols.filter_map(symbol => {
+    kind = board.circuit.devices[symbol.equipment].kind
+    half = footprint(kind).half
+    match kind {
+      :turbine => Rect.between(symbol.center, symbol.at(0, 34))
+      :source | :transformer | :breaker | :switch =>
+        Rect.between(symbol.at(-half, 0), symbol.at(half, 0))
+      :ground => none
+    }
+  })
+
+  (diagram.strokes.map(stroke => stroke.shape.area()) + symbols).map(
+    area => @place_area(area).grown(clearance)
+  )
+}
+
+// `side` is its place in `Rect.sides`.
+fn best_side(shown: Rect, side: Size, wiring: [Rect]) -> Rect {
+  choices = frame_outsets.map(outset => shown.grown(outset).sides()[side])
+  choices.min_by(choice => length(choice) - clear_parts(choice, wiring).sum(length))
+    else panic("there's a choice")
+}
+
+fn length(side: Rect) -> Int { side.width() + side.height() }
+
+// What's left of a level or upright line, outside all of the areas.
+fn clear_parts(side: Rect, areas: [Rect]) -> List<Rect> {
+  var parts: List<Rect> = [side]
+  for area in areas {
+    parts = parts.flat_map(part => {
+      if not area.grown(-1).touches(part) { return [part] }
+      [
+        Rect { ..part, right: area.left },
+        Rect { ..part, left: area.right },
+        Rect { ..part, bottom: area.top },
+        Rect { ..part, top: area.bottom },
+      ].filter(rest => rest.width() >= 0 and rest.height() >= 0 and length(rest) > 0)
+    })
+  }
+
+  parts
 }
 
 fn Locator.warning(self) -> Html {

@@ -86,24 +86,39 @@ fn expect_true_thumbnail(scene: Scene) {
   corners =
     [Point { x: left, y: top }, Point { x: right, y: bottom }].map(point => small.spot(point))
   patch = small.marks[1]
-  edge = small.marks.last_where(mark => mark.stroke() is not none) else panic("nothing is drawn")
   expect [patch.spots[0], patch.spots[2]] == corners
-  expect edge.stroke() == :dark and edge.area == patch.area.grown(3)
+  frame = small.marks[2..].filter(mark => not is_cable(mark))
+  expect frame.all(mark => mark.stroke() == :dark) and small.marks.last_items(frame.size) == frame
 
-  // Only an open breaker or switch may break that frame.
-  gaps = open_switches(scene).map(((symbol, kind)) => {
-    half = footprint(kind).half
-    (small.spot(symbol.at(-half, 0)), small.spot(symbol.at(half, 0)))
-  })
+  // It's whole and 2 pixels out, unless it has to make way for the wiring.
+  wiring = wiring_areas(scene).map(area => area.grown(1))
+  if has_warning(scene)
+      or not patch.area.grown(2).sides().any(side => wiring.any(area => area.touches(side))) {
+    expect frame.map(mark => mark.area) == [patch.area.grown(3)]
+  } else {
+    expect_frame_near(patch.area, frame, wiring)
+  }
+}
 
-  picture = small.picture()
-  for side in 0..4 {
-    for at in spots_along(edge.spots[side], edge.spots[side + 1]) {
-      expect picture.color_at(at) == :dark
-        or not has_warning(scene) and gaps.any(((from, to)) => {
-          spots_along(from, to)
-            .any(gap => (gap.x - at.x).abs() <= 4.0 and (gap.y - at.y).abs() <= 4.0)
-        })
+// Each side is within 4 pixels of its usual place. Only the wiring breaks it, and at least a third
+// of it shows, unless it's tiny.
+fn expect_frame_near(patch: Rect, frame: [Mark], wiring: [Rect]) {
+  pieces = frame.flat_map(pieces_of)
+  lanes = patch.grown(2).sides().map(side => side.grown(4))
+  expect pieces.all(piece => lanes.any(lane => lane.contains(piece)))
+  for at, side in patch.grown(-2).sides() {
+    if length(side) < 40 or patch.width() < 10 or patch.height() < 10 { continue }
+    (is_upright, lane) = (at < 2, lanes[at])
+    own = pieces.filter(piece => lane.contains(piece) and (piece.width() == 0) == is_upright)
+    expect 3 * own.sum(length) >= length(side)
+    for along in 0..=length(side) {
+      here = if is_upright {
+        Rect.at(own[0].left, side.top + along, 0, 0)
+      } else {
+        Rect.at(side.left + along, own[0].top, 0, 0)
+      }
+
+      expect own.any(piece => piece.contains(here)) or wiring.any(area => area.contains(here))
     }
   }
 }
@@ -224,6 +239,10 @@ fn box_around(from: Spot, to: Spot) -> Rect {
   Rect.between(a, b)
 }
 
+fn pieces_of(mark: Mark) -> List<Rect> {
+  List.filled_by(mark.spots.size - 1, i => box_around(mark.spots[i], mark.spots[i + 1]))
+}
+
 fn pixel(place: F64) -> Int { place.round().to_int() else panic("not a coordinate") }
 
 // All that belongs to the wiring: each line's ink, with some clear paper beside a thin one, and the
@@ -247,13 +266,12 @@ fn expect_uncovered_wiring(scene: Scene) {
     inked: List<Rect> = if mark.stroke() is none {
       [mark.area]
     } else {
-      List.filled_by(
-        mark.spots.size - 1,
-        i => box_around(mark.spots[i], mark.spots[i + 1]).grown(1),
-      )
+      pieces_of(mark).map(piece => piece.grown(1))
     }
 
-    for area in inked { expect wiring.filter_map(each => each.overlap(area)) == [] }
+    for area in inked {
+      expect wiring.filter_map(each => viewer.overlap(each, area)) == []
+    }
   }
 }
 

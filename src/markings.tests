@@ -45,7 +45,7 @@ fn padlocked(scene: Scene) -> List<Symbol> {
     expect not scene.picture.words.any(
       words => words.part == "diagram" and words.area.touches(area)
     )
-    expect others.all(mark => mark.area.overlap(area) is none)
+    expect others.all(mark => viewer.overlap(mark.area, area) is none)
 
     [symbol] = scene.diagram.symbols.filter(symbol => is_at(scene, area, symbol))
       else panic("a padlock is at one symbol")

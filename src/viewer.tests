@@ -20,6 +20,18 @@ pub fn Spot.is_in(self, area: Rect) -> Bool {
   F64(area.left) <= @x <= F64(area.right) and F64(area.top) <= @y <= F64(area.bottom)
 }
 
+// The area that they share, or none if they at most touch.
+pub fn overlap(one: Rect, other: Rect) -> Rect? {
+  common = Rect {
+    left: max(one.left, other.left),
+    top: max(one.top, other.top),
+    right: min(one.right, other.right),
+    bottom: min(one.bottom, other.bottom),
+  }
+
+  if common.left < common.right and common.top < common.bottom { common } else { none }
+}
+
 // Colors go by the names that a person would use, so a test doesn't depend on the exact shades.
 pub type Color = red | green | blue | yellow | dark | gray | pale | white
 
