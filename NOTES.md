@@ -1,10 +1,7 @@
 # Notes
 
 ## Open questions
-- What should a `restore` do when a permit in force is in its way? The ticket says that a restore
-  leaves every switch in its starting position, but rule 13 forbids moving a locked one, or taking
-  the ground off the work. For now, rule 13 wins: the sequence stops at that step, as it would at a
-  written one, and the steps before it stay done. A restore never cancels a permit.
+None.
 
 ## Rules that must always hold
 1. A section is shown live exactly when a closed path reaches a source, by any route, including a
@@ -37,7 +34,7 @@
 15. Padlocks and the marks on work areas work without color, and hide no state, label or switch
     position. A sheet without permits has no trace of them in its words or its panels.
 16. A restore leaves every breaker, switch and ground switch in its starting position, unless a
-    permit stops it on the way.
+    permit stops it on the way. It never cancels one.
 17. A restore goes back only through arrangements that the sheet has already been in, so it never
     grounds a supply.
 18. A printed panel has all that it shows on screen, on one page.

@@ -1,5 +1,7 @@
 # Reviews
 
+The owner has answered every question below. README.md and NOTES.md say what holds now.
+
 ## 2027-01-08, at 908385f: no bug found
 
 What I tried, on the built program:
