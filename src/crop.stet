@@ -109,10 +109,11 @@ pub spec fn shows_step(window: Rect, diagram: Diagram, frame: Frame) -> Bool {
 // A locked switch that lost its padlock to the window's edge would look free to move.
 spec fn shows_whole_locks(window: Rect, diagram: Diagram, frame: Frame) -> Bool {
   every symbol in diagram.symbols {
-    if permits.is_locked(frame.permits, symbol.equipment)
-        and window.touches(symbol.area())
-        and frame.board.circuit.devices.get(symbol.equipment) is some(device) {
-      shows_symbol(window, symbol) and shows(window, symbol.locked_area(device))
+    if permits.is_locked(frame.permits, symbol.equipment) and window.touches(symbol.area()) {
+      shows_symbol(window, symbol)
+        and if frame.board.circuit.devices.get(symbol.equipment) is some(device) {
+          shows(window, symbol.locked_area(device))
+        }
     }
   }
 }
