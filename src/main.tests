@@ -1619,3 +1619,40 @@ test "a Hebrew note reads from right to left, and is printed as it was written" 
       == [("Undoes step 2.", false), ("הפעל את GA לפני QA", true)]
   })
 }
+
+test "a STOP panel that's wider than the paper keeps its full size on screen" with scenarios {
+  var text = "title Twelve strings\nbar W\nsource Grid to W\n"
+  for at in 1..=12 {
+    text.add("string S{at} from W\nbreaker Q{at}\nground G{at}\n")
+    for turbine in 1..=7 { text.add("turbine T{at}-{turbine}\n") }
+    if at % 2 == 0 { text.add("link S{at - 1} to S{at}\nswitch L{at / 2} open\n") }
+  }
+
+  with_sheet(text + "open Q12\nclose G12\nclose L6\n", () => {
+    expect run_command("in --out out") == CommandResult {
+      exit_code: 1,
+      stderr: stopped,
+      stdout: """
+        Twelve strings
+
+        Starting state
+          Sections: 13 live, 0 isolated, 0 grounded.
+          Open points: L1, L2, L3, L4, L5, L6.
+          Closed ground switches: none.
+
+        Step 1 of 3: Open breaker Q12
+          Now isolated: T12-1, T12-2, T12-3, T12-4, T12-5, T12-6, T12-7.
+
+        Step 2 of 3: Close ground switch G12
+          Now grounded: T12-1, T12-2, T12-3, T12-4, T12-5, T12-6, T12-7.
+
+        Step 3 of 3: Close switch L6
+          STOP: this would connect source Grid to ground through G12, by way of Q11, L6.
+          L6 stays open, and the sequence ends here.
+
+        """,
+    }
+
+    expect viewer.view(saved("step-03.svg")).page.width() == 2554
+  })
+}

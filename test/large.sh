@@ -52,6 +52,14 @@ test "$(grep -c 'Locked closed' permits.txt)" -eq 1000
 test "$(grep -c 'Still locked' permits.txt)" -eq 100
 grep -qF 'STOP: L198 is locked under P198-1, P198-2,' permits.txt
 
+# The same again, with each permit at the switch before its turbine, which it locks closed.
+sed 's/ at W/ at D/' permits.sheet > switches.sheet
+code=0
+"$PROGRAM" switches.sheet --out panels > switches.txt 2> err.txt || code=$?
+test "$code" = 1
+test "$(grep -c 'Locked closed: G[0-9]*, D' switches.txt)" -eq 1000
+test "$(grep -c 'Unlocked: D' switches.txt)" -eq 100
+
 # The same farm, with a restore in place of the step that was refused.
 { sed '$d' large.sheet; echo restore; } > restore.sheet
 "$PROGRAM" restore.sheet --out panels > restore.txt

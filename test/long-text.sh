@@ -8,13 +8,14 @@ pieces = {
     "letters": "a",
     "markup": "&",
     "wide": "\u98a8",
+    "hebrew": "\u05d0",
     "zero-width": "\u200b",
     "accents": "\u0323\u0301",
     "flags": "\U0001f1e9",
     "joined-emoji": "\U0001f468\u200d",
 }
 for kind, piece in pieces.items():
-    text = "a" + piece * 200000
+    text = ("" if kind == "hebrew" else "a") + piece * 200000
     with open(kind + ".sheet", "w", encoding="utf-8") as sheet:
         print(f"title {text}\nbar B{text}\nsource G to B{text}\nbreaker Q{text}", file=sheet)
         print(f"string A from B{text}\nground G0\nopen Q{text}: {text}\nclose G0", file=sheet)
