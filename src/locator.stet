@@ -9,11 +9,11 @@ import ./geometry { Point, Rect }
 const max_height = 220
 const backdrop = "#f1f3f6"
 const clearance = 4  // from the frame to a cable or a gap, which is more than the thickest needs
+const overview_warning = "Overview only: gaps may not show."
+const warning_lead = 6  // from the thumbnail down to the warning, past the window's frame
 
 // How far outside the window a side of its frame may be, the best first.
 const frame_outsets = [2, 1, 3, 0, 4, -1, 5, -2, 6]
-const overview_warning = "Overview only: gaps may not show."
-const warning_lead = 6  // from the thumbnail down to the warning, past the window's frame
 
 // `page` is the part of the diagram that's shrunk to fill `area`.
 pub type Locator { page: Rect, area: Rect }
@@ -119,7 +119,7 @@ fn length(side: Rect) -> Int { side.width() + side.height() }
 // What's left of a level or upright line, outside all of the areas.
 fn clear_parts(side: Rect, areas: [Rect]) -> List<Rect> {
   var parts: List<Rect> = [side]
-  for area in areas {
+  for area in areas.filter(area => area.touches(side)) {
     parts = parts.flat_map(part => {
       if not area.grown(-1).touches(part) { return [part] }
       [
