@@ -2,10 +2,70 @@
 import server/scenarios {
   CommandResult, main_host, read_file, run_command, start_command, write_file,
 }
-import system { FakeDisk, FakeEnv, FakeLog, FsError }
+import system { FsError }
 import ./farms
 import ./scenes { Framing }
 import ./viewer
+
+with scenarios
+
+// Which write to standard output fails, counting from 0.
+data FailingPrint { number: Size, reason: FsError = :closed }
+
+// Standard output, where at most one write fails. So anything that's printed after it would show.
+type FlakyOutput { failing: FailingPrint?, writes: Size = 0 }
+
+FlakyOutput is Stdout {
+  fn write(edit self, _data: [u8]) { panic("a buffered write can't report its failure") }
+  fn flush(edit self) -> Stdout.flush { :done }
+
+  fn write_unbuffered(edit self, data: [u8], more_ms: Int) -> Stdout.write_unbuffered {
+    @writes += 1
+    if @failing is some(print) and print.number == @writes - 1 { return :failed(print.reason) }
+    Stdout.write_unbuffered(data, more_ms)
+  }
+}
+
+// Runs `scene` on a new machine, which has the sheet in a file named "in".
+fn with_sheet(text: Str, failing: FailingPrint? = none, scene: fn()) {
+  scenarios.run(
+    () => with Stdout = FlakyOutput { failing } { main() },
+    autostart: false,
+    files: [("in", text.bytes)],
+    scene: scene,
+  )
+}
+
+fn saved(name: Str) -> Text { read_file("out/{name}") else panic("{name} wasn't saved") }
+
+// Each file whose path begins with the prefix, under the rest of its path.
+fn files_under(prefix: Str) -> Map<Text, List<u8>> {
+  var files = Map<Text, List<u8>>()
+  for path, contents in main_host().edit_disk(disk => copy disk.files) {
+    if path.strip_prefix(prefix) is some(name) { files[name] = contents }
+  }
+
+  files
+}
+
+const supply_stop = "switching: stopped at a step that would connect a supply to ground\n"
+const permit_stop = "switching: stopped at a step that breaks the permit rules\n"
+
+fn refusal(message: Str) -> CommandResult {
+  CommandResult { exit_code: 2, stderr: "switching: {message}\n" }
+}
+
+// The last entry that's printed for a sheet, which the permit rules have to stop.
+fn permit_stop_in(text: Str) -> Text {
+  var entry = ""
+  with_sheet(text, () => {
+    ran = run_command("in")
+    expect ran.exit_code == 1 and ran.stderr == permit_stop
+    entry = ran.stdout.split_text("\n\n").last() else panic("nothing was printed")
+  })
+
+  entry
+}
 
 const farm = """
   title Ring
@@ -34,15 +94,11 @@ const start = """
 
   """
 
-fn with_steps(steps: Str, scene: fn()) {
-  scenarios.run(main, autostart: false, () => {
-    write_file("in", farm + steps)
-    scene()
-  })
-}
+const safe_steps = "open QA\nopen SA\nclose GA"
+const unsafe_steps = "close L\nopen QA\nclose GA\nopen L"
 
-test "a safe sequence is printed to its end" with scenarios {
-  with_steps("open QA: Tell control.\nopen SA\nclose GA\nclose L\nclose L", () => {
+test "a safe sequence is printed to its end" {
+  with_sheet(farm + "open QA: Tell control.\nopen SA\nclose GA\nclose L\nclose L", () => {
     expect run_command("in") == CommandResult {
       stdout: start + """
 
@@ -67,11 +123,11 @@ test "a safe sequence is printed to its end" with scenarios {
   })
 }
 
-test "grounding a string that's fed through its backup link stops the sequence" with scenarios {
-  with_steps("close L\nopen QA\nclose GA\nopen L", () => {
+test "grounding a string that's fed through its backup link stops the sequence" {
+  with_sheet(farm + unsafe_steps, () => {
     expect run_command("in") == CommandResult {
       exit_code: 1,
-      stderr: "switching: stopped at a step that would connect a supply to ground\n",
+      stderr: supply_stop,
       stdout: start + """
 
         Step 1 of 4: Close switch L
@@ -89,12 +145,8 @@ test "grounding a string that's fed through its backup link stops the sequence" 
   })
 }
 
-fn refusal(message: Str) -> CommandResult {
-  CommandResult { exit_code: 2, stderr: "switching: {message}\n" }
-}
-
-test "a sheet that can't be used is refused before anything is printed" with scenarios {
-  with_steps("open QA\nopen QC", () => {
+test "a sheet that can't be used is refused before anything is printed" {
+  with_sheet(farm + "open QA\nopen QC", () => {
     expect run_command("in") == refusal("in:15: nothing above this line is named QC")
     expect run_command("missing") == refusal("missing: no such file or folder")
     write_file("in", "")
@@ -106,10 +158,8 @@ test "a sheet that can't be used is refused before anything is printed" with sce
   })
 }
 
-fn saved(name: Str) -> Text { read_file("out/{name}") else panic("{name} wasn't saved") }
-
-test "a panel is saved for the start and each step, and none after a stop" with scenarios {
-  with_steps("open QA\nclose GA\nclose L\nopen L", () => {
+test "a panel is saved for the start and each step, and none after a stop" {
+  with_sheet(farm + "open QA\nclose GA\nclose L\nopen L", () => {
     expect run_command("in --out out").exit_code == 1
     expect saved("step-00.svg").contains("<title>Starting state</title>")
     expect saved("step-02.svg").contains("Now grounded: A1, cable SA/L.")
@@ -119,8 +169,8 @@ test "a panel is saved for the start and each step, and none after a stop" with 
   })
 }
 
-test "an earlier run's panels are removed, and other files are left" with scenarios {
-  with_steps("open QA\nopen QB", () => {
+test "an earlier run's panels are removed, and other files are left" {
+  with_sheet(farm + "open QA\nopen QB", () => {
     expect run_command("in -o out").exit_code == 0
     write_file("out/step-notes.svg", "mine")
     write_file("in", farm + "close GA\nopen QB")
@@ -133,12 +183,12 @@ test "an earlier run's panels are removed, and other files are left" with scenar
   })
 }
 
-test "a folder that can't be made is reported" with scenarios {
-  with_steps("", () => { expect run_command("in -o in").exit_code == 3 })
+test "a folder that can't be made is reported" {
+  with_sheet(farm, () => { expect run_command("in -o in").exit_code == 3 })
 }
 
-test "names and notes can't inject markup" with scenarios {
-  with_steps("switch <b>&\nopen <b>&: </svg>", () => {
+test "names and notes can't inject markup" {
+  with_sheet(farm + "switch <b>&\nopen <b>&: </svg>", () => {
     expect run_command("in -o out").exit_code == 0
     svg = saved("step-01.svg")
     expect svg.contains("&lt;b&gt;&amp;")
@@ -165,8 +215,8 @@ const long_steps = "string C from West\n"
   + List.filled_by(12, at => "switch SC{at}\nturbine C{at}\n").join("")
   + "open SC11\nopen QA\nclose L"
 
-test "equipment keeps its coordinates as the window moves" with scenarios {
-  with_steps(long_steps, () => {
+test "equipment keeps its coordinates as the window moves" {
+  with_sheet(farm + long_steps, () => {
     expect run_command("in -o out").exit_code == 0
     everything = labels_in("step-00.svg")
     for name in ["step-01.svg", "step-02.svg", "step-03.svg"] {
@@ -179,8 +229,8 @@ test "equipment keeps its coordinates as the window moves" with scenarios {
   })
 }
 
-test "with --whole, it keeps its place on the page too" with scenarios {
-  with_steps(long_steps, () => {
+test "with --whole, it keeps its place on the page too" {
+  with_sheet(farm + long_steps, () => {
     expect run_command("in -o out --whole").exit_code == 0
     for name in ["step-01.svg", "step-02.svg", "step-03.svg"] {
       expect diagram_in(name).0 == diagram_in("step-00.svg").0
@@ -206,16 +256,16 @@ fn expect_scenes_saved(text: Str, framing: Framing) {
   expect ran.stdout.cut('\n').1 == entries and ran.exit_code == if is_stopped { 1 } else { 0 }
 }
 
-test "what's saved and printed is each scene in turn" (seed: u64, framing: Framing) with scenarios {
-  scenarios.run(main, autostart: false, () => {
+test "what's saved and printed is each scene in turn" (seed: u64, framing: Framing) {
+  with_sheet("", () => {
     expect_scenes_saved(scenes.showroom, framing)
     expect_scenes_saved(scenes.permit_showroom, framing)
     expect_scenes_saved(farms.busy_plan(seed).safe_farm().text, framing)
   })
 }
 
-test "a sheet that's refused leaves an earlier run's panels as they were" with scenarios {
-  with_steps("open QA", () => {
+test "a sheet that's refused leaves an earlier run's panels as they were" {
+  with_sheet(farm + "open QA", () => {
     expect run_command("in -o out").exit_code == 0
     before = ["step-00.svg", "step-01.svg"].map(saved)
     for text in [farm + "open QC", farm.replace("ground GA", "ground GA closed")] {
@@ -227,9 +277,8 @@ test "a sheet that's refused leaves an earlier run's panels as they were" with s
   })
 }
 
-test "whichever change to the disk fails, that's reported, or else the panels are all right"
-    with scenarios {
-  with_steps("open QA\nopen QB\nopen SA", () => {
+test "whichever change to the disk fails, that's reported, or else the panels are all right" {
+  with_sheet(farm + "open QA\nopen QB\nopen SA", () => {
     names = List.filled_by(4, number => "out/step-0{number}.svg")
     write_file("short", farm + "close GA\nopen QB")
     expect run_command("short -o out").exit_code == 1
@@ -247,8 +296,8 @@ test "whichever change to the disk fails, that's reported, or else the panels ar
   })
 }
 
-test "a full disk is reported" with scenarios {
-  with_steps("open QA", () => {
+test "a full disk is reported" {
+  with_sheet(farm + "open QA", () => {
     main_host().edit_disk(disk => disk.free_bytes = 100)
     expect run_command("in -o out") == CommandResult {
       exit_code: 3,
@@ -258,10 +307,8 @@ test "a full disk is reported" with scenarios {
   })
 }
 
-const stopped = "switching: stopped at a step that would connect a supply to ground\n"
-
-test "a reader that leaves costs no panel, and doesn't hide a stop" with scenarios {
-  with_steps("close L\nopen QA\nclose GA\nopen L", () => {
+test "a reader that leaves costs no panel, and doesn't hide a stop" {
+  with_sheet(farm + unsafe_steps, () => {
     names = List.filled_by(4, number => "step-0{number}.svg")
     expect run_command("in -o out").exit_code == 1
     before = names.map(saved)
@@ -271,49 +318,32 @@ test "a reader that leaves costs no panel, and doesn't hide a stop" with scenari
     expect command.wait_for_exit(1s) == 3
     expect names.map(name => read_file("out/{name}") else "missing") == before
     expect command.stderr()
-      == "switching: the output is incomplete: standard output: it's closed\n" + stopped
+      == "switching: the output is incomplete: standard output: it's closed\n" + supply_stop
   })
 }
 
-// Standard output, where just one write fails. So anything that's printed after it would show.
-shared type FlakyOutput { failing_write: Size?, reason: FsError, writes: Size = 0, text: Text = "" }
+// How a run ended, and all the files that it left.
+data Aftermath { ran: CommandResult = CommandResult {}, files: Map<Text, List<u8>> = Map() }
 
-FlakyOutput is Stdout {
-  fn write(edit self, _data: [u8]) { panic("a buffered write can't report its failure") }
-  fn flush(edit self) -> Stdout.flush { :done }
-
-  fn write_unbuffered(edit self, data: [u8], _more_ms: Int) -> Stdout.write_unbuffered {
-    @writes += 1
-    if @failing_write == @writes - 1 { return :failed(@reason) }
-    @text.add(data.utf8_lossy())
-    :done
-  }
-}
-
-data Run { exit_code: u8, printed: Text, errors: List<Text>, files: Map<Text, List<u8>> }
-
-// Runs main on a sheet named "in", beside a folder that has an earlier run's panels.
-fn run_with(
+// The run begins with an earlier one's panels in its folder.
+fn aftermath(
   text: Str,
   arguments: Str,
-  take output: FlakyOutput,
+  failing: FailingPrint? = none,
   failing_change: Int? = none,
-) -> Run {
-  var disk = FakeDisk.new()
-  disk.files["in"] = copy text.bytes
-  for name in ["out/step-00.svg", "out/step-99.svg"] { disk.files[name] = copy "old".bytes }
-  if failing_change is some(change) { disk.failing_changes = [change] }
-  env = FakeEnv { arguments: arguments.words().map(word => Text(word)), trusts_arguments: true }
-  with Fs, Disk, FileInfo, FileControl = take disk,
-      Env = env,
-      Log = FakeLog.new(),
-      Stdout = take output {
-    exit_code = main()
-    Run { exit_code, printed: Stdout.text, errors: Log.lines, files: Fs.files }
-  }
-}
+) -> Aftermath {
+  var found = Aftermath {}
+  with_sheet(text, failing, () => {
+    for name in ["out/step-00.svg", "out/step-99.svg"] { write_file(name, "old") }
+    if failing_change is some(change) {
+      main_host().edit_disk(disk => disk.failing_changes = [change])
+    }
 
-fn working() -> FlakyOutput { FlakyOutput { failing_write: none, reason: :other } }
+    found = Aftermath { ran: run_command(arguments), files: files_under("") }
+  })
+
+  found
+}
 
 // What's printed before the write with this number. The title and each entry take one each.
 fn printed_before(write: Size, whole: Str) -> Text {
@@ -325,17 +355,14 @@ fn printed_before(write: Size, whole: Str) -> Text {
 }
 
 fn expect_same_panels(text: Str, arguments: Str, pick: Size, reason: FsError) {
-  good = run_with(text, arguments, working())
-  write = pick % (good.printed.count("\n\n") + 1)
-  ran = run_with(text, arguments, FlakyOutput { failing_write: write, reason })
-  expect ran.files.keys().sorted() == good.files.keys().sorted() and ran.files == good.files
-  expect ran.exit_code == 3 and ran.printed == printed_before(write, good.printed)
-  expect ran.errors[0].starts_with("switching: the output is incomplete: standard output")
-  expect ran.errors[1..] == good.errors
+  good = aftermath(text, arguments)
+  number = pick % (good.ran.stdout.count("\n\n") + 1)
+  Aftermath { ran, files } = aftermath(text, arguments, FailingPrint { number, reason })
+  expect files.keys().sorted() == good.files.keys().sorted() and files == good.files
+  expect ran.exit_code == 3 and ran.stdout == printed_before(number, good.ran.stdout)
+  expect ran.stderr.starts_with("switching: the output is incomplete: standard output")
+  expect ran.stderr.cut('\n').1 == good.ran.stderr
 }
-
-const safe_steps = "open QA\nopen SA\nclose GA"
-const unsafe_steps = "close L\nopen QA\nclose GA\nopen L"
 
 test "whichever print fails, the same panels are saved, no more is printed, and that's reported" {
   text = farm + each(safe_steps, unsafe_steps)
@@ -348,33 +375,28 @@ test "that holds for any farm, and any reason" (seed: u64, pick: u8, reason: FsE
 }
 
 test "without --out, the run ends at the print that fails" {
-  (text, write) = (farm + each(safe_steps, unsafe_steps), each(0..5))
-  ran = run_with(text, "in", FlakyOutput { failing_write: write, reason: :closed })
-  expect ran.printed == printed_before(write, run_with(text, "in", working()).printed)
-  expect ran.exit_code == 3
-    and ran.errors == ["switching: the output is incomplete: standard output: it's closed"]
+  (text, number) = (farm + each(safe_steps, unsafe_steps), each(0..5))
+  expect aftermath(text, "in", FailingPrint { number }).ran == CommandResult {
+    exit_code: 3,
+    stdout: printed_before(number, aftermath(text, "in").ran.stdout),
+    stderr: "switching: the output is incomplete: standard output: it's closed\n",
+  }
 }
 
 test "a failed change to the disk ends the run in the same way, even if printing had failed" {
   change = each(0..20)
-  alone = run_with(farm + unsafe_steps, "in -o out", working(), change)
-  output = FlakyOutput { failing_write: each(0..5), reason: :closed }
-  both = run_with(farm + unsafe_steps, "in -o out", output, change)
-  expect both.exit_code == 3 and both.files == alone.files
-  if alone.exit_code == 3 {
-    expect both.errors == alone.errors and both.errors.size == 1
-    expect both.errors[0].starts_with("switching: the output is incomplete: out")
+  alone = aftermath(farm + unsafe_steps, "in -o out", failing_change: change)
+  both = aftermath(farm + unsafe_steps, "in -o out", FailingPrint { number: each(0..5) }, change)
+  expect both.ran.exit_code == 3 and both.files == alone.files
+  if alone.ran.exit_code == 3 {
+    expect both.ran.stderr == alone.ran.stderr and both.ran.stderr.count("\n") == 1
+    expect both.ran.stderr.starts_with("switching: the output is incomplete: out")
   }
 }
 
 fn has_warning(name: Str) -> Bool { saved(name).contains(">Overview only: gaps may not show.<") }
 
-fn with_sheet(text: Str, scene: fn()) {
-  scenarios.run(main, autostart: false, files: [("in", text.bytes)], scene: scene)
-}
-
-test "a wide farm's panels say that the thumbnail is an overview, and its words don't"
-    with scenarios {
+test "a wide farm's panels say that the thumbnail is an overview, and its words don't" {
   with_sheet(farms.wide_farm(64), () => {
     links = List.filled_by(32, at => "L{at + 1}").join(", ")
     expect run_command("in --out out") == CommandResult {
@@ -396,7 +418,7 @@ test "a wide farm's panels say that the thumbnail is an overview, and its words 
   })
 }
 
-test "a small farm's panels don't say so" with scenarios {
+test "a small farm's panels don't say so" {
   text = """
     title Backfeed
     bar West
@@ -419,7 +441,7 @@ test "a small farm's panels don't say so" with scenarios {
   with_sheet(text, () => {
     expect run_command("in --out out") == CommandResult {
       exit_code: 1,
-      stderr: stopped,
+      stderr: supply_stop,
       stdout: """
         Backfeed
 
@@ -445,7 +467,7 @@ test "a small farm's panels don't say so" with scenarios {
   })
 }
 
-test "a ground doesn't pass through a transformer" with scenarios {
+test "a ground doesn't pass through a transformer" {
   text = """
     title Both sides of a transformer
     bar West
@@ -488,7 +510,7 @@ test "a ground doesn't pass through a transformer" with scenarios {
   })
 }
 
-test "supply passes backward through a transformer" with scenarios {
+test "supply passes backward through a transformer" {
   text = """
     title Supply goes back through a transformer
     bar West
@@ -507,7 +529,7 @@ test "supply passes backward through a transformer" with scenarios {
   with_sheet(text, () => {
     expect run_command("in") == CommandResult {
       exit_code: 1,
-      stderr: stopped,
+      stderr: supply_stop,
       stdout: """
         Supply goes back through a transformer
 
@@ -531,7 +553,7 @@ test "supply passes backward through a transformer" with scenarios {
   })
 }
 
-test "a turbine isn't a source" with scenarios {
+test "a turbine isn't a source" {
   text = """
     title Turbines are not sources
     bar West
@@ -566,7 +588,7 @@ test "a turbine isn't a source" with scenarios {
   })
 }
 
-test "a folder that can't be made is named, and nothing is printed" with scenarios {
+test "a folder that can't be made is named, and nothing is printed" {
   with_sheet("bar West\nsource Grid to West\nbreaker Q\nopen Q\n", () => {
     write_file("taken", "not a folder\n")
     ran = run_command("in --out taken")
@@ -574,8 +596,6 @@ test "a folder that can't be made is named, and nothing is printed" with scenari
     expect ran.stderr.starts_with("switching: the output is incomplete: taken")
   })
 }
-
-const permit_stop = "switching: stopped at a step that breaks the permit rules\n"
 
 const repair_farm = """
   title Cable repair
@@ -634,7 +654,7 @@ const transformer_start = """
 
   """
 
-test "a permit isn't issued for a work area that's live or only isolated" with scenarios {
+test "a permit isn't issued for a work area that's live or only isolated" {
   steps = """
     open SA1
     permit P1 at SA1
@@ -661,7 +681,7 @@ test "a permit isn't issued for a work area that's live or only isolated" with s
   })
 }
 
-test "a permit's zone goes through a transformer, but its ground doesn't" with scenarios {
+test "a permit's zone goes through a transformer, but its ground doesn't" {
   steps = """
     open Q1
     open QA
@@ -703,21 +723,13 @@ test "a permit's zone goes through a transformer, but its ground doesn't" with s
 
 test "the permits still in force are printed last, and the loss of that line is reported" {
   text = farm + safe_steps + "\npermit P2 at A1\npermit P1 at GA"
-  expect run_with(text, "in", working()).printed
-    .ends_with("GA.\n\nPermits still in force: P2, P1.\n")
+  expect aftermath(text, "in").ran.stdout.ends_with("GA.\n\nPermits still in force: P2, P1.\n")
   expect_same_panels(text, "in -o out", each(0..8), :closed)
-}
-
-// The entry for the last step that's played.
-fn stop_after(steps: Str) -> Text {
-  ran = run_with(repair_farm + steps, "in", working())
-  expect ran.exit_code == 1 and ran.errors == [permit_stop.trim()]
-  ran.printed.split_text("\n\n").last() else panic("nothing was printed")
 }
 
 test "the cable can't be made live under the crew, as the owner made it" {
   repair = "open SA1\nopen SA2\nclose GA1\nclose GA2\nclose LAB\npermit P1 at GA1\n"
-  expect stop_after(repair + "open GA1\nopen GA2\nclose SA2") == """
+  expect permit_stop_in(repair_farm + repair + "open GA1\nopen GA2\nclose SA2") == """
     Step 7 of 9: Open ground switch GA1
       STOP: GA1 is locked under P1.
       GA1 stays closed, and the sequence ends here.
@@ -726,7 +738,7 @@ test "the cable can't be made live under the crew, as the owner made it" {
 }
 
 test "a lock holds even if the far side is dead" {
-  expect stop_after("open QA\nopen SA1\nclose GA1\npermit P1 at A2\nclose SA1")
+  expect permit_stop_in(repair_farm + "open QA\nopen SA1\nclose GA1\npermit P1 at A2\nclose SA1")
     .contains("STOP: SA1 is locked under P1.\n  SA1 stays open,")
 }
 
@@ -734,19 +746,20 @@ test "a ground that came after the permits can't be opened once it's all that th
   steps = "open SA1\nclose GA1\npermit P3 at A2\npermit P2 at GA1\npermit P1 at A2\n"
     + "string C from West\nlink A to C\nground GX\nswitch SX open\n"
     + "close GX\nopen SA2\nopen GX"
-  expect stop_after(steps)
+  expect permit_stop_in(repair_farm + steps)
     .contains("STOP: this would take the ground off the work under P3, P1.\n  GX stays closed,")
 }
 
 test "a supply to ground elsewhere is reported as before, with a permit in force" {
   steps = "open SA1\nclose GA1\npermit P1 at A2\nstring C from West\nground GX\nclose GX"
-  ran = run_with(repair_farm + steps, "in", working())
-  expect ran.exit_code == 1 and ran.errors == [stopped.trim()]
-  expect ran.printed.ends_with("through GX.\n  GX stays open, and the sequence ends here.\n")
+  with_sheet(repair_farm + steps, () => {
+    ran = run_command("in")
+    expect ran.exit_code == 1 and ran.stderr == supply_stop
+    expect ran.stdout.ends_with("through GX.\n  GX stays open, and the sequence ends here.\n")
+  })
 }
 
-test "other work goes on under a permit, and its switches are free once it's cancelled"
-    with scenarios {
+test "other work goes on under a permit, and its switches are free once it's cancelled" {
   steps = """
     open SA1
     open SA2
@@ -812,7 +825,7 @@ test "other work goes on under a permit, and its switches are free once it's can
   })
 }
 
-test "a switch that isn't locked can't take the ground off the work" with scenarios {
+test "a switch that isn't locked can't take the ground off the work" {
   steps = """
     open SA1
     close GA1
@@ -849,7 +862,7 @@ test "a switch that isn't locked can't take the ground off the work" with scenar
   })
 }
 
-test "a lock is reported with its permits in order, in place of a supply to ground" with scenarios {
+test "a lock is reported with its permits in order, in place of a supply to ground" {
   steps = """
     open SA1
     close GA1
@@ -904,8 +917,7 @@ test "a lock is reported with its permits in order, in place of a supply to grou
   })
 }
 
-test "a permit's locks are fixed at its issue, and hold even if another ground stays on"
-    with scenarios {
+test "a permit's locks are fixed at its issue, and hold even if another ground stays on" {
   steps = """
     open SA1
     open SA2
@@ -968,8 +980,7 @@ test "a permit's locks are fixed at its issue, and hold even if another ground s
   })
 }
 
-test "permits on a transformer and a bar overlap, and those left in force are named"
-    with scenarios {
+test "permits on a transformer and a bar overlap, and those left in force are named" {
   steps = """
     open Q1
     open QA
@@ -1026,7 +1037,7 @@ test "permits on a transformer and a bar overlap, and those left in force are na
   })
 }
 
-test "the switch that a crew is working on can't be operated" with scenarios {
+test "the switch that a crew is working on can't be operated" {
   text = """
     bar W
     source Grid to W
@@ -1080,8 +1091,7 @@ test "the switch that a crew is working on can't be operated" with scenarios {
   })
 }
 
-test "an open breaker that's worked on is locked until the last permit that holds it ends"
-    with scenarios {
+test "an open breaker that's worked on is locked until the last permit that holds it ends" {
   text = """
     bar W
     source Grid to W
@@ -1152,7 +1162,7 @@ test "an open breaker that's worked on is locked until the last permit that hold
   })
 }
 
-test "cancelling a permit twice is a mistake in the sheet" with scenarios {
+test "cancelling a permit twice is a mistake in the sheet" {
   with_sheet(repair_farm + "open SA1\nclose GA1\npermit P1 at GA1\ncancel P1\ncancel P1\n", () => {
     expect run_command("in") == refusal("in:21: P1 is already cancelled")
   })
@@ -1161,8 +1171,7 @@ test "cancelling a permit twice is a mistake in the sheet" with scenarios {
 const restore_farm = repair_farm.replace("Grid to West\n", "Grid to West\n  breaker Q1\n")
 const restore_start = repair_start.replace("5 live", "6 live")
 
-test "a restore reverses each step, last first, and its note goes on the first of them"
-    with scenarios {
+test "a restore reverses each step, last first, and its note goes on the first of them" {
   steps = """
     open QA
     open SA1
@@ -1233,7 +1242,7 @@ test "a restore reverses each step, last first, and its note goes on the first o
   })
 }
 
-test "a step that found its switch in position isn't reversed" with scenarios {
+test "a step that found its switch in position isn't reversed" {
   steps = """
     close QA
     open QA
@@ -1275,7 +1284,7 @@ test "a step that found its switch in position isn't reversed" with scenarios {
   })
 }
 
-test "a restore goes back to the one before it, and more steps may follow" with scenarios {
+test "a restore goes back to the one before it, and more steps may follow" {
   steps = """
     open QA
     restore
@@ -1318,7 +1327,7 @@ test "a restore goes back to the one before it, and more steps may follow" with 
   })
 }
 
-test "a restore can close a ground switch, and equipment may be named for it" with scenarios {
+test "a restore can close a ground switch, and equipment may be named for it" {
   text = """
     title Spare string
     bar West
@@ -1371,7 +1380,7 @@ test "a restore can close a ground switch, and equipment may be named for it" wi
   })
 }
 
-test "a permit's issue and its cancellation aren't reversed" with scenarios {
+test "a permit's issue and its cancellation aren't reversed" {
   steps = """
     open QA
     close GA1
@@ -1411,7 +1420,7 @@ test "a permit's issue and its cancellation aren't reversed" with scenarios {
   })
 }
 
-test "a restore's steps are counted even if the sequence stops before them" with scenarios {
+test "a restore's steps are counted even if the sequence stops before them" {
   steps = """
     open SA1
     close LAB
@@ -1422,7 +1431,7 @@ test "a restore's steps are counted even if the sequence stops before them" with
   with_sheet(restore_farm + steps, () => {
     expect run_command("in") == CommandResult {
       exit_code: 1,
-      stderr: stopped,
+      stderr: supply_stop,
       stdout: restore_start + """
 
         Step 1 of 6: Open switch SA1
@@ -1440,7 +1449,7 @@ test "a restore's steps are counted even if the sequence stops before them" with
   })
 }
 
-test "a restore with nothing to reverse, or with more than a note, is a mistake" with scenarios {
+test "a restore with nothing to reverse, or with more than a note, is a mistake" {
   with_sheet(restore_farm + "open QA\nrestore\nclose QA\nrestore\n", () => {
     expect run_command("in") == refusal("in:21: there's nothing to restore")
     write_file("in", restore_farm + "open QA\nrestore QA\n")
@@ -1456,30 +1465,33 @@ test "a restore prints and saves just what its steps would if they were written 
     "open GA1: Undoes step 2. All clear.\nclose SA1: Undoes step 1."
   }
 
-  arguments = each("in -o out", "in -o out --whole")
-  ran = run_with(repair_farm + steps + "restore: All clear.", arguments, working())
-  expect ran.files.has("out/step-06.svg") and not ran.files.has("out/step-07.svg")
+  option = each("", "--whole")
+  with_sheet(repair_farm + steps + "restore: All clear.", () => {
+    ran = run_command("in -o out {option}")
+    panels = files_under("out/")
+    expect panels.has("step-06.svg") and not panels.has("step-07.svg")
 
-  var written = run_with(repair_farm + steps + by_hand, arguments, working())
-  written.files["in"] = ran.files["in"]
-  expect ran == written
+    write_file("in", repair_farm + steps + by_hand)
+    expect run_command("in -o by-hand {option}") == ran and files_under("by-hand/") == panels
+  })
 }
 
 test "a restore stops at a locked switch, and cancels no permit" {
-  expect stop_after("open SA1\nclose GA1\npermit P1 at A2\nopen QB\nrestore") == """
-    Step 6 of 7: Open ground switch GA1
-      Undoes step 2.
-      STOP: GA1 is locked under P1.
-      GA1 stays closed, and the sequence ends here.
+  expect permit_stop_in(repair_farm + "open SA1\nclose GA1\npermit P1 at A2\nopen QB\nrestore")
+    == """
+      Step 6 of 7: Open ground switch GA1
+        Undoes step 2.
+        STOP: GA1 is locked under P1.
+        GA1 stays closed, and the sequence ends here.
 
-    """
+      """
 }
 
 const spare_string =
   "string C from West\nbreaker QC open\nground GC closed\n" + "switch SC open\nturbine C1\n"
 
 test "a restore stops before it takes the ground off the work" {
-  expect stop_after(spare_string + "close SC\npermit P1 at C1\nrestore") == """
+  expect permit_stop_in(repair_farm + spare_string + "close SC\npermit P1 at C1\nrestore") == """
     Step 3 of 3: Open switch SC
       Undoes step 1.
       STOP: this would take the ground off the work under P1.
@@ -1490,34 +1502,39 @@ test "a restore stops before it takes the ground off the work" {
 
 test "a restore stops at the switch that a crew is working on" {
   steps = spare_string + "ground GD closed\nclose SC\npermit P1 at SC\nrestore"
-  expect stop_after(steps)
+  expect permit_stop_in(repair_farm + steps)
     .contains("Undoes step 1.\n  STOP: SC is locked under P1.\n  SC stays closed,")
 }
 
 test "a permit that isn't in a restore's way stays in force" {
-  ran = run_with(repair_farm + spare_string + "permit P1 at GC\nopen QB\nrestore", "in", working())
-  expect ran.exit_code == 0
-  expect ran.printed.ends_with("Undoes step 2.\n  Now live: B1.\n\nPermits still in force: P1.\n")
+  with_sheet(repair_farm + spare_string + "permit P1 at GC\nopen QB\nrestore", () => {
+    ran = run_command("in")
+    expect ran.exit_code == 0
+    expect ran.stdout.ends_with("Undoes step 2.\n  Now live: B1.\n\nPermits still in force: P1.\n")
+  })
 }
 
 test "a restore with nothing to reverse is a mistake even after a step that would stop" {
-  ran = run_with(farm + "close GA\nrestore\nrestore", "in", working())
-  expect ran.exit_code == 2 and ran.errors == ["switching: in:16: there's nothing to restore"]
+  with_sheet(farm + "close GA\nrestore\nrestore", () => {
+    expect run_command("in") == refusal("in:16: there's nothing to restore")
+  })
 }
 
 test "the help mentions every kind of stop" {
-  help = run_with("", "--help", working()).printed.words().list().join(" ")
-  expect help.contains(
-    each(
+  with_sheet("", () => {
+    help = run_command("--help").stdout.words().list().join(" ")
+    for stop in [
       "ground a supply",
       "move a locked switch",
       "take the ground off a permit's work area",
       "issue a permit for a work area that isn't all grounded",
-    )
-  )
+    ] {
+      expect help.contains(stop)
+    }
+  })
 }
 
-test "a link switch whose name was left out is refused, even with capitals" with scenarios {
+test "a link switch whose name was left out is refused, even with capitals" {
   text = """
     bar W
     source Grid to W
@@ -1541,7 +1558,7 @@ test "a link switch whose name was left out is refused, even with capitals" with
   })
 }
 
-test "a turbine, or a switch whose position follows, may still have such a name" with scenarios {
+test "a turbine, or a switch whose position follows, may still have such a name" {
   with_sheet(
     "bar W\nsource Grid to W\nstring A from W\nswitch Open open\nturbine Closed\nclose Open\n",
     () => {
@@ -1570,7 +1587,7 @@ fn lines_with(words: [Str], name: Str) -> List<(Text, Bool)> {
     .map(line => (line.text, line.is_right_to_left))
 }
 
-test "a Hebrew note reads from right to left, and is printed as it was written" with scenarios {
+test "a Hebrew note reads from right to left, and is printed as it was written" {
   text = """
     bar W
     source Grid to W
@@ -1620,7 +1637,7 @@ test "a Hebrew note reads from right to left, and is printed as it was written" 
   })
 }
 
-test "a STOP panel that's wider than the paper keeps its full size on screen" with scenarios {
+test "a STOP panel that's wider than the paper keeps its full size on screen" {
   var text = "title Twelve strings\nbar W\nsource Grid to W\n"
   for at in 1..=12 {
     text.add("string S{at} from W\nbreaker Q{at}\nground G{at}\n")
@@ -1631,7 +1648,7 @@ test "a STOP panel that's wider than the paper keeps its full size on screen" wi
   with_sheet(text + "open Q12\nclose G12\nclose L6\n", () => {
     expect run_command("in --out out") == CommandResult {
       exit_code: 1,
-      stderr: stopped,
+      stderr: supply_stop,
       stdout: """
         Twelve strings
 
