@@ -3,6 +3,10 @@ import server/scenarios {
   CommandResult, main_host, read_file, run_command, start_command, write_file,
 }
 import system { FsError }
+import ./command/samples {
+  backup_string, one_string, repair_farm, repair_start, ring_farm, ring_start, safe_steps,
+  spare_string, split_string, unsafe_steps,
+}
 import ./farms
 import ./scenes { Framing }
 import ./viewer
@@ -67,40 +71,10 @@ fn permit_stop_in(text: Str) -> Text {
   entry
 }
 
-const farm = """
-  title Ring
-  bar West
-  source Grid to West
-  string A from West
-    breaker QA
-    ground GA
-    turbine A1
-    switch SA
-  string B from West
-    breaker QB
-    turbine B1
-  link A to B
-    switch L open
-
-  """
-
-const start = """
-  Ring
-
-  Starting state
-    Sections: 4 live, 0 isolated, 0 grounded.
-    Open points: L.
-    Closed ground switches: none.
-
-  """
-
-const safe_steps = "open QA\nopen SA\nclose GA"
-const unsafe_steps = "close L\nopen QA\nclose GA\nopen L"
-
 test "a safe sequence is printed to its end" {
-  with_sheet(farm + "open QA: Tell control.\nopen SA\nclose GA\nclose L\nclose L", () => {
+  with_sheet(ring_farm + "open QA: Tell control.\nopen SA\nclose GA\nclose L\nclose L", () => {
     expect run_command("in") == CommandResult {
-      stdout: start + """
+      stdout: ring_start + """
 
         Step 1 of 5: Open breaker QA
           Tell control.
@@ -124,11 +98,11 @@ test "a safe sequence is printed to its end" {
 }
 
 test "grounding a string that's fed through its backup link stops the sequence" {
-  with_sheet(farm + unsafe_steps, () => {
+  with_sheet(ring_farm + unsafe_steps, () => {
     expect run_command("in") == CommandResult {
       exit_code: 1,
       stderr: supply_stop,
-      stdout: start + """
+      stdout: ring_start + """
 
         Step 1 of 4: Close switch L
           No section changes state.
@@ -146,12 +120,12 @@ test "grounding a string that's fed through its backup link stops the sequence" 
 }
 
 test "a sheet that can't be used is refused before anything is printed" {
-  with_sheet(farm + "open QA\nopen QC", () => {
+  with_sheet(ring_farm + "open QA\nopen QC", () => {
     expect run_command("in") == refusal("in:15: nothing above this line is named QC")
     expect run_command("missing") == refusal("missing: no such file or folder")
     write_file("in", "")
     expect run_command("in") == refusal("in: the sheet has no bar")
-    write_file("in", farm.replace("ground GA", "ground GA closed"))
+    write_file("in", ring_farm.replace("ground GA", "ground GA closed"))
     expect run_command("in") == refusal(
       "in: the starting positions connect source Grid to ground through GA, by way of QA"
     )
@@ -159,7 +133,7 @@ test "a sheet that can't be used is refused before anything is printed" {
 }
 
 test "a panel is saved for the start and each step, and none after a stop" {
-  with_sheet(farm + "open QA\nclose GA\nclose L\nopen L", () => {
+  with_sheet(ring_farm + "open QA\nclose GA\nclose L\nopen L", () => {
     expect run_command("in --out out").exit_code == 1
     expect saved("step-00.svg").contains("<title>Starting state</title>")
     expect saved("step-02.svg").contains("Now grounded: A1, cable SA/L.")
@@ -170,25 +144,25 @@ test "a panel is saved for the start and each step, and none after a stop" {
 }
 
 test "an earlier run's panels are removed, and other files are left" {
-  with_sheet(farm + "open QA\nopen QB", () => {
+  with_sheet(ring_farm + "open QA\nopen QB", () => {
     expect run_command("in -o out").exit_code == 0
     write_file("out/step-notes.svg", "mine")
-    write_file("in", farm + "close GA\nopen QB")
+    write_file("in", ring_farm + "close GA\nopen QB")
     expect run_command("in -o out").exit_code == 1
     expect read_file("out/step-02.svg") is none and saved("step-notes.svg") == "mine"
 
-    write_file("out/step-09.svg", farm)
+    write_file("out/step-09.svg", ring_farm)
     expect run_command("out/step-09.svg -o out") == refusal("a panel would replace out/step-09.svg")
-    expect saved("step-09.svg") == farm
+    expect saved("step-09.svg") == ring_farm
   })
 }
 
 test "a folder that can't be made is reported" {
-  with_sheet(farm, () => { expect run_command("in -o in").exit_code == 3 })
+  with_sheet(ring_farm, () => { expect run_command("in -o in").exit_code == 3 })
 }
 
 test "names and notes can't inject markup" {
-  with_sheet(farm + "switch <b>&\nopen <b>&: </svg>", () => {
+  with_sheet(ring_farm + "switch <b>&\nopen <b>&: </svg>", () => {
     expect run_command("in -o out").exit_code == 0
     svg = saved("step-01.svg")
     expect svg.contains("&lt;b&gt;&amp;")
@@ -216,7 +190,7 @@ const long_steps = "string C from West\n"
   + "open SC11\nopen QA\nclose L"
 
 test "equipment keeps its coordinates as the window moves" {
-  with_sheet(farm + long_steps, () => {
+  with_sheet(ring_farm + long_steps, () => {
     expect run_command("in -o out").exit_code == 0
     everything = labels_in("step-00.svg")
     for name in ["step-01.svg", "step-02.svg", "step-03.svg"] {
@@ -230,7 +204,7 @@ test "equipment keeps its coordinates as the window moves" {
 }
 
 test "with --whole, it keeps its place on the page too" {
-  with_sheet(farm + long_steps, () => {
+  with_sheet(ring_farm + long_steps, () => {
     expect run_command("in -o out --whole").exit_code == 0
     for name in ["step-01.svg", "step-02.svg", "step-03.svg"] {
       expect diagram_in(name).0 == diagram_in("step-00.svg").0
@@ -265,10 +239,10 @@ test "what's saved and printed is each scene in turn" (seed: u64, framing: Frami
 }
 
 test "a sheet that's refused leaves an earlier run's panels as they were" {
-  with_sheet(farm + "open QA", () => {
+  with_sheet(ring_farm + "open QA", () => {
     expect run_command("in -o out").exit_code == 0
     before = ["step-00.svg", "step-01.svg"].map(saved)
-    for text in [farm + "open QC", farm.replace("ground GA", "ground GA closed")] {
+    for text in [ring_farm + "open QC", ring_farm.replace("ground GA", "ground GA closed")] {
       write_file("in", text)
       ran = run_command("in -o out")
       expect ran.exit_code == 2 and ran.stdout.is_empty()
@@ -278,9 +252,9 @@ test "a sheet that's refused leaves an earlier run's panels as they were" {
 }
 
 test "whichever change to the disk fails, that's reported, or else the panels are all right" {
-  with_sheet(farm + "open QA\nopen QB\nopen SA", () => {
+  with_sheet(ring_farm + "open QA\nopen QB\nopen SA", () => {
     names = List.filled_by(4, number => "out/step-0{number}.svg")
-    write_file("short", farm + "close GA\nopen QB")
+    write_file("short", ring_farm + "close GA\nopen QB")
     expect run_command("short -o out").exit_code == 1
     expected = names.map(name => read_file(name))
     expect run_command("in -o out").exit_code == 0
@@ -297,7 +271,7 @@ test "whichever change to the disk fails, that's reported, or else the panels ar
 }
 
 test "a full disk is reported" {
-  with_sheet(farm + "open QA", () => {
+  with_sheet(ring_farm + "open QA", () => {
     main_host().edit_disk(disk => disk.free_bytes = 100)
     expect run_command("in -o out") == CommandResult {
       exit_code: 3,
@@ -308,7 +282,7 @@ test "a full disk is reported" {
 }
 
 test "a reader that leaves costs no panel, and doesn't hide a stop" {
-  with_sheet(farm + unsafe_steps, () => {
+  with_sheet(ring_farm + unsafe_steps, () => {
     names = List.filled_by(4, number => "step-0{number}.svg")
     expect run_command("in -o out").exit_code == 1
     before = names.map(saved)
@@ -365,7 +339,7 @@ fn expect_same_panels(text: Str, arguments: Str, pick: Size, reason: FsError) {
 }
 
 test "whichever print fails, the same panels are saved, no more is printed, and that's reported" {
-  text = farm + each(safe_steps, unsafe_steps)
+  text = ring_farm + each(safe_steps, unsafe_steps)
   expect_same_panels(text, each("in -o out", "in -o out --whole"), each(0..5), :closed)
 }
 
@@ -375,7 +349,7 @@ test "that holds for any farm, and any reason" (seed: u64, pick: u8, reason: FsE
 }
 
 test "without --out, the run ends at the print that fails" {
-  (text, number) = (farm + each(safe_steps, unsafe_steps), each(0..5))
+  (text, number) = (ring_farm + each(safe_steps, unsafe_steps), each(0..5))
   expect aftermath(text, "in", FailingPrint { number }).ran == CommandResult {
     exit_code: 3,
     stdout: printed_before(number, aftermath(text, "in").ran.stdout),
@@ -385,8 +359,9 @@ test "without --out, the run ends at the print that fails" {
 
 test "a failed change to the disk ends the run in the same way, even if printing had failed" {
   change = each(0..20)
-  alone = aftermath(farm + unsafe_steps, "in -o out", failing_change: change)
-  both = aftermath(farm + unsafe_steps, "in -o out", FailingPrint { number: each(0..5) }, change)
+  alone = aftermath(ring_farm + unsafe_steps, "in -o out", failing_change: change)
+  both =
+    aftermath(ring_farm + unsafe_steps, "in -o out", FailingPrint { number: each(0..5) }, change)
   expect both.ran.exit_code == 3 and both.files == alone.files
   if alone.ran.exit_code == 3 {
     expect both.ran.stderr == alone.ran.stderr and both.ran.stderr.count("\n") == 1
@@ -419,24 +394,7 @@ test "a wide farm's panels say that the thumbnail is an overview, and its words 
 }
 
 test "a small farm's panels don't say so" {
-  text = """
-    title Backfeed
-    bar West
-    source Grid to West
-    string A from West
-    breaker QA
-    ground GA
-    turbine A1
-    string B from West
-    breaker QB
-    turbine B1
-    link A to B
-    switch L open
-    close L
-    open QA
-    close GA
-    open L
-    """
+  text = "title Backfeed\n{one_string}{backup_string}switch L open\n{unsafe_steps}"
 
   with_sheet(text, () => {
     expect run_command("in --out out") == CommandResult {
@@ -554,18 +512,7 @@ test "supply passes backward through a transformer" {
 }
 
 test "a turbine isn't a source" {
-  text = """
-    title Turbines are not sources
-    bar West
-    source Grid to West
-    string A from West
-    breaker QA
-    ground GA
-    turbine A1
-    turbine A2
-    open QA
-    close GA
-    """
+  text = "title Turbines are not sources\n{one_string}turbine A2\nopen QA\nclose GA"
 
   with_sheet(text, () => {
     expect run_command("in") == CommandResult {
@@ -596,36 +543,6 @@ test "a folder that can't be made is named, and nothing is printed" {
     expect ran.stderr.starts_with("switching: the output is incomplete: taken")
   })
 }
-
-const repair_farm = """
-  title Cable repair
-  bar West
-  source Grid to West
-  string A from West
-    breaker QA
-    turbine A1
-    switch SA1
-    ground GA1
-    ground GA2
-    switch SA2
-    turbine A2
-  string B from West
-    breaker QB
-    turbine B1
-  link A to B
-    switch LAB open
-
-  """
-
-const repair_start = """
-  Cable repair
-
-  Starting state
-    Sections: 5 live, 0 isolated, 0 grounded.
-    Open points: LAB.
-    Closed ground switches: none.
-
-  """
 
 const transformer_farm = """
   title Transformer work
@@ -722,7 +639,7 @@ test "a permit's zone goes through a transformer, but its ground doesn't" {
 }
 
 test "the permits still in force are printed last, and the loss of that line is reported" {
-  text = farm + safe_steps + "\npermit P2 at A1\npermit P1 at GA"
+  text = ring_farm + safe_steps + "\npermit P2 at A1\npermit P1 at GA"
   expect aftermath(text, "in").ran.stdout.ends_with("GA.\n\nPermits still in force: P2, P1.\n")
   expect_same_panels(text, "in -o out", each(0..8), :closed)
 }
@@ -1038,16 +955,7 @@ test "permits on a transformer and a bar overlap, and those left in force are na
 }
 
 test "the switch that a crew is working on can't be operated" {
-  text = """
-    bar W
-    source Grid to W
-    string A from W
-    breaker QA
-    ground GA
-    turbine A1
-    switch SA
-    ground GB
-    turbine A2
+  text = split_string + """
     open QA
     close GA
     close GB
@@ -1487,9 +1395,6 @@ test "a restore stops at a locked switch, and cancels no permit" {
       """
 }
 
-const spare_string =
-  "string C from West\nbreaker QC open\nground GC closed\n" + "switch SC open\nturbine C1\n"
-
 test "a restore stops before it takes the ground off the work" {
   expect permit_stop_in(repair_farm + spare_string + "close SC\npermit P1 at C1\nrestore") == """
     Step 3 of 3: Open switch SC
@@ -1515,7 +1420,7 @@ test "a permit that isn't in a restore's way stays in force" {
 }
 
 test "a restore with nothing to reverse is a mistake even after a step that would stop" {
-  with_sheet(farm + "close GA\nrestore\nrestore", () => {
+  with_sheet(ring_farm + "close GA\nrestore\nrestore", () => {
     expect run_command("in") == refusal("in:16: there's nothing to restore")
   })
 }
@@ -1535,21 +1440,7 @@ test "the help mentions every kind of stop" {
 }
 
 test "a link switch whose name was left out is refused, even with capitals" {
-  text = """
-    bar W
-    source Grid to W
-    string A from W
-    breaker QA
-    ground GA
-    turbine A1
-    switch SA
-    turbine A2
-    string B from W
-    breaker QB
-    turbine B1
-    link A to B
-
-    """
+  text = "{one_string}switch SA\nturbine A2\n{backup_string}"
 
   with_sheet(text + "switch Open\nopen QA\n", () => {
     expect run_command("in") == refusal("in:13: expected a name before `Open`")
@@ -1588,16 +1479,7 @@ fn lines_with(words: [Str], name: Str) -> List<(Text, Bool)> {
 }
 
 test "a Hebrew note reads from right to left, and is printed as it was written" {
-  text = """
-    bar W
-    source Grid to W
-    string A from W
-    breaker QA
-    ground GA
-    turbine A1
-    switch SA
-    ground GB
-    turbine A2
+  text = split_string + """
     open QA
     close GA: הפעל את QA לפני GA
     restore: הפעל את GA לפני QA
