@@ -6,8 +6,8 @@ import ./farms
 import ./scenes { Framing }
 import ./viewer
 import ./command/samples {
-  backup_string, one_string, repair_farm, repair_start, ring_farm, ring_start, spare_string,
-  split_string, unsafe_steps,
+  backup_string, one_string, repair_farm, repair_start, restore_farm, restore_start, ring_farm,
+  ring_start, spare_string, split_string, unsafe_steps,
 }
 
 with scenarios
@@ -54,7 +54,7 @@ pub fn files_under(prefix: Str) -> Map<Text, List<u8>> {
 pub const supply_stop = "switching: stopped at a step that would connect a supply to ground\n"
 const permit_stop = "switching: stopped at a step that breaks the permit rules\n"
 
-fn refusal(message: Str) -> CommandResult {
+pub fn refusal(message: Str) -> CommandResult {
   CommandResult { exit_code: 2, stderr: "switching: {message}\n" }
 }
 
@@ -115,19 +115,6 @@ test "grounding a string that's fed through its backup link stops the sequence" 
 
         """,
     }
-  })
-}
-
-test "a sheet that can't be used is refused before anything is printed" {
-  with_sheet(ring_farm + "open QA\nopen QC", () => {
-    expect run_command("in") == refusal("in:15: nothing above this line is named QC")
-    expect run_command("missing") == refusal("missing: no such file or folder")
-    write_file("in", "")
-    expect run_command("in") == refusal("in: the sheet has no bar")
-    write_file("in", ring_farm.replace("ground GA", "ground GA closed"))
-    expect run_command("in") == refusal(
-      "in: the starting positions connect source Grid to ground through GA, by way of QA"
-    )
   })
 }
 
@@ -230,19 +217,6 @@ test "what's saved and printed is each scene in turn" (seed: u64, framing: Frami
     expect_scenes_saved(scenes.showroom, framing)
     expect_scenes_saved(scenes.permit_showroom, framing)
     expect_scenes_saved(farms.busy_plan(seed).safe_farm().text, framing)
-  })
-}
-
-test "a sheet that's refused leaves an earlier run's panels as they were" {
-  with_sheet(ring_farm + "open QA", () => {
-    expect run_command("in -o out").exit_code == 0
-    before = ["step-00.svg", "step-01.svg"].map(saved)
-    for text in [ring_farm + "open QC", ring_farm.replace("ground GA", "ground GA closed")] {
-      write_file("in", text)
-      ran = run_command("in -o out")
-      expect ran.exit_code == 2 and ran.stdout.is_empty()
-      expect ["step-00.svg", "step-01.svg"].map(saved) == before
-    }
   })
 }
 
@@ -932,15 +906,6 @@ test "an open breaker that's worked on is locked until the last permit that hold
   })
 }
 
-test "cancelling a permit twice is a mistake in the sheet" {
-  with_sheet(repair_farm + "open SA1\nclose GA1\npermit P1 at GA1\ncancel P1\ncancel P1\n", () => {
-    expect run_command("in") == refusal("in:21: P1 is already cancelled")
-  })
-}
-
-const restore_farm = repair_farm.replace("Grid to West\n", "Grid to West\n  breaker Q1\n")
-const restore_start = repair_start.replace("5 live", "6 live")
-
 test "a restore reverses each step, last first, and its note goes on the first of them" {
   steps = """
     open QA
@@ -1219,14 +1184,6 @@ test "a restore's steps are counted even if the sequence stops before them" {
   })
 }
 
-test "a restore with nothing to reverse, or with more than a note, is a mistake" {
-  with_sheet(restore_farm + "open QA\nrestore\nclose QA\nrestore\n", () => {
-    expect run_command("in") == refusal("in:21: there's nothing to restore")
-    write_file("in", restore_farm + "open QA\nrestore QA\n")
-    expect run_command("in") == refusal("in:19: expected `restore` or `restore: NOTE`")
-  })
-}
-
 test "a restore prints and saves just what its steps would if they were written out" {
   steps = "open SA1\nclose GA1\npermit P1 at A2\n" + each("cancel P1", "open QB") + "\n"
   by_hand = if steps.contains("QB") {
@@ -1281,12 +1238,6 @@ test "a permit that isn't in a restore's way stays in force" {
   })
 }
 
-test "a restore with nothing to reverse is a mistake even after a step that would stop" {
-  with_sheet(ring_farm + "close GA\nrestore\nrestore", () => {
-    expect run_command("in") == refusal("in:16: there's nothing to restore")
-  })
-}
-
 test "the help mentions every kind of stop" {
   with_sheet("", () => {
     help = run_command("--help").stdout.words().list().join(" ")
@@ -1299,38 +1250,6 @@ test "the help mentions every kind of stop" {
       expect help.contains(stop)
     }
   })
-}
-
-test "a link switch whose name was left out is refused, even with capitals" {
-  text = "{one_string}switch SA\nturbine A2\n{backup_string}"
-
-  with_sheet(text + "switch Open\nopen QA\n", () => {
-    expect run_command("in") == refusal("in:13: expected a name before `Open`")
-    write_file("in", text + "switch LAB open\nground CLOSED\nopen QA\n")
-    expect run_command("in") == refusal("in:14: expected a name before `CLOSED`")
-  })
-}
-
-test "a turbine, or a switch whose position follows, may still have such a name" {
-  with_sheet(
-    "bar W\nsource Grid to W\nstring A from W\nswitch Open open\nturbine Closed\nclose Open\n",
-    () => {
-      expect run_command("in") == CommandResult {
-        stdout: """
-          Switching sheet
-
-          Starting state
-            Sections: 1 live, 1 isolated, 0 grounded.
-            Open points: Open.
-            Closed ground switches: none.
-
-          Step 1 of 1: Close switch Open
-            Now live: Closed.
-
-          """,
-      }
-    },
-  )
 }
 
 // The lines of a panel that have one of these words, and whether each reads from right to left.

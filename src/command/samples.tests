@@ -76,3 +76,7 @@ pub const repair_start = """
     Closed ground switches: none.
 
   """
+
+// The repair farm, with a breaker at its source.
+pub const restore_farm = repair_farm.replace("Grid to West\n", "Grid to West\n  breaker Q1\n")
+pub const restore_start = repair_start.replace("5 live", "6 live")
