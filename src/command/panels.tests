@@ -1,7 +1,7 @@
 // The panels that --out saves.
 import server/scenarios { CommandResult, read_file, run_command, write_file }
 import ../farms
-import ../main { refusal, saved, supply_stop, with_sheet }
+import ../main { saved, supply_stop, with_sheet }
 import ../scenes { Framing }
 import ../viewer
 import ./samples { backup_string, one_string, ring_farm, split_string, unsafe_steps }
@@ -78,10 +78,6 @@ test "an earlier run's panels are removed, and other files are left" {
     write_file("in", ring_farm + "close GA\nopen QB")
     expect run_command("in -o out").exit_code == 1
     expect read_file("out/step-02.svg") is none and saved("step-notes.svg") == "mine"
-
-    write_file("out/step-09.svg", ring_farm)
-    expect run_command("out/step-09.svg -o out") == refusal("a panel would replace out/step-09.svg")
-    expect saved("step-09.svg") == ring_farm
   })
 }
 

@@ -1,7 +1,9 @@
 // Sheets that are refused before any step is played. sheet.tests has each kind of mistake.
 import server/scenarios { CommandResult, run_command, write_file }
 import ../main { refusal, saved, with_sheet }
-import ./samples { backup_string, one_string, repair_farm, restore_farm, ring_farm }
+import ./samples {
+  backup_string, one_string, repair_farm, restore_farm, ring_farm, spare_string, two_bar_farm,
+}
 
 with scenarios
 
@@ -28,6 +30,28 @@ test "a sheet that's refused leaves an earlier run's panels as they were" {
       expect ran.exit_code == 2 and ran.stdout.is_empty()
       expect ["step-00.svg", "step-01.svg"].map(saved) == before
     }
+  })
+}
+
+test "starting positions that ground a supply are refused before the folder is made" {
+  with_sheet(two_bar_farm.replace("ground GA", "ground GA closed") + "open QA\n", () => {
+    expect run_command("in --out out") == refusal(
+      "in: the starting positions connect source North to ground through GA, by way of QN, QA"
+    )
+
+    // If the folder had been made, reading it as a sheet would fail in another way.
+    expect run_command("out") == refusal("out: no such file or folder")
+  })
+}
+
+test "a sheet that has a panel's name is refused and left as it was, even beside real panels" {
+  text = one_string + spare_string + "open QA\n"
+  name = each("step-01.svg", "step-09.svg")
+  with_sheet(text, () => {
+    if each(false, true) { expect run_command("in --out out").exit_code == 0 }
+    write_file("out/{name}", text)
+    expect run_command("out/{name} --out out") == refusal("a panel would replace out/{name}")
+    expect saved(name) == text
   })
 }
 

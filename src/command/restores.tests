@@ -1,7 +1,7 @@
 // The steps that a `restore` line stands for, and how permits stop them.
 import server/scenarios { CommandResult, run_command, write_file }
-import ../main { files_under, permit_stop_in, supply_stop, with_sheet }
-import ./samples { repair_farm, restore_farm, restore_start, spare_string }
+import ../main { files_under, permit_stop, permit_stop_in, supply_stop, with_sheet }
+import ./samples { one_string, repair_farm, restore_farm, restore_start, spare_string }
 
 with scenarios
 
@@ -302,6 +302,51 @@ test "a permit's issue and its cancellation aren't reversed" {
   })
 }
 
+test "a restore undoes the steps that it can before a lock stops it" {
+  text = one_string
+    + spare_string
+    + "open QA\nclose GA\npermit P1 at A1\nclose SC\nrestore: The permit is still out."
+
+  with_sheet(text, () => {
+    expect run_command("in --out out") == CommandResult {
+      exit_code: 1,
+      stderr: permit_stop,
+      stdout: """
+        Switching sheet
+
+        Starting state
+          Sections: 2 live, 1 isolated, 1 grounded.
+          Open points: QC, SC.
+          Closed ground switches: GC.
+
+        Step 1 of 7: Open breaker QA
+          Now isolated: A1.
+
+        Step 2 of 7: Close ground switch GA
+          Now grounded: A1.
+
+        Step 3 of 7: Issue permit P1
+          Work area: A1.
+          Locked open: QA.
+          Locked closed: GA.
+
+        Step 4 of 7: Close switch SC
+          Now grounded: C1.
+
+        Step 5 of 7: Open switch SC
+          Undoes step 4. The permit is still out.
+          Now isolated: C1.
+
+        Step 6 of 7: Open ground switch GA
+          Undoes step 2.
+          STOP: GA is locked under P1.
+          GA stays closed, and the sequence ends here.
+
+        """,
+    }
+  })
+}
+
 test "a restore stops at a locked switch, and cancels no permit" {
   expect permit_stop_in(repair_farm + "open SA1\nclose GA1\npermit P1 at A2\nopen QB\nrestore")
     == """
@@ -314,13 +359,36 @@ test "a restore stops at a locked switch, and cancels no permit" {
 }
 
 test "a restore stops before it takes the ground off the work" {
-  expect permit_stop_in(repair_farm + spare_string + "close SC\npermit P1 at C1\nrestore") == """
-    Step 3 of 3: Open switch SC
-      Undoes step 1.
-      STOP: this would take the ground off the work under P1.
-      SC stays closed, and the sequence ends here.
+  text = one_string + spare_string + "close SC\npermit P1 at C1\nrestore"
 
-    """
+  with_sheet(text, () => {
+    expect run_command("in") == CommandResult {
+      exit_code: 1,
+      stderr: permit_stop,
+      stdout: """
+        Switching sheet
+
+        Starting state
+          Sections: 2 live, 1 isolated, 1 grounded.
+          Open points: QC, SC.
+          Closed ground switches: GC.
+
+        Step 1 of 3: Close switch SC
+          Now grounded: C1.
+
+        Step 2 of 3: Issue permit P1
+          Work area: C1.
+          Locked open: QC.
+          Locked closed: GC.
+
+        Step 3 of 3: Open switch SC
+          Undoes step 1.
+          STOP: this would take the ground off the work under P1.
+          SC stays closed, and the sequence ends here.
+
+        """,
+    }
+  })
 }
 
 test "a restore stops at the switch that a crew is working on" {
@@ -330,9 +398,33 @@ test "a restore stops at the switch that a crew is working on" {
 }
 
 test "a permit that isn't in a restore's way stays in force" {
-  with_sheet(repair_farm + spare_string + "permit P1 at GC\nopen QB\nrestore", () => {
-    ran = run_command("in")
-    expect ran.exit_code == 0
-    expect ran.stdout.ends_with("Undoes step 2.\n  Now live: B1.\n\nPermits still in force: P1.\n")
+  text = one_string + spare_string + "permit P1 at GC\nopen QA\nrestore"
+
+  with_sheet(text, () => {
+    expect run_command("in") == CommandResult {
+      stdout: """
+        Switching sheet
+
+        Starting state
+          Sections: 2 live, 1 isolated, 1 grounded.
+          Open points: QC, SC.
+          Closed ground switches: GC.
+
+        Step 1 of 3: Issue permit P1
+          Work area: cable QC/SC.
+          Locked open: QC, SC.
+          Locked closed: GC.
+
+        Step 2 of 3: Open breaker QA
+          Now isolated: A1.
+
+        Step 3 of 3: Close breaker QA
+          Undoes step 2.
+          Now live: A1.
+
+        Permits still in force: P1.
+
+        """,
+    }
   })
 }

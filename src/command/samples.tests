@@ -80,3 +80,24 @@ pub const repair_start = """
 // The repair farm, with a breaker at its source.
 pub const restore_farm = repair_farm.replace("Grid to West\n", "Grid to West\n  breaker Q1\n")
 pub const restore_start = repair_start.replace("5 live", "6 live")
+
+// Each bar has a source of its own, and the tie between them is open.
+pub const two_bar_farm = """
+  title Bar transfer
+  bar West
+  bar East
+  source North to West
+    breaker QN
+  source South to East
+    breaker QS
+  tie West to East
+    breaker QT open
+  string A from West
+    breaker QA
+    ground GA
+    turbine A1
+  string B from East
+    breaker QB
+    turbine B1
+
+  """
