@@ -66,9 +66,9 @@ pub spec fn is_tied_to_ground(devices: [Device], section: Int) -> Bool {
   has_path(switch_edges(devices), ground_sections(devices), section)
 }
 
-// Whether a path of closed switches and transformers leads from the area to the section.
-pub spec fn is_joined(devices: [Device], area: [Size], section: Int) -> Bool {
-  has_path(supply_edges(devices), area, section)
+// Whether a path of closed switches and transformers leads to the section from one of `starts`.
+pub spec fn is_joined(devices: [Device], starts: [Size], section: Int) -> Bool {
+  has_path(supply_edges(devices), starts, section)
 }
 
 pub spec fn has_short(devices: [Device]) -> Bool {
@@ -104,14 +104,16 @@ pub fn Device.carries_supply(self) -> Bool { @kind == :transformer or @carries_g
 fn Device.is_grounding(self) -> Bool { @kind == :ground and @position == :closed }
 fn Device.edge(self) -> Edge { Edge { a: @from, b: @to } }
 
-// Returns a flag for each section, which is set if a supply in the area would reach it.
-pub fn Circuit.joined_to(self, area: [Size]) -> List<Bool> {
-  require area.all(section => section < @section_count)
+// Returns a flag for each section, which is set if a supply in one of `starts` would reach it.
+pub fn Circuit.joined_to(self, starts: [Size]) -> List<Bool> {
+  require starts.all(section => section < @section_count)
   claim result.size == @section_count
-  claim every section in 0..@section_count { result[section] == is_joined(@devices, area, section) }
+  claim every section in 0..@section_count {
+    result[section] == is_joined(@devices, starts, section)
+  }
 
   edges = @devices.filter(device => device.carries_supply()).map(device => device.edge())
-  reach.reached(@section_count, edges, area)
+  reach.reached(@section_count, edges, starts)
 }
 
 fn Circuit.states(self) -> List<State> {
@@ -222,29 +224,29 @@ pub proof fn opening_is_safe(devices: [Device], switch: Size) {
   }
 }
 
-// All that's joined to a dead area has no source in it, and nothing closed leads out of it.
-pub proof fn zone_is_sealed(board: Board, area: [Size]) {
+// All that's joined to dead sections has no source in it, and nothing closed leads out of it.
+pub proof fn zone_is_sealed(board: Board, starts: [Size]) {
   spec devices = board.circuit.devices
 
-  require every section in area {
+  require every section in starts {
     section < board.states.size and board.states[section] != :live
   }
 
   claim every device in devices {
     if conducts_supply(device) {
-      is_joined(devices, area, device.from) == is_joined(devices, area, device.to)
+      is_joined(devices, starts, device.from) == is_joined(devices, starts, device.to)
     }
   } by {
     if conducts_supply(device) {
-      reach.ends_are_alike(supply_edges(devices), area, device.edge())
+      reach.ends_are_alike(supply_edges(devices), starts, device.edge())
     }
   }
 
   claim every device in devices {
-    if device.kind == :source { not is_joined(devices, area, device.from) }
+    if device.kind == :source { not is_joined(devices, starts, device.from) }
   }
 
-  // A path from the area begins on a dead section, and no step can take it to a live one.
+  // A path from `starts` begins on a dead section, and no step can take it to a live one.
   is_dead = board.states.map(state => state != :live)
   prove every edge in supply_edges(devices) { is_dead[edge.a] == is_dead[edge.b] } by {
     reach.ends_are_alike(supply_edges(devices), source_sections(devices), edge)
@@ -252,29 +254,29 @@ pub proof fn zone_is_sealed(board: Board, area: [Size]) {
 
   reach.starts_have_paths(supply_edges(devices), source_sections(devices))
   prove every device in devices {
-    if is_joined(devices, area, device.from) { is_dead[device.from] }
+    if is_joined(devices, starts, device.from) { is_dead[device.from] }
   }
 }
 
-// No supply reaches an area for as long as that stays true of what was joined to it.
-pub proof fn supply_stays_outside(board: Board, area: [Size], later: [Device]) {
+// No supply reaches those sections for as long as that stays true of what was joined to them.
+pub proof fn supply_stays_outside(board: Board, starts: [Size], later: [Device]) {
   spec (devices, count) = (board.circuit.devices, board.circuit.section_count)
 
-  require every section in area { section < count }
+  require every section in starts { section < count }
   require every device in later {
     device.from < count
       and device.to < count
       and (if conducts_supply(device) {
-        is_joined(devices, area, device.from) == is_joined(devices, area, device.to)
+        is_joined(devices, starts, device.from) == is_joined(devices, starts, device.to)
       })
-      and (if device.kind == :source { not is_joined(devices, area, device.from) })
+      and (if device.kind == :source { not is_joined(devices, starts, device.from) })
   }
 
-  claim every section in area { not is_supplied(later, section) }
+  claim every section in starts { not is_supplied(later, section) }
 
-  is_outside = range_list(0, count).map(section => not is_joined(devices, area, section))
-  reach.starts_have_paths(supply_edges(devices), area)
-  prove every section in area { not is_supplied(later, section) } by {
+  is_outside = range_list(0, count).map(section => not is_joined(devices, starts, section))
+  reach.starts_have_paths(supply_edges(devices), starts)
+  prove every section in starts { not is_supplied(later, section) } by {
     if is_supplied(later, section) {
       reach.paths_stay_inside(supply_edges(later), source_sections(later), is_outside, section)
     }

@@ -22,20 +22,30 @@ pub fn focus(frame: Frame) -> Focus {
     every section in changed { result.sections.has(section) }
   }
 
+  claim if frame.event is some(event) and event.outcome is :issued(permit) | :cancelled(permit) {
+    every lock in permit.locks { result.equipment.has(lock.switch) }
+  }
+
+  claim if frame.refusal() is some(:locked(under) | :loses_ground(under)) {
+    every permit in under {
+      every section in permit.area.sections { result.sections.has(section) }
+    }
+  }
+
   event = frame.event else return Focus {}
   operated: List<Size> = if event.step.switch() is some(switch) { [switch] } else { [] }
   match event.outcome {
     :moved(changed) => Focus { sections: Set.of(changed), equipment: operated }
     :already_there => Focus { equipment: operated }
     :issued(permit) | :cancelled(permit) => Focus {
-      sections: Set.of(permit.area),
-      equipment: operated + permit.locks,
+      sections: Set.of(permit.area.sections),
+      equipment: operated + permit.locks.map(lock => lock.switch),
     }
     :refused(:locked(under) | :loses_ground(under)) => Focus {
-      sections: Set.of(under.flat_map(permit => permit.area)),
+      sections: Set.of(under.flat_map(permit => permit.area.sections)),
       equipment: operated,
     }
-    :refused(:not_grounded(area)) => Focus { sections: Set.of(area), equipment: operated }
+    :refused(:not_grounded(area)) => Focus { sections: Set.of(area.sections), equipment: operated }
     :refused(:short(short)) => Focus {
       sections: Set.of(short.sections),
       equipment: operated + [short.source, short.ground],
@@ -94,16 +104,23 @@ pub spec fn shows_step(window: Rect, diagram: Diagram, frame: Frame) -> Bool {
   shows_switch and match event.outcome {
     :moved(changed) => shows_sections(window, diagram, devices, changed)
     :already_there => true
-    :issued(permit) | :cancelled(permit) => shows_sections(window, diagram, devices, permit.area)
-      and every lock in permit.locks { shows_equipment(window, diagram, lock) }
+    :issued(permit) | :cancelled(permit) => shows_sections(
+      window, diagram, devices, permit.area.sections,
+    ) and every lock in permit.locks { shows_equipment(window, diagram, lock.switch) }
     :refused(:locked(under) | :loses_ground(under)) => every permit in under {
-      shows_sections(window, diagram, devices, permit.area)
+      shows_sections(window, diagram, devices, permit.area.sections)
     }
-    :refused(:not_grounded(area)) => shows_sections(window, diagram, devices, area)
+    :refused(:not_grounded(area)) => shows_sections(window, diagram, devices, area.sections)
     :refused(:short(short)) => shows_sections(window, diagram, devices, short.sections)
       and shows_equipment(window, diagram, short.source)
       and shows_equipment(window, diagram, short.ground)
   }
+}
+
+// A window that shows all that's in the step's focus shows the step.
+proof fn focus_is_enough(window: Rect, diagram: Diagram, frame: Frame) {
+  require every area in subject_areas(diagram, frame) { shows(window, area) }
+  claim shows_step(window, diagram, frame)
 }
 
 // A locked switch that lost its padlock to the window's edge would look free to move.
@@ -132,7 +149,7 @@ pub fn whole_page(diagram: Diagram) -> Rect {
 
 // The starting panel shows the whole farm, and a step's shows it with some of its surroundings.
 pub fn window(diagram: Diagram, frame: Frame) -> Rect {
-  claim shows_step(result, diagram, frame)
+  claim shows_step(result, diagram, frame) by { focus_is_enough(result, diagram, frame) }
   claim shows_whole_locks(result, diagram, frame)
   claim if frame.event is none { result == whole_page(diagram) }
 

@@ -13,7 +13,7 @@ const hatch_lean = 3  // how far each end of a hatch line is along the cable fro
 // Hatches the work areas. It goes under the drawing, so that their state still shows.
 pub fn work_areas(diagram: Diagram, frame: Frame, window: Rect) -> Html {
   if frame.permits.is_empty() { return "" }
-  sections = Set.of(frame.permits.flat_map(permit => permit.area))
+  sections = Set.of(frame.permits.flat_map(permit => permit.area.sections))
   shapes = diagram.strokes
     .filter(stroke => sections.has(stroke.section) and window.touches(stroke.shape.area()))
     .map(stroke => stroke.shape)

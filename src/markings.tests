@@ -143,7 +143,7 @@ fn expect_work_areas_hatched(text: Str, framing: Framing) {
   each_scene(
     text,
     framing,
-    scene => expect_hatched(scene, scene.frame.permits.flat_map(permit => permit.area)),
+    scene => expect_hatched(scene, scene.frame.permits.flat_map(permit => permit.area.sections)),
   )
 }
 

@@ -171,12 +171,12 @@ fn expect_true_highlight(scene: Scene) {
       :moved(changed) => sections = changed
       :already_there => {}
       :issued(permit) | :cancelled(permit) => {
-        sections = permit.area
-        boxed = permit.locks
+        sections = permit.area.sections
+        boxed = permit.locks.map(lock => lock.switch)
       }
       :refused(:locked(under) | :loses_ground(under)) =>
-        sections = under.flat_map(permit => permit.area)
-      :refused(:not_grounded(area)) => sections = area
+        sections = under.flat_map(permit => permit.area.sections)
+      :refused(:not_grounded(area)) => sections = area.sections
       :refused(:short(short)) => {
         sections = short.sections
         boxed.extend([short.source, short.ground])

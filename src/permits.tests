@@ -6,7 +6,7 @@ fn locks_on(runs: Str) -> Text? {
   parsed = sheet.parse("bar W\nsource Grid to W\n{runs}\npermit P at Work")
   wired = wiring.wire(parsed)
   permit = try issue(Board(wired.circuit), 0, wired.work_areas[0])
-  permit.locks.map(at => parsed.equipment[at].name).join(" ")
+  permit.locks.map(lock => parsed.equipment[lock.switch].name).join(" ")
 }
 
 const cut_off = "string A from W\nbreaker Q open\nturbine Work\n"

@@ -16,7 +16,7 @@ pub type Refusal =
   | short(Short)
   | locked(under: List<Permit>)
   | loses_ground(under: List<Permit>)  // those whose work areas would no longer all be grounded
-  | not_grounded(area: List<Size>)     // the work area of a permit that isn't issued
+  | not_grounded(area: WorkArea)       // the work area of a permit that isn't issued
 
 // What one panel shows: the board and the permits in force after a step, or at the start if there's
 // no step. The permits are in the order that they were issued.
@@ -27,7 +27,11 @@ pub type Frame {
   pub readonly event: Event?,
 }
   claim every permit in @permits { permits.is_honored(@board, permit) }
-  claim every permit in @permits { permits.is_undisturbed(@board, permit) }
+  claim every permit in @permits {
+    if permits.worked_on(@board.circuit.devices, permit) is some(switch) {
+      permits.has_lock_on(permit.locks, switch)
+    }
+  }
 
 pub data Event { step: Step, outcome: Outcome }
 
@@ -47,8 +51,8 @@ spec fn must_stop(frame: Frame, action: Action, work_areas: [WorkArea]) -> Bool 
         or (devices.get(switch)?.position != position and permits.is_locked(frame.permits, switch))
         or any permit in frame.permits { permits.lacks_ground(moved, permit) }
     }
-    :issue(number) => work_areas.get(number) is some(work)
-      and not permits.is_all_grounded(frame.board, work.sections)
+    :issue(number) =>
+      work_areas.get(number) is some(area) and not permits.is_all_grounded(frame.board, area)
     :cancel(_) => false
   }
 }
@@ -67,7 +71,7 @@ fn perform(edit frame: Frame, step: Step, work_areas: [WorkArea]) -> Outcome {
       :issue(number) => frame.board == was.board
         and result is :issued(permit)
         and permit.number == number
-        and permits.is_for(permit, work_areas[number], was.board.circuit.devices)
+        and permit.area == work_areas[number]
         and permits.has_true_locks(was.board.circuit.devices, permit)
         and frame.permits == was.permits + [permit]
       :cancel(number) => frame.board == was.board
@@ -92,7 +96,14 @@ fn perform(edit frame: Frame, step: Step, work_areas: [WorkArea]) -> Outcome {
 
   claim every permit in was.permits {
     every lock in permit.locks {
-      frame.board.circuit.devices.get(lock) == was.board.circuit.devices.get(lock)
+      frame.board.circuit.devices.get(lock.switch) == was.board.circuit.devices.get(lock.switch)
+    }
+  }
+
+  // The harm to rule out is that a switch moves with the crew's hands in it.
+  claim every permit in was.permits {
+    if permits.worked_on(was.board.circuit.devices, permit) is some(switch) {
+      frame.board.circuit.devices.get(switch) == was.board.circuit.devices.get(switch)
     }
   }
 
@@ -103,9 +114,8 @@ fn perform(edit frame: Frame, step: Step, work_areas: [WorkArea]) -> Outcome {
   }
 }
 
-fn issue(edit frame: Frame, number: Size, work: WorkArea) -> Outcome {
-  permit =
-    permits.issue(frame.board, number, work) else return :refused(:not_grounded(work.sections))
+fn issue(edit frame: Frame, number: Size, area: WorkArea) -> Outcome {
+  permit = permits.issue(frame.board, number, area) else return :refused(:not_grounded(area))
   frame.permits.push(permit)
   :issued(permit)
 }
@@ -125,7 +135,7 @@ fn operate(edit frame: Frame, switch: Size, position: Position) -> Outcome {
       and permits.is_locked(was.permits, switch))
   claim (result is :refused(:short(_))) == (has_short(moved) and result is not :refused(:locked(_)))
   claim if result is :refused(:locked(under)) {
-    under == was.permits.filter(permit => permit.locks.has(switch))
+    under == was.permits.filter(permit => permits.has_lock_on(permit.locks, switch))
   }
 
   claim if result is :refused(:loses_ground(under)) {
@@ -139,7 +149,7 @@ fn operate(edit frame: Frame, switch: Size, position: Position) -> Outcome {
   }
 
   if frame.board.circuit.devices[switch].position == position { return :already_there }
-  holders = frame.permits.filter(permit => permit.locks.has(switch))
+  holders = frame.permits.filter(permit => permit.holds(switch))
   if not holders.is_empty() { return :refused(:locked(holders)) }
 
   proof circuit.opening_is_safe(frame.board.circuit.devices, switch)

@@ -1,6 +1,6 @@
 // Says in words what a frame shows, for the printed sheet and for the panels.
 import ./circuit { Short, State }
-import ./permits { Permit }
+import ./permits { Lock, Permit }
 import ./rehearsal { Event, Frame, Refusal }
 import ./sheet { Action, Sheet, Step }
 import ./wiring { Wiring }
@@ -25,7 +25,7 @@ pub fn account(sheet: Sheet, wiring: Wiring, frame: Frame) -> Account {
       list_line("Now {state.name}", sections_in(state, changed, wiring, frame))
     })
     :already_there => ["{name} is already {position_after(frame, step)}, so nothing changes."]
-    :issued(permit) => issue_findings(sheet, wiring, frame, permit)
+    :issued(permit) => issue_findings(sheet, wiring, permit)
     :cancelled(permit) => cancel_findings(sheet, frame, permit)
     :refused(refusal) => {
       sequel = if step.action is :issue(_) {
@@ -77,27 +77,28 @@ fn sections_in(state: State, sections: [Size], wiring: Wiring, frame: Frame) -> 
     .map(section => wiring.section_names[section])
 }
 
-fn switch_names(sheet: Sheet, switches: [Size]) -> List<Text> {
-  switches.map(at => sheet.equipment[at].name)
+fn lock_names(sheet: Sheet, locks: [Lock]) -> List<Text> {
+  locks.map(lock => sheet.equipment[lock.switch].name)
 }
 
 fn permit_names(sheet: Sheet, named: [Permit]) -> Text {
   named.map(permit => sheet.permits[permit.number].name).join(", ")
 }
 
-fn issue_findings(sheet: Sheet, wiring: Wiring, frame: Frame, permit: Permit) -> List<Text> {
-  devices = frame.board.circuit.devices
-  open = permit.locks.filter(at => devices[at].position == :open)
-  closed = permit.locks.filter(at => devices[at].position == :closed)
-  list_line("Work area", permit.area.map(section => wiring.section_names[section]))
-    + list_line("Locked open", switch_names(sheet, open))
-    + list_line("Locked closed", switch_names(sheet, closed))
+fn issue_findings(sheet: Sheet, wiring: Wiring, permit: Permit) -> List<Text> {
+  open = permit.locks.filter(lock => lock.position == :open)
+  closed = permit.locks.filter(lock => lock.position == :closed)
+  list_line("Work area", permit.area.sections.map(section => wiring.section_names[section]))
+    + list_line("Locked open", lock_names(sheet, open))
+    + list_line("Locked closed", lock_names(sheet, closed))
 }
 
 fn cancel_findings(sheet: Sheet, frame: Frame, permit: Permit) -> List<Text> {
   locked = permits.locked_switches(frame.permits)
-  list_line("Unlocked", switch_names(sheet, permit.locks.filter(at => not locked.has(at))))
-    + list_line("Still locked", switch_names(sheet, permit.locks.filter(at => locked.has(at))))
+  freed = permit.locks.filter(lock => not locked.has(lock.switch))
+  kept = permit.locks.filter(lock => locked.has(lock.switch))
+  list_line("Unlocked", lock_names(sheet, freed))
+    + list_line("Still locked", lock_names(sheet, kept))
 }
 
 fn reasons(sheet: Sheet, wiring: Wiring, frame: Frame, name: Str, refusal: Refusal) -> List<Text> {
@@ -108,8 +109,8 @@ fn reasons(sheet: Sheet, wiring: Wiring, frame: Frame, name: Str, refusal: Refus
       "STOP: this would take the ground off the work under {permit_names(sheet, under)}.",
     ]
     :not_grounded(area) => ["STOP: the work area isn't grounded."]
-      + list_line("Live", sections_in(:live, area, wiring, frame))
-      + list_line("Isolated", sections_in(:isolated, area, wiring, frame))
+      + list_line("Live", sections_in(:live, area.sections, wiring, frame))
+      + list_line("Isolated", sections_in(:isolated, area.sections, wiring, frame))
   }
 }
 
