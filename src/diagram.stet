@@ -69,6 +69,9 @@ pub fn Symbol.at(self, along: Int, across: Int) -> Point { @center.moved(@headin
 
 pub fn Symbol.area(self) -> Rect { @body.union(@label) }
 
+// The middle of a turbine's rotor, which stands off to one side of its cable.
+pub fn Symbol.hub(self) -> Point { @at(0, 34) }
+
 // Where a locked switch's padlock goes. A ground switch is locked closed, so there's room beside
 // its blade. An open breaker or switch has room at the end of its label, which is long enough for
 // "closed". A closed one has none of its own, so it goes on the side away from the label.

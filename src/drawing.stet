@@ -173,7 +173,7 @@ fn source(symbol: Symbol) -> Html {
 
 fn turbine(symbol: Symbol, state: State) -> Html {
   Look { color, fill, blades, .. } = look(state)
-  hub = symbol.at(0, 34)
+  hub = symbol.hub()
   rotor = "M{hub.x} {hub.y}q-4 -4 0 -13q2 7 0 13q5.5 -1.5 11.3 6.5q-7.1 -1.8 -11.3 -6.5q-1.5 5.5 -11.3 6.5q5.1 -5.2 11.3 -6.5"
   """
     {styled(line(symbol.at(0, 4), symbol.at(0, 19)), state, 3)}{ring(hub, 15, color, fill)}

@@ -46,14 +46,19 @@ pub fn Rect.union(self, other: Rect) -> Rect {
   }
 }
 
-pub fn Rect.sides(self) -> List<Rect> {
-  [
-    Rect { ..self, right: @left },
-    Rect { ..self, left: @right },
-    Rect { ..self, bottom: @top },
-    Rect { ..self, top: @bottom },
-  ]
+pub type Side = left | right | top | bottom
+
+// One side, as a rectangle with no thickness.
+pub fn Rect.side(self, side: Side) -> Rect {
+  match side {
+    :left => Rect { ..self, right: @left }
+    :right => Rect { ..self, left: @right }
+    :top => Rect { ..self, bottom: @top }
+    :bottom => Rect { ..self, top: @bottom }
+  }
 }
+
+pub fn Rect.sides(self) -> List<Rect> { Side.all.map(side => @side(side)) }
 
 pub fn Rect.contains(self, inner: Rect) -> Bool {
   @left <= inner.left and @top <= inner.top and inner.right <= @right and inner.bottom <= @bottom

@@ -1,10 +1,10 @@
 // A thumbnail of the whole farm, with the panel's window marked on it. It's at the same place and
 // scale in every panel, so that a trainee can tell where a crop comes from.
 import markup
-import ./circuit { Board, State }
-import ./diagram { Diagram, footprint, hop_radius, line_height, text_width }
+import ./circuit { Board, Kind, State }
+import ./diagram { Diagram, Symbol, footprint, hop_radius, line_height, text_width }
 import ./drawing { arch, ink, lettering, line }
-import ./geometry { Point, Rect }
+import ./geometry { Point, Rect, Side }
 
 const max_height = 220
 const backdrop = "#f1f3f6"
@@ -57,6 +57,17 @@ fn Locator.hop(self, at: Point) -> Text {
   if to.x - from.x < 2 { line(from, to) } else { arch(from, to.x - from.x) }
 }
 
+// There's no room for symbols, so a line stands in for each: a tick for a turbine, and a piece of
+// cable for what's in line. A ground switch is left out.
+fn stand_in(symbol: Symbol, kind: Kind) -> (Point, Point)? {
+  half = footprint(kind).half
+  match kind {
+    :turbine => (symbol.center, symbol.hub())
+    :source | :transformer | :breaker | :switch => (symbol.at(-half, 0), symbol.at(half, 0))
+    :ground => none
+  }
+}
+
 pub fn Locator.draw(self, diagram: Diagram, board: Board, window: Rect) -> Html {
   shown = @place_area(window)
 
@@ -75,10 +86,10 @@ pub fn Locator.draw(self, diagram: Diagram, board: Board, window: Rect) -> Html 
 fn Locator.frame(self, diagram: Diagram, board: Board, shown: Rect) -> Html {
   wiring: List<Rect> = if @is_overview() { [] } else { @wiring_areas(diagram, board) }
   frame = Rect {
-    left: best_side(shown, 0, wiring).left,
-    right: best_side(shown, 1, wiring).right,
-    top: best_side(shown, 2, wiring).top,
-    bottom: best_side(shown, 3, wiring).bottom,
+    left: best_side(shown, :left, wiring).left,
+    right: best_side(shown, :right, wiring).right,
+    top: best_side(shown, :top, wiring).top,
+    bottom: best_side(shown, :bottom, wiring).bottom,
   }
 
   parts = frame.sides().flat_map(side => clear_parts(side, wiring))
@@ -92,14 +103,8 @@ fn Locator.frame(self, diagram: Diagram, board: Board, shown: Rect) -> Html {
 // The room that the frame leaves around each cable, turbine, and gap or closed switch.
 fn Locator.wiring_areas(self, diagram: Diagram, board: Board) -> List<Rect> {
   symbols = diagram.symbols.filter_map(symbol => {
-    kind = board.circuit.devices[symbol.equipment].kind
-    half = footprint(kind).half
-    match kind {
-      :turbine => Rect.between(symbol.center, symbol.at(0, 34))
-      :source | :transformer | :breaker | :switch =>
-        Rect.between(symbol.at(-half, 0), symbol.at(half, 0))
-      :ground => none
-    }
+    (start, end) = try stand_in(symbol, board.circuit.devices[symbol.equipment].kind)
+    Rect.between(start, end)
   })
 
   (diagram.strokes.map(stroke => stroke.shape.area()) + symbols).map(
@@ -107,9 +112,9 @@ fn Locator.wiring_areas(self, diagram: Diagram, board: Board) -> List<Rect> {
   )
 }
 
-// `side` is its place in `Rect.sides`.
-fn best_side(shown: Rect, side: Size, wiring: [Rect]) -> Rect {
-  choices = frame_outsets.map(outset => shown.grown(outset).sides()[side])
+// The place for one side of the frame where the wiring cuts the least out of it.
+fn best_side(shown: Rect, side: Side, wiring: [Rect]) -> Rect {
+  choices = frame_outsets.map(outset => shown.grown(outset).side(side))
   choices.min_by(choice => length(choice) - clear_parts(choice, wiring).sum(length))
     else panic("there's a choice")
 }
@@ -120,8 +125,10 @@ fn length(side: Rect) -> Int { side.width() + side.height() }
 fn clear_parts(side: Rect, areas: [Rect]) -> List<Rect> {
   var parts: List<Rect> = [side]
   for area in areas.filter(area => area.touches(side)) {
+    // A line that only runs along an area's edge, or ends on it, already has its clearance.
+    interior = area.grown(-1)
     parts = parts.flat_map(part => {
-      if not area.grown(-1).touches(part) { return [part] }
+      if not interior.touches(part) { return [part] }
       [
         Rect { ..part, right: area.left },
         Rect { ..part, left: area.right },
@@ -151,24 +158,17 @@ fn Locator.conductors(self, diagram: Diagram, board: Board, state: State) -> Htm
     }
   }
 
-  // There's no room for symbols. An open switch is left as a gap, and a turbine is a tick.
   for symbol in diagram.symbols {
     device = board.circuit.devices[symbol.equipment]
-    half = footprint(device.kind).half
-    (start, end) = (symbol.at(-half, 0), symbol.at(half, 0))
+    (start, end) = stand_in(symbol, device.kind) else continue
     is_in_state = board.states[device.from] == state
-    match device.kind {
-      :turbine => if is_in_state { path.add(@segment(symbol.center, symbol.at(0, 34))) }
-      :source | :breaker | :switch => if is_in_state and device.position == :closed {
-        path.add(@segment(start, end))
-      }
-
+    is_gap = device.kind.is_switch and device.position == :open
+    if device.kind == :transformer {
       // A ground doesn't pass through it, so each half has the state of its own side.
-      :transformer => {
-        if is_in_state { path.add(@segment(start, symbol.center)) }
-        if board.states[device.to] == state { path.add(@segment(symbol.center, end)) }
-      }
-      :ground => {}
+      if is_in_state { path.add(@segment(start, symbol.center)) }
+      if board.states[device.to] == state { path.add(@segment(symbol.center, end)) }
+    } else if is_in_state and not is_gap {
+      path.add(@segment(start, end))
     }
   }
 

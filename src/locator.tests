@@ -106,9 +106,10 @@ fn expect_frame_near(patch: Rect, frame: [Mark], wiring: [Rect]) {
   pieces = frame.flat_map(pieces_of)
   lanes = patch.grown(2).sides().map(side => side.grown(4))
   expect pieces.all(piece => lanes.any(lane => lane.contains(piece)))
-  for at, side in patch.grown(-2).sides() {
+  for which in Side.all {
+    side = patch.grown(-2).side(which)
     if length(side) < 40 or patch.width() < 10 or patch.height() < 10 { continue }
-    (is_upright, lane) = (at < 2, lanes[at])
+    (is_upright, lane) = (which is :left | :right, patch.grown(2).side(which).grown(4))
     own = pieces.filter(piece => lane.contains(piece) and (piece.width() == 0) == is_upright)
     expect 3 * own.sum(length) >= length(side)
     for along in 0..=length(side) {
