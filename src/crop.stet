@@ -2,6 +2,7 @@
 import ./circuit { Device }
 import ./diagram { Diagram, Symbol, bleed }
 import ./geometry { Rect, bounding }
+import ./padlock
 import ./permits
 import ./rehearsal { Frame }
 
@@ -129,7 +130,7 @@ spec fn shows_whole_locks(window: Rect, diagram: Diagram, frame: Frame) -> Bool 
     if permits.is_locked(frame.permits, symbol.equipment) and window.touches(symbol.area()) {
       shows_symbol(window, symbol)
         and if frame.board.circuit.devices.get(symbol.equipment) is some(device) {
-          shows(window, symbol.locked_area(device))
+          shows(window, padlock.place(symbol, device).locked_area)
         }
     }
   }
@@ -139,7 +140,7 @@ pub fn whole_page(diagram: Diagram) -> Rect {
   claim every stroke in diagram.strokes { shows(result, stroke.shape.area()) }
   claim every symbol in diagram.symbols { shows_symbol(result, symbol) }
   claim every symbol in diagram.symbols {
-    every device: Device { shows(result, symbol.locked_area(device)) }
+    every device: Device { shows(result, padlock.place(symbol, device).locked_area) }
   }
 
   claim every caption in diagram.captions { shows(result, caption.area) }
@@ -205,7 +206,7 @@ fn with_whole_locks(diagram: Diagram, frame: Frame, window: Rect) -> Rect {
   locked = permits.locked_switches(frame.permits)
   areas = diagram.symbols
     .filter(symbol => locked.has(symbol.equipment))
-    .map(symbol => symbol.locked_area(frame.board.circuit.devices[symbol.equipment]))
+    .map(symbol => padlock.place(symbol, frame.board.circuit.devices[symbol.equipment]).locked_area)
   var wider = window
   loop {
     cut = areas.first_where(area => wider.touches(area) and not wider.contains(area.grown(bleed)))

@@ -1,6 +1,6 @@
 // A farm's single-line diagram: where everything is, and nothing about its state.
 import unicode
-import ./circuit { Device, Kind }
+import ./circuit { Kind }
 import ./geometry { Heading, Point, Rect, bounding }
 import ./sheet { Equipment }
 
@@ -25,7 +25,8 @@ pub const hop_radius = 9
 pub const bleed = 6
 
 pub data Symbol { equipment: Size, center: Point, heading: Heading, body: Rect, label: Rect }
-  where body.left <= center.x <= body.right and body.top <= center.y <= body.bottom
+  where body.left <= center.x <= body.right and body.top <= center.y <= body.bottom,
+    label.left <= label.right and label.top <= label.bottom
 
 // The name of a bar or a string.
 pub data Caption { text: Text, area: Rect }
@@ -71,22 +72,6 @@ pub fn Symbol.area(self) -> Rect { @body.union(@label) }
 
 // The middle of a turbine's rotor, which stands off to one side of its cable.
 pub fn Symbol.hub(self) -> Point { @at(0, 34) }
-
-// Where a locked switch's padlock goes. A ground switch is locked closed, so there's room beside
-// its blade. An open breaker or switch has room at the end of its label, which is long enough for
-// "closed". A closed one has none of its own, so it goes on the side away from the label.
-pub fn Symbol.padlock(self, device: Device) -> Point {
-  if device.kind == :ground { return @at(11, 26) }
-  if device.position == :open { return Point { x: @label.right - 6, y: @label.top + 8 } }
-  if @heading == :down { @at(0, -17) } else { @at(0, 19) }
-}
-
-// A locked switch's area, which grows to take in a padlock that it had no room for.
-pub fn Symbol.locked_area(self, device: Device) -> Rect {
-  if device.kind == :ground or device.position == :open { return @area() }
-  Point { x, y } = @padlock(device)
-  @area().union(Rect.at(x - 5, y - 7, 10, 14))
-}
 
 pub fn Shape.area(self) -> Rect {
   match self {

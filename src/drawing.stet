@@ -5,6 +5,7 @@ import ./crop { Focus }
 import ./diagram { Caption, Diagram, Shape, Symbol, footprint, hop_radius, text_width }
 import ./direction { Direction }
 import ./geometry { Point, Rect }
+import ./padlock
 import ./sheet { Sheet }
 
 pub const ink = "#1d2733"
@@ -80,7 +81,12 @@ pub fn highlight(
   for symbol in diagram.symbols {
     if not focus.equipment.has(symbol.equipment) { continue }
     device = board.circuit.devices[symbol.equipment]
-    room = if locked.has(symbol.equipment) { symbol.locked_area(device) } else { symbol.area() }
+    room = if locked.has(symbol.equipment) {
+      padlock.place(symbol, device).locked_area
+    } else {
+      symbol.area()
+    }
+
     area = room.grown(6)
     marks.push("""
       <rect x="{area.left}" y="{area.top}" width="{area.width()}" height="{area.height()}" rx="7" fill="{color}" stroke="{ink}"/>

@@ -4,6 +4,7 @@ import markup
 import ./diagram { Diagram, Shape }
 import ./drawing { arch, ink, line }
 import ./geometry { Heading, Point, Rect }
+import ./padlock
 import ./permits
 import ./rehearsal { Frame }
 
@@ -58,18 +59,23 @@ pub fn padlocks(diagram: Diagram, frame: Frame, window: Rect) -> Html {
   locked = permits.locked_switches(frame.permits)
   Html.join(diagram.symbols.filter_map(symbol => {
     if not locked.has(symbol.equipment) or not window.touches(symbol.area()) { return none }
-    padlock(symbol.padlock(frame.board.circuit.devices[symbol.equipment]))
+    padlock_at(padlock.place(symbol, frame.board.circuit.devices[symbol.equipment]).center)
   }))
 }
 
-pub fn padlock(center: Point) -> Html {
+// The body is the lower part of the padlock's bounds, and the shackle's ink reaches their top.
+pub fn padlock_at(center: Point) -> Html {
   Point { x, y } = center
-  shackle = arch(Point { x: x - 3, y: y - 3 }, 6)
-    + line(Point { x: x - 3, y: y - 3 }, Point { x: x - 3, y })
-    + line(Point { x: x + 3, y: y - 3 }, Point { x: x + 3, y })
+  bounds = padlock.bounds(center)
+  body = Rect { ..bounds, top: y - 1 }
+  radius = 3
+  left = Point { x: x - radius, y: bounds.top + 1 + radius }
+  right = left.moved(:right, 2 * radius)
+  shackle =
+    arch(left, 2 * radius) + line(left, Point { ..left, y }) + line(right, Point { ..right, y })
   """
     <g class="padlock"><path d="{shackle}" stroke="{ink}" stroke-width="2"/>
-    <rect x="{x - 5}" y="{y - 1}" width="10" height="8" fill="{ink}"/>
+    <rect x="{body.left}" y="{body.top}" width="{body.width()}" height="{body.height()}" fill="{ink}"/>
     <rect x="{x - 1}" y="{y + 1}" width="2" height="4" fill="#fff"/></g>
 
     """

@@ -27,12 +27,12 @@ fn looks_like_padlock(scene: Scene, center: Point) -> Bool {
 }
 
 // A padlock is within its symbol's area, or else right beside a closed breaker or switch.
-fn is_at(scene: Scene, padlock: Rect, symbol: Symbol) -> Bool {
+fn is_at(scene: Scene, inked: Rect, symbol: Symbol) -> Bool {
   device = scene.frame.board.circuit.devices[symbol.equipment]
-  scene.on_page(symbol.area().grown(diagram.bleed)).contains(padlock)
+  scene.on_page(symbol.area().grown(diagram.bleed)).contains(inked)
     or device.kind is :breaker | :switch
       and device.position == :closed
-      and scene.on_page(symbol.body.grown(4)).touches(padlock)
+      and scene.on_page(symbol.body.grown(4)).touches(inked)
 }
 
 // Returns the switch that each padlock is at. Each is whole, at just one, and touches nothing.
@@ -51,6 +51,12 @@ fn padlocked(scene: Scene) -> List<Symbol> {
       else panic("a padlock is at one symbol")
     symbol
   })
+}
+
+test "a padlock's ink fills just the bounds that a crop leaves for it" {
+  center = Point { x: 40, y: -25 }
+  svg = "<svg viewBox='0 0 0 0' fill='none'>{padlock_at(center).xml()}</svg>"
+  expect geometry.bounding(viewer.view(svg).marks.map(mark => mark.area)) == padlock.bounds(center)
 }
 
 test "each locked switch that a panel reaches has a padlock, and no other has" (
@@ -86,10 +92,10 @@ test "a padlock fits a closed breaker or switch too, and the step's box doesn't 
       device = scene.frame.board.circuit.devices[symbol.equipment]
       if device.kind == :ground or device.position == :open { continue }
       seen.add((device.kind, symbol.heading))
-      center = symbol.padlock(device)
-      padlock = scene.on_page(Rect.between(center, center).grown(8))
+      center = padlock.place(symbol, device).center
+      room = scene.on_page(Rect.between(center, center).grown(8))
       boxes = in_diagram(scene, "").filter(mark => mark.stroke() == :dark)
-      expect boxes.all(box => box.area.contains(padlock) or not box.area.touches(padlock))
+      expect boxes.all(box => box.area.contains(room) or not box.area.touches(room))
     }
   })
 

@@ -172,7 +172,7 @@ fn key(sheet: Sheet, frame: Frame, colors: Theme) -> (Html, Int) {
   if not sheet.permits.is_empty() {
     hatched: Html = "{markings.hatching([sample], [])}{drawing.conductors([sample], :grounded)}"
     entries.push((hatched, "work area"))
-    entries.push((markings.padlock(Point { x: 32, y: 0 }), "locked"))
+    entries.push((markings.padlock_at(Point { x: 32, y: 0 }), "locked"))
   }
 
   var row = List<Html>(), x = margin
