@@ -1,19 +1,11 @@
-import ./circuit { Board }
+import ./circuit
 import ./farms
-import ./layout
-import ./sheet
-import ./wiring
+import ./setup { Setup }
 
 fn each_window(text: Str, check: fn(Diagram, Frame, Rect)) {
-  parsed = sheet.parse(text)
-  wired = wiring.wire(parsed)
-  drawn = layout.lay_out(parsed, wired)
-  _ = rehearsal.play(
-    Board(wired.circuit),
-    parsed.steps,
-    wired.work_areas,
-    frame => check(drawn, frame, window(drawn, frame)),
-  )
+  setup = Setup(text)
+  drawn = setup.lay_out()
+  _ = setup.play(frame => check(drawn, frame, window(drawn, frame)))
 }
 
 test "a window holds every cable and turbine that looks different from the panel before" (

@@ -3,12 +3,9 @@ import ./circuit { Kind, Position }
 import ./drills
 import ./farms
 import ./geometry { Heading }
-import ./layout
-import ./rehearsal
 import ./scenes { Framing, Scene, color_of, each_scene, spots_along, state_along }
-import ./sheet
+import ./setup { Setup }
 import ./viewer { Color, Picture, Spot }
-import ./wiring
 
 test "no two states share a color, or look alike without color" (a: State, b: State) {
   if a == b { return }
@@ -22,11 +19,11 @@ fn group(svg: Str, state: State) -> Str {
 }
 
 test "every cable is drawn once, in its section's state" (seed: u64) {
-  parsed = sheet.parse(farms.busy_plan(seed).safe_farm().text)
-  wired = wiring.wire(parsed)
-  drawn = layout.lay_out(parsed, wired)
-  _ = rehearsal.play(Board(wired.circuit), parsed.steps.first_items(4), wired.work_areas, frame => {
-    svg = draw(parsed, drawn, frame.board, drawn.area()).into_text()
+  setup = Setup(farms.busy_plan(seed).safe_farm().text)
+  drawn = setup.lay_out()
+  _ = setup.play(frame => {
+    if frame.number > 4 { return }
+    svg = draw(setup.sheet, drawn, frame.board, drawn.area()).into_text()
     for state in State.all {
       pieces = Set.of(group(svg, state).replace("'", "M").replace("\"", "M").split('M').list())
       for stroke in drawn.strokes {
@@ -38,7 +35,7 @@ test "every cable is drawn once, in its section's state" (seed: u64) {
 }
 
 test "turbines and windings take their own side's state, and switches show their positions" {
-  parsed = sheet.parse("""
+  setup = Setup("""
     bar W
     string A from W
     ground G closed
@@ -46,10 +43,8 @@ test "turbines and windings take their own side's state, and switches show their
     turbine A1
     breaker Q open
     """)
-
-  wired = wiring.wire(parsed)
-  drawn = layout.lay_out(parsed, wired)
-  svg = draw(parsed, drawn, Board(wired.circuit), drawn.area()).into_text()
+  drawn = setup.lay_out()
+  svg = draw(setup.sheet, drawn, setup.starting_board(), drawn.area()).into_text()
   windings = (svg.cut_text("class='transformer'").1 else "").cut_text("</g>").0
   rotor = (svg.cut_text("class='turbine'").1 else "").cut_text("</g>").0
   expect windings.contains(look(:grounded).color) and windings.contains(look(:isolated).color)
@@ -61,11 +56,9 @@ test "turbines and windings take their own side's state, and switches show their
 test "a highlight is broken at an open switch, and not at a closed one" (
   position: circuit.Position,
 ) {
-  parsed = sheet.parse("bar W\nstring A from W\nbreaker Q {position.name}")
-  wired = wiring.wire(parsed)
+  setup = Setup("bar W\nstring A from W\nbreaker Q {position.name}")
   focus = Focus { sections: Set.of([0, 1]) }
-  svg = highlight(layout.lay_out(parsed, wired), Board(wired.circuit), focus, Set(), "#fc0")
-    .into_text()
+  svg = highlight(setup.lay_out(), setup.starting_board(), focus, Set(), "#fc0").into_text()
   expect svg.contains("d='' stroke='#fff'") == (position == :closed)
 }
 
@@ -331,11 +324,10 @@ fn may_touch(a: Piece, b: Piece) -> Bool {
 }
 
 fn expect_ink_in_its_place(text: Str) {
-  parsed = sheet.parse(text)
-  wired = wiring.wire(parsed)
-  drawn = layout.lay_out(parsed, wired)
-  board = Board(wired.circuit)
-  all = pieces(parsed, drawn, board)
+  setup = Setup(text)
+  drawn = setup.lay_out()
+  board = setup.starting_board()
+  all = pieces(setup.sheet, drawn, board)
   for at, a in all {
     expect not a.boxes.is_empty() and a.boxes.all(box => a.area.grown(diagram.bleed).contains(box))
     for b in all[..at] {
@@ -349,7 +341,7 @@ fn expect_ink_in_its_place(text: Str) {
 
   // Drawing them together adds no ink of its own.
   known = Set.of(all.flat_map(piece => piece.boxes))
-  expect ink_boxes(draw(parsed, drawn, board, drawn.area())).all(box => known.has(box))
+  expect ink_boxes(draw(setup.sheet, drawn, board, drawn.area())).all(box => known.has(box))
 }
 
 test "ink stays by its own rectangle, and touches nothing that it isn't wired to" {

@@ -117,6 +117,13 @@ pub fn wide_farm(strings: Int) -> Text {
   text + "open Q1\n"
 }
 
+// Four strings, A to D, whose two links cross once. Each has the same equipment, with the string's
+// name in place of `_`.
+pub fn crossing_farm(equipment: Str) -> Text {
+  strings = ["A", "B", "C", "D"].map(name => "string _ from W\n{equipment}\n".replace("_", name))
+  "bar W\n{strings.join("")}link A to C\nlink B to D\n"
+}
+
 test "busy farms often start with a closed ground switch, both safely and not" {
   plans = List.filled_by(40, seed => busy_plan(u64(seed)))
   expect plans.count(plan => model.states(plan.farm()) is none) >= 10

@@ -1,7 +1,6 @@
 import graph
 import ./farms { Plan }
-import ./sheet
-import ./wiring
+import ./setup { Setup }
 
 fn is_hopping(over: diagram.Shape, under: diagram.Shape) -> Bool {
   over is :hop(at) and under is :cable(from, to) and from.x == at.x and to.x == at.x
@@ -86,15 +85,14 @@ fn caption_near(drawn: Diagram, point: Point) -> Text {
 }
 
 fn expect_sound_layout(text: Str) {
-  parsed = sheet.parse(text)
-  wired = wiring.wire(parsed)
-  drawn = lay_out(parsed, wired)
+  setup = Setup(text)
+  drawn = setup.lay_out()
   expect drawn.symbols.map(symbol => symbol.equipment).sorted()
-    == List.filled_by(parsed.equipment.size, at => Size(at))
-  expect_true_to_wiring(drawn, wired)
-  expect_legible(drawn, wired)
+    == List.filled_by(setup.sheet.equipment.size, at => Size(at))
+  expect_true_to_wiring(drawn, setup.wiring)
+  expect_legible(drawn, setup.wiring)
   expect_dotted_joints(drawn)
-  expect_true_captions(parsed, drawn, wired)
+  expect_true_captions(setup.sheet, drawn, setup.wiring)
 }
 
 test "any farm is drawn true to its wiring, with nothing overlapping" (plan: Plan) {
@@ -127,9 +125,7 @@ test "a farm is drawn true when everything is linked and tied to everything else
 }
 
 test "a link hops over the end of a string that it isn't joined to" {
-  strings = ["A", "B", "C", "D"].map(name => "string {name} from W\nbreaker Q{name}\n").join("")
-  parsed = sheet.parse("bar W\n{strings}link A to C\nlink B to D")
-  strokes = lay_out(parsed, wiring.wire(parsed)).strokes
+  strokes = Setup(farms.crossing_farm("breaker Q_")).lay_out().strokes
   expect strokes.count(stroke => stroke.shape is :hop(_)) == 1
 }
 
@@ -139,7 +135,7 @@ test "bare bars, empty strings and wide names are laid out" {
 }
 
 test "a supply comes down to its bar, and a string hangs from it in order" {
-  parsed = sheet.parse("bar W\nsource G to W\nbreaker Q\nstring A from W\nturbine A1\nturbine A2")
-  heights = lay_out(parsed, wiring.wire(parsed)).symbols.map(symbol => symbol.center.y)
+  setup = Setup("bar W\nsource G to W\nbreaker Q\nstring A from W\nturbine A1\nturbine A2")
+  heights = setup.lay_out().symbols.map(symbol => symbol.center.y)
   expect heights[0] < heights[1] < 0 < heights[2] < heights[3]
 }

@@ -184,8 +184,7 @@ test "where a crowded thumbnail's lines overlap, a ground never hides a line tha
 }
 
 test "a crossing is an arch in the thumbnail too, so that it can't pass for a joint" {
-  strings = ["A", "B", "C", "D"].map(name => "string {name} from W\nbreaker Q{name}\n").join("")
-  each_scene("bar W\nsource G to W\n{strings}link A to C\nlink B to D", :whole, scene => {
+  each_scene(farms.crossing_farm("breaker Q_") + "source G to W", :whole, scene => {
     [crossing] = scene.diagram.strokes.filter_map(stroke => if stroke.shape is :hop(at) {
       at
     } else {

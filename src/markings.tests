@@ -1,6 +1,7 @@
 import ./circuit { Kind, Position }
 import ./diagram { Symbol }
 import ./drills
+import ./farms
 import ./geometry { Heading }
 import ./scenes { Framing, Scene, each_scene }
 import ./viewer { Mark }
@@ -168,11 +169,6 @@ test "so are bars, crossings and the shortest cables" {
   )
 
   // One of these links hops over the other's string.
-  strings = ["A", "B", "C", "D"]
-    .map(name => "string {name} from W\nbreaker Q{name} open\nground G{name} closed\n")
-    .join("")
-  expect_work_areas_hatched(
-    "bar W\n{strings}link A to C\nlink B to D\npermit P at {each("GA", "GB")}",
-    :whole,
-  )
+  crossing = farms.crossing_farm("breaker Q_ open\nground G_ closed")
+  expect_work_areas_hatched(crossing + "permit P at {each("GA", "GB")}", :whole)
 }

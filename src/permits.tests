@@ -1,12 +1,10 @@
-import ./sheet
-import ./wiring
+import ./setup { Setup }
 
 // The names of the switches that a permit at Work locks, or none if it isn't issued.
 fn locks_on(runs: Str) -> Text? {
-  parsed = sheet.parse("bar W\nsource Grid to W\n{runs}\npermit P at Work")
-  wired = wiring.wire(parsed)
-  permit = try issue(Board(wired.circuit), 0, wired.work_areas[0])
-  permit.locks.map(lock => parsed.equipment[lock.switch].name).join(" ")
+  setup = Setup("bar W\nsource Grid to W\n{runs}\npermit P at Work")
+  permit = try issue(setup.starting_board(), 0, setup.wiring.work_areas[0])
+  permit.locks.map(lock => setup.sheet.equipment[lock.switch].name).join(" ")
 }
 
 const cut_off = "string A from W\nbreaker Q open\nturbine Work\n"

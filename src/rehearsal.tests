@@ -2,15 +2,14 @@ import ./circuit { State }
 import ./drills
 import ./farms { Farm, Plan }
 import ./model
+import ./setup { Setup }
 import ./sheet
-import ./wiring
 import ./wording
 
 fn expect_to_match_model(take farm: Farm) {
-  parsed = sheet.parse(farm.text)
-  wired = wiring.wire(parsed)
+  setup = Setup(farm.text)
   start = model.states(farm) else {
-    expect Board(wired.circuit) fails Short { .. }
+    expect setup.starting_board() fails Short { .. }
     return
   }
 
@@ -25,7 +24,7 @@ fn expect_to_match_model(take farm: Farm) {
   }
 
   var shown = List<List<(State, State)>>()
-  last = play(Board(wired.circuit), parsed.steps, wired.work_areas, frame => {
+  last = setup.play(frame => {
     expect frame.number == shown.size
     states = frame.board.states
     shown.push(frame.board.circuit.devices.map(device => (states[device.from], states[device.to])))
@@ -45,7 +44,7 @@ test "they match on a busy farm too" (seed: u64) {
 }
 
 test "nothing is played after a refused step" {
-  parsed = sheet.parse("""
+  setup = Setup("""
     bar W
     source Grid to W
     string A from W
@@ -59,7 +58,7 @@ test "nothing is played after a refused step" {
     """)
 
   var outcomes = List<Outcome>()
-  last = play(Board(wiring.wire(parsed).circuit), parsed.steps, [], frame => {
+  last = setup.play(frame => {
     if frame.event is some(event) { outcomes.push(event.outcome) }
   })
 
@@ -86,14 +85,14 @@ fn permit_findings(findings: [Text]) -> List<Text> {
 
 // Returns the number of the last step that's played.
 fn expect_drill_to_match_model(drill: drills.Drill) -> Size {
-  parsed = sheet.parse(drill.text)
-  wired = wiring.wire(parsed)
-  last = play(Board(wired.circuit), parsed.steps, wired.work_areas, frame => {
+  setup = Setup(drill.text)
+  last = setup.play(frame => {
     if frame.number == 0 { return }
     drills.Turn { verdict, site, .. } = drill.turns[frame.number - 1]
-    expect permit_findings(wording.account(parsed, wired, frame).findings) == verdict.lines
+    expect permit_findings(wording.account(setup.sheet, setup.wiring, frame).findings)
+      == verdict.lines
     expect frame.is_stop() == verdict.is_stop
-    expect frame.permits.map(permit => parsed.permits[permit.number].name)
+    expect frame.permits.map(permit => setup.sheet.permits[permit.number].name)
       == site.works.map(work => work.name)
 
     (devices, states) = (frame.board.circuit.devices, frame.board.states)
@@ -127,10 +126,8 @@ test "a restore is the steps that the model writes by hand, and plays as it says
 
 test "a restore retraces its way to the start, and only a permit stops it" (seed: u64) {
   drills.Exercises { drill, ends, .. } = drills.exercises(seed)
-  parsed = sheet.parse(drill.text)
-  wired = wiring.wire(parsed)
   var seen = List<List<Position>>()
-  _ = play(Board(wired.circuit), parsed.steps, wired.work_areas, frame => {
+  _ = Setup(drill.text).play(frame => {
     positions = frame.board.circuit.devices.map(device => device.position)
     if frame.event is some(event) and event.step.undoes is not none {
       expect seen.has(positions)

@@ -1,14 +1,13 @@
 // Renders a sheet's panels for other modules' tests, and reads them as a trainee would.
-import ./circuit { Board, State }
+import ./circuit { State }
 import ./crop
 import ./diagram { Diagram }
 import ./geometry { Point, Rect }
-import ./layout
 import ./panel
 import ./rehearsal { Frame }
+import ./setup { Setup }
 import ./sheet { Sheet }
 import ./viewer { Color, Picture, Spot, View }
-import ./wiring
 import ./wording { Account }
 
 // A panel as it looks, beside what it was made from. `view` is read from the SVG.
@@ -26,16 +25,15 @@ pub data Scene {
 pub type Framing = cropped | whole
 
 pub fn each_scene(text: Str, framing: Framing, check: fn(Scene)) {
-  parsed = sheet.parse(text)
-  wired = wiring.wire(parsed)
-  drawn = layout.lay_out(parsed, wired)
-  _ = rehearsal.play(Board(wired.circuit), parsed.steps, wired.work_areas, frame => {
-    account = wording.account(parsed, wired, frame)
+  setup = Setup(text)
+  drawn = setup.lay_out()
+  _ = setup.play(frame => {
+    account = wording.account(setup.sheet, setup.wiring, frame)
     window = if framing == :whole { crop.whole_page(drawn) } else { crop.window(drawn, frame) }
-    svg = panel.render(parsed, drawn, frame, account, window)
+    svg = panel.render(setup.sheet, drawn, frame, account, window)
     picture = viewer.view(svg)
     view = picture.view else panic("a panel has a diagram")
-    check(Scene { sheet: parsed, diagram: drawn, frame, account, window, svg, picture, view })
+    check(Scene { sheet: setup.sheet, diagram: drawn, frame, account, window, svg, picture, view })
   })
 }
 
