@@ -124,7 +124,7 @@ test "each bar, cable, joint and hop is inked in its section's state" (framing: 
   expect seen.size == 4 * 3
 }
 
-test "so is each one on a busy farm" (seed: u64) {
+test "on a busy farm, each bar, cable, joint and hop is inked in its section's state" (seed: u64) {
   each_scene(farms.busy_plan(seed).safe_farm().text, :cropped, expect_true_conductors)
 }
 
@@ -247,7 +247,7 @@ test "each symbol and label shows its position and its state, whichever way its 
   expect positions.size == 3 * 3 * 2 and states.size == 3 * (3 + 3 + 5)
 }
 
-test "so do those on a busy farm" (seed: u64) {
+test "on a busy farm, each symbol and label shows its position and its state" (seed: u64) {
   each_scene(farms.busy_plan(seed).safe_farm().text, :cropped, scene => {
     expect_true_symbols(scene)
     expect_true_labels(scene)
@@ -265,7 +265,7 @@ test "the marks of permits hide no state, label or position" {
   each_scene(text, each(Framing.all), expect_true_drawing)
 }
 
-test "nor do they in a drill" (seed: u64) {
+test "in a drill, the marks of permits hide no state, label or position" (seed: u64) {
   each_scene(drills.drill(seed, 8).text, :cropped, expect_true_drawing)
 }
 
@@ -349,7 +349,7 @@ test "ink stays by its own rectangle, and touches nothing that it isn't wired to
   expect_ink_in_its_place("bar 風車\nstring {"風".repeat(40)} from 風車\nswitch {"W".repeat(90)}")
 }
 
-test "it does on a busy farm too" (seed: u64) {
+test "on a busy farm, ink stays by its own rectangle and off what it isn't wired to" (seed: u64) {
   expect_ink_in_its_place(farms.busy_plan(seed).safe_farm().text)
 }
 

@@ -106,7 +106,7 @@ fn Plan.built(self, never_grounded: Set<Text>) -> Farm {
   farm
 }
 
-// Strings that are paired by open backup links. With 64, it's a farm that the owner reported.
+// Strings that are paired by open backup links. With 64, the thumbnail can't show their gaps.
 pub fn wide_farm(strings: Int) -> Text {
   var text = "title Wide farm\nbar West\nsource Grid to West\n"
   for at in 1..=strings {

@@ -99,7 +99,9 @@ test "any farm is drawn true to its wiring, with nothing overlapping" (plan: Pla
   expect_sound_layout(plan.farm().text)
 }
 
-test "so is a busy farm" (seed: u64) { expect_sound_layout(farms.busy_plan(seed).farm().text) }
+test "a busy farm is drawn true to its wiring, with nothing overlapping" (seed: u64) {
+  expect_sound_layout(farms.busy_plan(seed).farm().text)
+}
 
 test "a link's label clears a turbine at the end of the longest string" {
   expect_sound_layout(

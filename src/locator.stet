@@ -185,7 +185,7 @@ test "the farm keeps its shape, and its corners land on the thumbnail's" {
     == Rect.at(95, 0, 10, 220)
 }
 
-test "it's only an overview if the farm is more than 1,152 wide or 880 tall" {
+test "a thumbnail is only an overview if the farm is more than 1,152 wide or 880 tall" {
   (width, height) = (each(1, 300, 1152, 1153, 90_000), each(1, 300, 880, 881, 90_000))
   locator = Locator(Rect.at(8, -90, width, height), Point { x: 24, y: 96 }, 288)
   expect locator.is_overview() == (width > 1152 or height > 880)

@@ -138,7 +138,7 @@ test "the thumbnail stays put, and shows each state, each open switch and the wi
   expect_true_thumbnails(scenes.showroom)
 }
 
-test "it does on a busy farm too" (seed: u64) {
+test "a busy farm's thumbnail stays put, and shows its states, gaps and window" (seed: u64) {
   expect_true_thumbnails(farms.busy_plan(seed).safe_farm().text)
 }
 
@@ -326,7 +326,7 @@ test "a thumbnail shows every cable, and the gap at every open breaker and switc
   _ = expect_gaps_or_warning(trimmed_farm(seed))
 }
 
-test "those farms fall on both sides of the warning" {
+test "some trimmed farms get the overview warning, and some don't" {
   warned = List.filled_by(20, seed => trimmed_farm(u64(seed))).count(expect_gaps_or_warning)
   expect 5 <= warned <= 15
 }
@@ -468,7 +468,7 @@ test "wherever the window is, its frame keeps off the gaps and the cables" {
 }
 
 // A pixel of this thumbnail is nearly 4 of the farm's.
-test "it does where there's least room for it" {
+test "the window's frame keeps off the gaps and the cables where there's least room for it" {
   set_time_limit(120s)
   slide_window(tight_farm, 3, _ => {})
 }

@@ -161,7 +161,7 @@ test "the work areas in force are hatched, clear of other sections, of switches 
   expect_work_areas_hatched(drills.drill(seed, 8).text, framing)
 }
 
-test "so are bars, crossings and the shortest cables" {
+test "bars, crossings and the shortest cables are hatched in a work area, and only there" {
   expect_work_areas_hatched(scenes.permit_showroom, :whole)
   expect_work_areas_hatched(
     "bar W\nstring A from W\nground G closed\nbreaker Q1\nbreaker Q2\npermit P at Q2",

@@ -49,7 +49,9 @@ test "the panel's own view holds the switch that was operated, and all that chan
   expect_each_change_in_view(farms.busy_plan(seed).safe_farm().text)
 }
 
-test "it does in the showroom too" { expect_each_change_in_view(scenes.showroom) }
+test "in the showroom, a panel's view holds the switch that was operated, and all that changed" {
+  expect_each_change_in_view(scenes.showroom)
+}
 
 fn key_of(scene: Scene) -> List<Words> {
   scene.picture.words.filter(words => words.color == :gray and words.part.is_empty())
@@ -204,7 +206,9 @@ test "the highlight marks what the step did, and nothing else" {
   on_showroom(expect_true_highlight)
 }
 
-test "a busy farm's words and highlights are right too" (seed: u64) {
+test "on a busy farm, every word is readable and the highlight marks what the step did" (
+  seed: u64,
+) {
   each_scene(farms.busy_plan(seed).safe_farm().text, :cropped, scene => {
     expect_readable_words(scene)
     expect_true_highlight(scene)

@@ -38,7 +38,7 @@ test "from the sheet's text to each frame, the states and the stop match the mod
   expect_to_match_model(plan.safe_farm())
 }
 
-test "they match on a busy farm too" (seed: u64) {
+test "on a busy farm, the states and the stop match the model" (seed: u64) {
   expect_to_match_model(farms.busy_plan(seed).farm())
   expect_to_match_model(farms.busy_plan(seed).safe_farm())
 }

@@ -51,7 +51,7 @@ fn expect_same_panels(text: Str, arguments: Str, pick: Size, reason: FsError) {
   expect ran.stderr.cut('\n').1 == good.ran.stderr
 }
 
-test "a folder that can't be made is reported" {
+test "the sheet itself can't be the output folder" {
   with_sheet(ring_farm, () => { expect run_command("in -o in").exit_code == 3 })
 }
 
@@ -114,7 +114,11 @@ test "whichever print fails, the same panels are saved, no more is printed, and 
   expect_same_panels(text, each("in -o out", "in -o out --whole"), each(0..5), :closed)
 }
 
-test "that holds for any farm, and any reason" (seed: u64, pick: u8, reason: FsError) {
+test "a failed print costs no panel, on any farm and for any reason" (
+  seed: u64,
+  pick: u8,
+  reason: FsError,
+) {
   if reason == :canceled { return }  // A port never fails with this.
   expect_same_panels(farms.busy_plan(seed).safe_farm().text, "in -o out", pick, reason)
 }

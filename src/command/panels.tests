@@ -95,7 +95,7 @@ test "equipment keeps its coordinates as the window moves" {
   })
 }
 
-test "with --whole, it keeps its place on the page too" {
+test "with --whole, equipment keeps its place on the page" {
   with_sheet(ring_farm + long_steps, () => {
     expect run_command("in -o out --whole").exit_code == 0
     for name in ["step-01.svg", "step-02.svg", "step-03.svg"] {
@@ -164,7 +164,7 @@ test "a wide farm's panels say that the thumbnail is an overview, and its words 
   })
 }
 
-test "a small farm's panels don't say so" {
+test "a small farm's panels don't say that the thumbnail is an overview" {
   text = "title Backfeed\n{one_string}{backup_string}switch L open\n{unsafe_steps}"
 
   with_sheet(text, () => {

@@ -222,7 +222,7 @@ test "permits on a transformer and a bar overlap, and those left in force are na
   })
 }
 
-test "the cable can't be made live under the crew, as the owner made it" {
+test "a crew's grounds can't be taken off to make its cable live" {
   repair = "open SA1\nopen SA2\nclose GA1\nclose GA2\nclose LAB\npermit P1 at GA1\n"
   expect permit_stop_in(repair_farm + repair + "open GA1\nopen GA2\nclose SA2") == """
     Step 7 of 9: Open ground switch GA1
@@ -516,7 +516,7 @@ test "a ground that came after the permits can't be opened once it's all that th
     .contains("STOP: this would take the ground off the work under P3, P1.\n  GX stays closed,")
 }
 
-test "a supply to ground elsewhere is reported as before, with a permit in force" {
+test "a supply to ground away from the work is reported as that, with a permit in force" {
   steps = "open SA1\nclose GA1\npermit P1 at A2\nstring C from West\nground GX\nclose GX"
   with_sheet(repair_farm + steps, () => {
     ran = run_command("in")

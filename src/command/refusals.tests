@@ -65,7 +65,7 @@ test "a link switch whose name was left out is refused, even with capitals" {
   })
 }
 
-test "a turbine, or a switch whose position follows, may still have such a name" {
+test "a turbine, or a switch whose position follows, may be named Open or Closed" {
   with_sheet(
     "bar W\nsource Grid to W\nstring A from W\nswitch Open open\nturbine Closed\nclose Open\n",
     () => {

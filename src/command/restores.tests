@@ -161,7 +161,7 @@ test "a restore goes back to the one before it, and more steps may follow" {
   })
 }
 
-test "a restore can close a ground switch, and equipment may be named for it" {
+test "a restore can close a ground switch, and a switch may be named `restore`" {
   text = """
     title Spare string
     bar West
