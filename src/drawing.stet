@@ -41,7 +41,7 @@ pub fn draw(sheet: Sheet, diagram: Diagram, board: Board, window: Rect) -> Html 
   }
 
   for caption in diagram.captions {
-    if window.contains(caption.area) { parts.push(heading(caption)) }
+    if window.contains(caption.area) { parts.push(caption_text(caption)) }
   }
 
   Html.join(parts)
@@ -222,7 +222,7 @@ fn label(area: Rect, name: Str, device: Device) -> Html {
   lettering(Point { x: area.left, y: area.bottom - 3 }, name, :plain, ink, aside: position)
 }
 
-fn heading(caption: Caption) -> Html {
+fn caption_text(caption: Caption) -> Html {
   lettering(Point { x: caption.area.left, y: caption.area.bottom - 3 }, caption.text, :bold, ink)
 }
 

@@ -309,7 +309,7 @@ fn pieces(parsed: Sheet, drawn: Diagram, board: Board) -> List<Piece> {
 
   captions = drawn.captions.map(caption => Piece {
     area: caption.area,
-    boxes: ink_boxes(heading(caption)),
+    boxes: ink_boxes(caption_text(caption)),
     sections: [],
   })
 

@@ -1,4 +1,4 @@
-// Composes one training panel: a heading, a locator, the step in words, the diagram and a key.
+// Composes one training panel: a header, a locator, the step in words, the diagram and a key.
 import markup
 import unicode
 import unicode/wrapping
@@ -29,11 +29,11 @@ const print_style: Html = """
   """
 
 // A panel that stops the sequence has to be unmistakable.
-data Theme { header: Str, highlight: Str, heading_prefix: Str }
+data Theme { header: Str, highlight: Str, headline_prefix: Str }
 
 table theme(is_stop: Bool) -> Theme {
-  false => Theme { header: ink, highlight: "#e6defa", heading_prefix: "" }
-  true  => Theme { header: "#b01414", highlight: "#ffd08a", heading_prefix: "STOP. " }
+  false => Theme { header: ink, highlight: "#e6defa", headline_prefix: "" }
+  true  => Theme { header: "#b01414", highlight: "#ffd08a", headline_prefix: "STOP. " }
 }
 
 fn highlight_meaning(refusal: Refusal?) -> Str {
@@ -55,7 +55,7 @@ pub fn render(
   proved require crop.shows_step(window, diagram, frame)
 
   colors = theme(frame.is_stop())
-  heading = colors.heading_prefix + account.heading
+  headline = colors.headline_prefix + account.headline
   (legend, legend_right) = key(sheet, frame, colors)
   top = header_height + margin
   view = Rect.at(2 * margin + sidebar_width, top, window.width(), window.height())
@@ -63,16 +63,16 @@ pub fn render(
   (words, words_bottom) = sidebar_text(account, locator.bottom() + margin)
   header = [
     title_text(sheet.title),
-    lettering(Point { x: margin, y: 55 }, heading, :headline, "#fff"),
+    lettering(Point { x: margin, y: 55 }, headline, :headline, "#fff"),
   ]
 
   locked = permits.locked_switches(frame.permits)
-  header_width = max(Face.plain.width(sheet.title), Face.headline.width(heading))
+  header_width = max(Face.plain.width(sheet.title), Face.headline.width(headline))
   width = max(max(view.right, legend_right), margin + header_width) + margin
   height = max(view.bottom, words_bottom) + key_height
   page: Html = """
     <svg xmlns="http://www.w3.org/2000/svg" width="{width}" height="{height}" viewBox="0 0 {width} {height}" preserveAspectRatio="xMinYMin" fill="none" font-family="'DejaVu Sans Mono', Menlo, Consolas, monospace" font-size="13">
-    <title>{heading}</title>
+    <title>{headline}</title>
     {print_style}
     <rect width="{width}" height="{height}" fill="#fff"/>
     <rect width="{width}" height="{header_height}" fill="{colors.header}"/>
@@ -108,16 +108,15 @@ data Paragraph { text: Text, face: Face = :plain, direction: Direction = :left_t
 
 // A row reads just one way, so a right-to-left note can't share one with a restore's English.
 fn note_paragraphs(account: Account) -> List<Paragraph> {
-  direction = Direction.of(account.note)
-  paragraphs: List<Paragraph> = match direction {
-    :left_to_right => [Paragraph { text: account.full_note() }]
-    :right_to_left => [
-      Paragraph { text: account.undoes },
-      Paragraph { text: account.note, direction },
-    ]
+  var paragraphs = List<Paragraph>()
+  if account.note is some(note) and Direction.of(note) == :right_to_left {
+    if account.undoes is some(text) { paragraphs.push(Paragraph { text }) }
+    paragraphs.push(Paragraph { text: note, direction: :right_to_left })
+  } else if account.full_note() is some(text) {
+    paragraphs.push(Paragraph { text })
   }
 
-  paragraphs.filter(paragraph => not paragraph.text.is_empty())
+  paragraphs
 }
 
 // Returns the note, the findings and the permits in force, and where they end.

@@ -78,7 +78,7 @@ test "the key shows each state's own line beside its name" {
   })
 }
 
-// The heading and the account are all there, in ink that stands out, with nothing else in their
+// The header and the account are all there, in ink that stands out, with nothing else in their
 // way.
 fn expect_readable_words(scene: Scene) {
   Scene { picture, account, .. } = scene
@@ -92,7 +92,7 @@ fn expect_readable_words(scene: Scene) {
   is_stop = scene.frame.is_stop()
   header = lines.filter(words => words.color == :white)
   expect header.map(words => words.text)
-    == [scene.sheet.title, if is_stop { "STOP. {account.heading}" } else { account.heading }]
+    == [scene.sheet.title, if is_stop { "STOP. {account.headline}" } else { account.headline }]
   for words in header {
     behind = picture.color_at(viewer.spot(Point { x: words.area.right, y: words.area.bottom }))
     expect behind == if is_stop { Color.red } else { :dark }
@@ -101,8 +101,8 @@ fn expect_readable_words(scene: Scene) {
   sidebar = lines.filter(words => words.color == :dark).map(words => words.text).join("")
   names = scene.frame.permits.map(permit => scene.sheet.permits[permit.number].name)
   in_force = if names.is_empty() { "" } else { "Permits in force: {names.join(", ")}." }
-  expect sidebar.replace(" ", "")
-    == (account.undoes + account.note + account.findings.join("") + in_force).replace(" ", "")
+  notes = (account.undoes else "") + (account.note else "")
+  expect sidebar.replace(" ", "") == (notes + account.findings.join("") + in_force).replace(" ", "")
 }
 
 test "every word is on the page and clear of the rest, and only a STOP panel is red" {

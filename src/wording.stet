@@ -9,9 +9,9 @@ import ./wiring { Wiring }
 // for each thing that the step did. `in_force` names any permits that are in force after it, and is
 // only for its panel.
 pub data Account {
-  heading: Text,
-  undoes: Text = "",
-  note: Text = "",
+  headline: Text,
+  undoes: Text? = none,
+  note: Text? = none,
   findings: List<Text>,
   in_force: Text? = none,
 }
@@ -24,14 +24,14 @@ pub fn account(sheet: Sheet, wiring: Wiring, frame: Frame) -> Account {
     :moved(changed) => State.all.flat_map(state => {
       list_line("Now {state.name}", sections_in(state, changed, wiring, frame))
     })
-    :already_there => ["{name} is already {position_after(frame, step)}, so nothing changes."]
+    :already_there => ["{name} is already {switch_position(frame, step)}, so nothing changes."]
     :issued(permit) => issue_findings(sheet, wiring, permit)
     :cancelled(permit) => cancel_findings(sheet, frame, permit)
     :refused(refusal) => {
       sequel = if step.action is :issue(_) {
         "Permit {name} isn't issued"
       } else {
-        "{name} stays {position_after(frame, step)}"
+        "{name} stays {switch_position(frame, step)}"
       }
 
       reasons(sheet, wiring, frame, name, refusal) + ["{sequel}, and the sequence ends here."]
@@ -39,9 +39,9 @@ pub fn account(sheet: Sheet, wiring: Wiring, frame: Frame) -> Account {
   }
 
   Account {
-    heading: "Step {frame.number} of {sheet.steps.size}: {deed} {name}",
-    undoes: if step.undoes is some(number) { "Undoes step {number}." } else { "" },
-    note: step.note,
+    headline: "Step {frame.number} of {sheet.steps.size}: {deed} {name}",
+    undoes: step.undoes.map(number => "Undoes step {number}."),
+    note: if step.note.is_empty() { none } else { step.note },
     findings,
     in_force: if frame.permits.is_empty() {
       none
@@ -120,7 +120,8 @@ pub fn closing(sheet: Sheet, last: Frame) -> Text? {
   "\nPermits still in force: {permit_names(sheet, last.permits)}.\n"
 }
 
-fn position_after(frame: Frame, step: Step) -> Text {
+// The position that the step's switch has in this frame.
+fn switch_position(frame: Frame, step: Step) -> Text {
   switch = step.switch() else panic("this outcome comes only of operating a switch")
   frame.board.circuit.devices[switch].position.name
 }
@@ -136,7 +137,7 @@ fn starting_account(sheet: Sheet, frame: Frame) -> Account {
   grounds = switches.filter(item => item.kind == :ground and item.position == :closed)
   counts = State.all.map(state => "{frame.board.states.count(each => each == state)} {state.name}")
   Account {
-    heading: "Starting state",
+    headline: "Starting state",
     findings: [
       "Sections: {counts.join(", ")}.",
       "Open points: {listed(open)}.",
@@ -156,15 +157,19 @@ pub fn short_route(sheet: Sheet, short: Short) -> Text {
   if between.is_empty() { ends } else { "{ends}, by way of {listed(between)}" }
 }
 
-pub fn Account.full_note(self) -> Text {
-  if @undoes.is_empty() or @note.is_empty() { @undoes + @note } else { "{@undoes} {@note}" }
+// The restore's sentence and the note, on one line.
+pub fn Account.full_note(self) -> Text? {
+  if @undoes is some(undoes) and @note is some(note) {
+    "{undoes} {note}"
+  } else {
+    @undoes else @note
+  }
 }
 
 // The account as an entry in the printed sheet.
 pub fn Account.entry(self) -> Text {
-  var entry = "\n{@heading}\n"
-  note = @full_note()
-  if not note.is_empty() { entry.add("  {note}\n") }
+  var entry = "\n{@headline}\n"
+  if @full_note() is some(note) { entry.add("  {note}\n") }
   for finding in @findings { entry.add("  {finding}\n") }
   entry
 }
