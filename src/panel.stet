@@ -17,6 +17,7 @@ import ./wording { Account }
 
 const margin = 24
 const header_height = 72
+const body_top = header_height + margin
 const sidebar_width = 288
 const row_height = 19
 const key_height = 44
@@ -44,6 +45,20 @@ fn highlight_meaning(refusal: Refusal?) -> Str {
   }
 }
 
+// A panel's parts, drawn but not yet on a page.
+data Parts {
+  headline: Text,
+  header_color: Str,
+  header: Html,
+  thumbnail: Html,
+  words: Html,
+  layers: List<Html>,
+  legend: Html,
+}
+
+// `view` is the place on the page that shows the diagram's `window`.
+data Page { width: Int, height: Int, view: Rect, window: Rect }
+
 // Returns an SVG file. `window` is the part of the diagram to show, at its full size.
 pub fn render(
   sheet: Sheet,
@@ -56,36 +71,70 @@ pub fn render(
 
   colors = theme(frame.is_stop())
   headline = colors.headline_prefix + account.headline
-  (legend, legend_right) = key(sheet, frame, colors)
-  top = header_height + margin
-  view = Rect.at(2 * margin + sidebar_width, top, window.width(), window.height())
-  locator = Locator(crop.whole_page(diagram), Point { x: margin, y: top }, sidebar_width)
+  locator = Locator(crop.whole_page(diagram), Point { x: margin, y: body_top }, sidebar_width)
+  (header, header_right) = header_text(sheet.title, headline)
   (words, words_bottom) = sidebar_text(account, locator.bottom() + margin)
-  header = [
-    title_text(sheet.title),
-    lettering(Point { x: margin, y: 55 }, headline, :headline, "#fff"),
-  ]
+  (legend, legend_right) = key(sheet, frame, colors)
+  parts = Parts {
+    headline,
+    header_color: colors.header,
+    header,
+    thumbnail: locator.draw(diagram, frame.board, window),
+    words,
+    layers: diagram_layers(sheet, diagram, frame, window, colors),
+    legend,
+  }
 
+  svg(parts, measure(window, max(header_right, legend_right), words_bottom))
+}
+
+// From the bottom up. The highlight and the hatching go under the drawing, so that they hide no
+// state.
+fn diagram_layers(
+  sheet: Sheet,
+  diagram: Diagram,
+  frame: Frame,
+  window: Rect,
+  colors: Theme,
+) -> List<Html> {
   locked = permits.locked_switches(frame.permits)
-  header_width = max(Face.plain.width(sheet.title), Face.headline.width(headline))
-  width = max(max(view.right, legend_right), margin + header_width) + margin
-  height = max(view.bottom, words_bottom) + key_height
-  page: Html = """
+  [
+    drawing.highlight(diagram, frame.board, crop.focus(frame), locked, colors.highlight),
+    markings.work_areas(diagram, frame, window),
+    drawing.draw(sheet, diagram, frame.board, window),
+    markings.padlocks(diagram, frame, window),
+  ]
+}
+
+// The page has room for the window beside the sidebar, and for text that reaches this far.
+fn measure(window: Rect, text_right: Int, text_bottom: Int) -> Page {
+  view = Rect.at(2 * margin + sidebar_width, body_top, window.width(), window.height())
+  Page {
+    width: max(view.right, text_right) + margin,
+    height: max(view.bottom, text_bottom) + key_height,
+    view,
+    window,
+  }
+}
+
+fn svg(parts: Parts, page: Page) -> Text {
+  Page { width, height, view, window } = page
+  file: Html = """
     <svg xmlns="http://www.w3.org/2000/svg" width="{width}" height="{height}" viewBox="0 0 {width} {height}" preserveAspectRatio="xMinYMin" fill="none" font-family="'DejaVu Sans Mono', Menlo, Consolas, monospace" font-size="13">
-    <title>{headline}</title>
+    <title>{parts.headline}</title>
     {print_style}
     <rect width="{width}" height="{height}" fill="#fff"/>
-    <rect width="{width}" height="{header_height}" fill="{colors.header}"/>
-    {header}{locator.draw(diagram, frame.board, window)}
-    {words}
+    <rect width="{width}" height="{header_height}" fill="{parts.header_color}"/>
+    {parts.header}{parts.thumbnail}
+    {parts.words}
     <svg id="diagram" x="{view.left}" y="{view.top}" width="{view.width()}" height="{view.height()}" viewBox="{window.left} {window.top} {window.width()} {window.height()}">
-    {drawing.highlight(diagram, frame.board, crop.focus(frame), locked, colors.highlight)}{markings.work_areas(diagram, frame, window)}{drawing.draw(sheet, diagram, frame.board, window)}{markings.padlocks(diagram, frame, window)}</svg>
+    {parts.layers}</svg>
     {drawing.rectangle(view, "none", rule_color)}
-    <g transform="translate(0 {height - key_height / 2})">{legend}</g>
+    <g transform="translate(0 {height - key_height / 2})">{parts.legend}</g>
     </svg>
 
     """
-  page.xml()
+  file.xml()
 }
 
 // Where a line begins, in a room of this width at the panel's left margin.
@@ -93,15 +142,15 @@ fn line_start(direction: Direction, room: Int, y: Int) -> Point {
   Point { x: if direction == :left_to_right { margin } else { margin + room }, y }
 }
 
-fn title_text(title: Str) -> Html {
-  direction = Direction.of(title)
-  lettering(
-    line_start(direction, Face.plain.width(title), 26),
-    title,
-    :plain,
-    "#fff",
-    direction: direction,
-  )
+// Returns the sheet's title and the step's headline, and where the longer of them ends.
+fn header_text(title: Str, headline: Str) -> (Html, Int) {
+  (direction, title_width) = (Direction.of(title), Face.plain.width(title))
+  rows = [
+    lettering(line_start(direction, title_width, 26), title, :plain, "#fff", direction: direction),
+    lettering(Point { x: margin, y: 55 }, headline, :headline, "#fff"),
+  ]
+
+  (Html.join(rows), margin + max(title_width, Face.headline.width(headline)))
 }
 
 data Paragraph { text: Text, face: Face = :plain, direction: Direction = :left_to_right }
