@@ -40,11 +40,9 @@ None.
 ## Other rules
 
 ### Sheets
-- A sheet with a mistake, or whose starting positions ground a supply, is refused before anything
-  is printed, saved or removed. A `restore` with nothing to reverse is a mistake even if the
-  sequence would stop before it.
+- A `restore` with nothing to reverse is a mistake even if the sequence would stop before it.
 - Names are case-sensitive. Invisible characters and the way that an accent was typed don't tell two
-  names apart. Letters of different alphabets do, even a Latin and a Cyrillic A.
+  names apart.
 - A permit's name stays taken after it's cancelled.
 - A line with a control character is refused, even if it's a comment. Tabs are allowed, and a line
   that's all white space is blank.
@@ -61,7 +59,7 @@ None.
 - The help names every kind of stop.
 
 ### Panels
-- The starting panel shows the whole farm. A name that a crop's edge would cut is left out.
+- A name that a crop's edge would cut is left out.
 - Where cables cross without joining, one hops the other.
 - A crop needn't hold every permit in force. A panel marks those that are in its crop.
 - Every panel of a sheet with permits has both of their marks in its key. The thumbnail has neither.

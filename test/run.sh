@@ -3,6 +3,18 @@
 set -eu
 examples=$(dirname "$0")/../examples
 
+# README.md begins with this sheet and what it prints, and has to show both whole.
+"$PROGRAM" "$examples/first.sheet" --out first > first.txt
+test "$(ls first | wc -l)" -eq 5
+python3 - "$examples" <<'PYTHON'
+import pathlib, sys, textwrap
+
+examples = pathlib.Path(sys.argv[1])
+readme = (examples / "../README.md").read_text(encoding="utf-8")
+for file in [examples / "first.sheet", pathlib.Path("first.txt")]:
+    assert "\n\n" + textwrap.indent(file.read_text(), "    ") + "\n" in readme, file
+PYTHON
+
 "$PROGRAM" "$examples/cable-repair.sheet" --out panels > repair.txt
 grep -qF 'Now grounded: cable SA1/SA2.' repair.txt
 test "$(ls panels | wc -l)" -eq 8
